@@ -1,0 +1,20 @@
+# Notes
+
+## Open questions about the spec
+- **Is a line break a block edge?** SPEC.md lets the first of several spaces survive "unless it touches a block edge", and names no other exception. So by default a space beside a kept line break survives. Browsers remove it, and a caller who wants that passes `trim_lines: true`.
+- **What is whitespace?** SPEC.md doesn't say. It's the five characters of HTML: space, tab, line feed, carriage return and form feed. All else is visible, including no-break, ideographic and zero-width spaces.
+
+## Rules that must always hold
+1. Visible characters keep their order and their tags.
+2. A preformatted run never changes.
+3. Of several adjacent collapsible spaces, the first survives unless it touches a block edge, and the others never do.
+4. Splitting a run in two never changes the resulting text.
+5. A line-preserving run never loses a line break.
+6. The map takes each cleaned character back to the character that it came from.
+
+## Other rules
+- Spaces that reach a block edge all go, however many runs they are spread over.
+- An empty run has no effect on its neighbors, even if it's preformatted.
+- Whitespace in a preformatted run isn't collapsible, so a collapsible space beside it survives.
+- Line endings aren't converted: a line-preserving run keeps each CR and each LF as it is. So if only removed spaces stood between a CR and an LF, the two end up side by side.
+- A line break in a collapsible run counts as a space in every script, even between two Chinese characters.
