@@ -1,0 +1,18 @@
+// Says what each character means to the whitespace around it.
+
+// How a run treats its own whitespace.
+pub type Mode = collapsible | line_preserving | preformatted
+
+// A space may be removed. Content is never removed, and a space can survive beside it. An edge is
+// never removed either, and no space survives beside it.
+pub type Role = space | content | edge
+
+// Whitespace is all ASCII, so UTF-8 can be judged a byte at a time: each byte of a longer character
+// is content.
+pub table role_of(byte: u8, mode: Mode) -> Role {
+  _                     | :preformatted    => :content
+  '\n' or '\r'          | :line_preserving => :content
+  '\n' or '\r'          | :collapsible     => :space
+  ' ' or '\t' or '\x0c' | _                => :space
+  _                     | _                => :content
+}
