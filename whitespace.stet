@@ -1,7 +1,82 @@
-// Collapses and trims whitespace over a sequence of tagged text runs.
+// Collapses and trims whitespace over a sequence of tagged text runs, respecting preformatted runs,
+// block edges and embedded objects.
 
 pub module
 
-import ./roles
+import ./roles { Role, role_of }
+import ./runs { Surroundings }
 
+// How a run treats its own whitespace.
+// - collapsible: spaces, tabs, form feeds and line breaks all collapse to one space.
+// - line_preserving: the same, except that line breaks are kept.
+// - preformatted: everything is kept.
 pub type Mode = roles.Mode
+
+// Some text in one style. The tag is yours, and the package never looks at it.
+pub data Run<Tag> { text: Text, tag: Tag, mode: Mode = :collapsible }
+
+// A part of a document. An object, such as an image, stands in the text as a visible character
+// would. A block edge is where a paragraph, a list item or a table cell starts or ends.
+pub type Piece<Tag> = run(Run<Tag>) | object(Tag) | block_edge
+
+// Makes a piece of text.
+pub fn run<Tag>(take text: Text, take tag: Tag, mode: Mode = :collapsible) -> Piece<Tag> {
+  :run(Run { text, tag, mode })
+}
+
+// There's one cleaned piece for each original one, at the same index, so a run may now be empty.
+pub type Cleaned<Tag> { pub readonly pieces: List<Piece<Tag>> }
+
+// Removes the collapsible whitespace that doesn't survive, and turns what does into plain spaces.
+// Of several adjacent collapsible spaces the first survives, unless they touch a block edge. The
+// start and the end of the list are block edges too.
+pub fn clean<Tag>(take pieces: List<Piece<Tag>>) -> Cleaned<Tag> {
+  roles_after = roles_after_each(pieces)
+  var before = Role.edge
+  for index, edit piece in pieces {
+    around = Surroundings { before, after: roles_after[index] }
+    before = last_role(piece, before)
+    if edit piece is :run(styled) { styled.text = runs.clean(styled.text, styled.mode, around) }
+  }
+
+  Cleaned { pieces }
+}
+
+// The text of all the runs, joined. Objects and block edges add nothing to it.
+pub fn Cleaned.text(self) -> Text {
+  var joined = ""
+  for piece in @pieces {
+    if piece is :run(styled) { joined.add(styled.text) }
+  }
+
+  joined
+}
+
+// For each piece, the role of the first thing after it that isn't a space. Working backward keeps
+// this linear, however many blank runs are in a row.
+fn roles_after_each<Tag>(pieces: [Piece<Tag>]) -> List<Role> {
+  var found = List.filled(pieces.size, Role.edge), after = Role.edge
+  for index, piece in reverse pieces {
+    found[index] = after
+    after = match piece {
+      :run(styled) => runs.role_past_spaces(styled.text.bytes, styled.mode, after)
+      :object(_) => :content
+      :block_edge => :edge
+    }
+  }
+
+  found
+}
+
+// The role of the piece's last character. An empty run has none, and passes `before` on.
+fn last_role<Tag>(piece: Piece<Tag>, before: Role) -> Role {
+  match piece {
+    :run(styled) => if styled.text.bytes.last() is some(byte) {
+      role_of(byte, styled.mode)
+    } else {
+      before
+    }
+    :object(_) => :content
+    :block_edge => :edge
+  }
+}

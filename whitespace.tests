@@ -1,0 +1,80 @@
+// Cleans a document that's written with a | between its pieces. "#" is a block edge and "@" is an
+// object. A run is collapsible unless it starts with "line:" or "pre:", which isn't shown again.
+fn cleaned(document: Str) -> Text {
+  clean(parse(document)).pieces.map(piece => show(piece)).join("|")
+}
+
+fn parse(document: Str) -> List<Piece<Int>> {
+  var pieces = List<Piece<Int>>()
+  for part in document.split('|') { pieces.push(parse_piece(part, pieces.size)) }
+  pieces
+}
+
+fn parse_piece(part: Str, tag: Int) -> Piece<Int> {
+  if part == "#" { return :block_edge }
+  if part == "@" { return :object(tag) }
+  if part.strip_prefix("line:") is some(text) { return run(text, tag, :line_preserving) }
+  if part.strip_prefix("pre:") is some(text) { return run(text, tag, :preformatted) }
+  run(part, tag)
+}
+
+fn show(piece: Piece<Int>) -> Text {
+  match piece {
+    :run(styled) => styled.text
+    :object(_) => "@"
+    :block_edge => "#"
+  }
+}
+
+test "a space that straddles a join stays in the first run that has it" {
+  expect cleaned("a | b") == "a |b"
+  expect cleaned("a| b") == "a| b"
+  expect cleaned("a|\n| |\tb") == "a| ||b"
+  expect cleaned("a |line: b") == "a |b"
+  expect cleaned("a|b") == "a|b"
+}
+
+test "no space survives at a block edge, or at either end" {
+  expect cleaned(" a |#| b ") == "a|#|b"
+  expect cleaned("a | |\n|#| | b") == "a|||#||b"
+  expect cleaned("#| |#") == "#||#"
+  expect cleaned(" | ") == "|"
+}
+
+test "an object keeps a space on each side, as a letter would" {
+  expect cleaned("a  |@|  b") == "a |@| b"
+  expect cleaned("@| | |@") == "@| ||@"
+  expect cleaned(" |@| ") == "|@|"
+  expect cleaned("a|@|b") == "a|@|b"
+}
+
+test "preformatted whitespace is kept, and doesn't absorb a space beside it" {
+  expect cleaned("pre:  a\t\n |#|pre: ") == "  a\t\n |#| "
+  expect cleaned("a  |pre: b |  c") == "a | b | c"
+}
+
+test "an empty run doesn't separate spaces, or shield one from an edge" {
+  expect cleaned("a |pre:| b") == "a ||b"
+  expect cleaned("a |pre:|#|pre:| b") == "a||#||b"
+}
+
+test "line breaks are kept only in runs that ask for it" {
+  expect cleaned("a\n|line:\n\n|\nb") == "a |\n\n| b"
+  expect cleaned("line:a\r|line:\nb") == "a\r|\nb"
+  expect cleaned("#|line:\n|#") == "#|\n|#"
+}
+
+test "an empty document stays empty" { expect clean(List<Piece<Int>>()).pieces.is_empty() }
+
+test "tags and modes come back, even on a run that was emptied" {
+  result = clean([run("a ", "bold"), run(" ", "link", :line_preserving), :object("cat.png")])
+  expect result.pieces == [run("a ", "bold"), run("", "link", :line_preserving), :object("cat.png")]
+  expect result.text() == "a "
+}
+
+unique type Widget { id: Int }
+
+test "a tag needn't be copyable" {
+  result = clean([run(" a ", Widget { id: 7 })])
+  expect result.pieces[0] is :run(styled) and styled.tag.id == 7 and styled.text == "a"
+}
