@@ -1,12 +1,15 @@
 // Cleans the text of one run, given what lies on either side of it.
+import ./offsets { OffsetMap }
 import ./roles { Mode, Role, role_of }
 
 // `before` is the role of whatever comes just before the run, and `after` is that of the first
 // thing after it that isn't a space.
 pub data Surroundings { before: Role, after: Role }
 
-pub fn clean(text: Str, mode: Mode, around: Surroundings) -> Text {
-  var kept = List<u8>(), previous = around.before
+pub data CleanedText { text: Text, map: OffsetMap }
+
+pub fn clean(text: Str, mode: Mode, around: Surroundings) -> CleanedText {
+  var kept = List<u8>(), map = OffsetMap.new(text.size), previous = around.before
   kept.reserve(text.size)
   for at, byte in text.bytes {
     role = role_of(byte, mode)
@@ -14,15 +17,18 @@ pub fn clean(text: Str, mode: Mode, around: Surroundings) -> Text {
     // Only the first space of a gap looks ahead, so a long gap takes linear time.
     if role != :space {
       kept.push(byte)
+      map.keep(at)
     } else if previous == :content
         and role_past_spaces(text.bytes[at + 1..], mode, around.after) == :content {
       kept.push(' ')
+      map.keep(at)
     }
 
     previous = role
   }
 
-  kept.into_text() else panic("only ASCII was removed or replaced, so the text is still UTF-8")
+  cleaned = kept.into_text() else panic("only ASCII was changed, so the text is still UTF-8")
+  CleanedText { text: cleaned, map }
 }
 
 // The role of the first byte that isn't a space, or `after` if there's none.

@@ -3,8 +3,9 @@
 
 pub module
 
+import ./offsets { OffsetMap }
 import ./roles { Role, role_of }
-import ./runs { Surroundings }
+import ./runs { CleanedText, Surroundings }
 
 // How a run treats its own whitespace.
 // - collapsible: spaces, tabs, form feeds and line breaks all collapse to one space.
@@ -25,21 +26,26 @@ pub fn run<Tag>(take text: Text, take tag: Tag, mode: Mode = :collapsible) -> Pi
 }
 
 // There's one cleaned piece for each original one, at the same index, so a run may now be empty.
-pub type Cleaned<Tag> { pub readonly pieces: List<Piece<Tag>> }
+pub type Cleaned<Tag> { pub readonly pieces: List<Piece<Tag>>, maps: List<OffsetMap> }
+  where maps.size == pieces.size
+
+// A place in a document: the index of a piece, and an offset in bytes into its text. The offset may
+// be the end of the text. In an object or a block edge, it's always 0.
+pub data Position { piece: Int, offset: Int }
 
 // Removes the collapsible whitespace that doesn't survive, and turns what does into plain spaces.
 // Of several adjacent collapsible spaces the first survives, unless they touch a block edge. The
 // start and the end of the list are block edges too.
 pub fn clean<Tag>(take pieces: List<Piece<Tag>>) -> Cleaned<Tag> {
   roles_after = roles_after_each(pieces)
-  var before = Role.edge
+  var maps = List<OffsetMap>(), before = Role.edge
   for index, edit piece in pieces {
     around = Surroundings { before, after: roles_after[index] }
     before = last_role(piece, before)
-    if edit piece is :run(styled) { styled.text = runs.clean(styled.text, styled.mode, around) }
+    maps.push(clean_piece(edit piece, around))
   }
 
-  Cleaned { pieces }
+  Cleaned { pieces, maps }
 }
 
 // The text of all the runs, joined. Objects and block edges add nothing to it.
@@ -50,6 +56,30 @@ pub fn Cleaned.text(self) -> Text {
   }
 
   joined
+}
+
+// Where the character at a cleaned position came from. The end of a run maps to just past the last
+// character that it kept. It's none if the cleaned pieces have no such position.
+pub fn Cleaned.to_original(self, position: Position) -> Position? {
+  map = try @maps.get(position.piece)
+  if not 0 <= position.offset <= map.cleaned_size { return none }
+  Position { ..position, offset: map.to_original(position.offset) }
+}
+
+// Where an original position is now, as for moving a caret or the ends of a comment. Whitespace
+// that was removed maps to where it would have been. It's none if the original had no such
+// position.
+pub fn Cleaned.to_cleaned(self, position: Position) -> Position? {
+  map = try @maps.get(position.piece)
+  if not 0 <= position.offset <= map.original_size { return none }
+  Position { ..position, offset: map.to_cleaned(position.offset) }
+}
+
+fn clean_piece<Tag>(edit piece: Piece<Tag>, around: Surroundings) -> OffsetMap {
+  :run(styled) = edit piece else return OffsetMap.new(0)
+  CleanedText { text, map } = runs.clean(styled.text, styled.mode, around)
+  styled.text = text
+  map
 }
 
 // For each piece, the role of the first thing after it that isn't a space. Working backward keeps

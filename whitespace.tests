@@ -78,3 +78,31 @@ test "a tag needn't be copyable" {
   result = clean([run(" a ", Widget { id: 7 })])
   expect result.pieces[0] is :run(styled) and styled.tag.id == 7 and styled.text == "a"
 }
+
+fn at(piece: Int, offset: Int) -> Position { Position { piece, offset } }
+
+test "a cleaned position maps to where its character came from" {
+  result = clean(parse("  é \t b |@|\n\nc  | "))
+  expect result.text() == "é b  c"
+  expect [0, 2, 3, 4].map(offset => result.to_original(at(0, offset))?.offset) == [2, 4, 7, 8]
+  expect result.to_original(at(1, 0)) == at(1, 0)
+  expect result.to_original(at(2, 0)) == at(2, 0)
+  expect result.to_original(at(2, 1)) == at(2, 2)
+
+  // The end of a run leaves out what was trimmed from it.
+  expect result.to_original(at(2, 2)) == at(2, 3)
+  expect result.to_original(at(3, 0)) == at(3, 0)
+}
+
+test "a caret in removed whitespace moves to where that would have been" {
+  result = clean(parse(" a   b "))
+  moved = List.filled_by(8, offset => result.to_cleaned(at(0, offset))?.offset)
+  expect moved == [0, 0, 1, 2, 2, 2, 3, 3]
+}
+
+test "a position that isn't in the document maps to none" {
+  result = clean(parse(" a |#"))
+  outside = each(at(-1, 0), at(2, 0), at(0, -1), at(0, 4), at(1, 1), at(0, Int.max_value()))
+  expect result.to_original(outside) is none and result.to_cleaned(outside) is none
+  expect result.to_original(at(0, 2)) is none
+}
