@@ -26,8 +26,12 @@ pub fn run<Tag>(take text: Text, take tag: Tag, mode: Mode = :collapsible) -> Pi
 }
 
 // There's one cleaned piece for each original one, at the same index, so a run may now be empty.
-pub type Cleaned<Tag> { pub readonly pieces: List<Piece<Tag>>, maps: List<OffsetMap> }
-  where maps.size == pieces.size
+pub type Cleaned<Tag> {
+  pub readonly pieces: List<Piece<Tag>>,
+  maps: List<OffsetMap>,
+  // Where each piece ends in the joined text.
+  ends: List<Size>,
+} where maps.size == pieces.size and ends.size == pieces.size
 
 // A place in a document: the index of a piece, and an offset in bytes into its text. The offset may
 // be the end of the text. In an object or a block edge, it's always 0.
@@ -38,14 +42,16 @@ pub data Position { piece: Int, offset: Int }
 // start and the end of the list are block edges too.
 pub fn clean<Tag>(take pieces: List<Piece<Tag>>) -> Cleaned<Tag> {
   roles_after = roles_after_each(pieces)
-  var maps = List<OffsetMap>(), before = Role.edge
+  var maps = List<OffsetMap>(), ends = List<Size>(), before = Role.edge
   for index, edit piece in pieces {
     around = Surroundings { before, after: roles_after[index] }
     before = last_role(piece, before)
-    maps.push(clean_piece(edit piece, around))
+    map = clean_piece(edit piece, around)
+    ends.push((ends.last() else 0) + map.cleaned_size)
+    maps.push(map)
   }
 
-  Cleaned { pieces, maps }
+  Cleaned { pieces, maps, ends }
 }
 
 // The text of all the runs, joined. Objects and block edges add nothing to it.
@@ -56,6 +62,15 @@ pub fn Cleaned.text(self) -> Text {
   }
 
   joined
+}
+
+// Where a byte of `text()` came from, as for showing a search hit in the original document. It's
+// none if the text has no such byte.
+pub fn Cleaned.origin_of(self, text_offset: Int) -> Position? {
+  if text_offset < 0 { return none }
+  piece = @ends.partition_point(end => end <= text_offset)
+  start = if piece == 0 { 0 } else { @ends[piece - 1] }
+  @to_original(Position { piece, offset: text_offset - start })
 }
 
 // Where the character at a cleaned position came from. The end of a run maps to just past the last

@@ -106,3 +106,12 @@ test "a position that isn't in the document maps to none" {
   expect result.to_original(outside) is none and result.to_cleaned(outside) is none
   expect result.to_original(at(0, 2)) is none
 }
+
+test "a byte of the joined text maps to the piece that it came from" {
+  result = clean(parse("#| |  a |@||  b|#"))
+  expect result.text() == "a  b"
+  origins = List.filled_by(4, offset => result.origin_of(offset))
+  expect origins == [at(2, 2), at(2, 3), at(5, 0), at(5, 2)]
+  expect result.origin_of(each(-1, 4, Int.min_value(), Int.max_value())) is none
+  expect clean(List<Piece<Int>>()).origin_of(0) is none
+}
