@@ -9,10 +9,9 @@ pub type Role = space | content | edge
 
 // Whitespace is all ASCII, so UTF-8 can be judged a byte at a time: each byte of a longer character
 // is content.
-pub table role_of(byte: u8, mode: Mode) -> Role {
-  _                     | :preformatted    => :content
-  '\n' or '\r'          | :line_preserving => :content
-  '\n' or '\r'          | :collapsible     => :space
-  ' ' or '\t' or '\x0c' | _                => :space
-  _                     | _                => :content
+pub table role_of(byte: u8, mode: Mode, trim_lines: Bool) -> Role {
+  '\n' or '\r'          | :collapsible                     | _    => :space
+  '\n' or '\r'          | _                                | true => :edge
+  ' ' or '\t' or '\x0c' | :collapsible or :line_preserving | _    => :space
+  _                     | _                                | _    => :content
 }

@@ -40,13 +40,16 @@ pub data Position { piece: Int, offset: Int }
 // Removes the collapsible whitespace that doesn't survive, and turns what does into plain spaces.
 // Of several adjacent collapsible spaces the first survives, unless they touch a block edge. The
 // start and the end of the list are block edges too.
-pub fn clean<Tag>(take pieces: List<Piece<Tag>>) -> Cleaned<Tag> {
-  roles_after = roles_after_each(pieces)
+//
+// With `trim_lines`, no collapsible space survives beside a kept line break either, as in a
+// browser.
+pub fn clean<Tag>(take pieces: List<Piece<Tag>>, trim_lines: Bool = false) -> Cleaned<Tag> {
+  roles_after = roles_after_each(pieces, trim_lines)
   var maps = List<OffsetMap>(), ends = List<Size>(), before = Role.edge
   for index, edit piece in pieces {
     around = Surroundings { before, after: roles_after[index] }
-    before = last_role(piece, before)
-    map = clean_piece(edit piece, around)
+    before = last_role(piece, trim_lines, before)
+    map = clean_piece(edit piece, trim_lines, around)
     ends.push((ends.last() else 0) + map.cleaned_size)
     maps.push(map)
   }
@@ -90,21 +93,21 @@ pub fn Cleaned.to_cleaned(self, position: Position) -> Position? {
   Position { ..position, offset: map.to_cleaned(position.offset) }
 }
 
-fn clean_piece<Tag>(edit piece: Piece<Tag>, around: Surroundings) -> OffsetMap {
+fn clean_piece<Tag>(edit piece: Piece<Tag>, trim_lines: Bool, around: Surroundings) -> OffsetMap {
   :run(styled) = edit piece else return OffsetMap.new(0)
-  CleanedText { text, map } = runs.clean(styled.text, styled.mode, around)
+  CleanedText { text, map } = runs.clean(styled.text, styled.mode, trim_lines, around)
   styled.text = text
   map
 }
 
 // For each piece, the role of the first thing after it that isn't a space. Working backward keeps
 // this linear, however many blank runs are in a row.
-fn roles_after_each<Tag>(pieces: [Piece<Tag>]) -> List<Role> {
+fn roles_after_each<Tag>(pieces: [Piece<Tag>], trim_lines: Bool) -> List<Role> {
   var found = List.filled(pieces.size, Role.edge), after = Role.edge
   for index, piece in reverse pieces {
     found[index] = after
     after = match piece {
-      :run(styled) => runs.role_past_spaces(styled.text.bytes, styled.mode, after)
+      :run(styled) => runs.role_past_spaces(styled.text.bytes, styled.mode, trim_lines, after)
       :object(_) => :content
       :block_edge => :edge
     }
@@ -114,10 +117,10 @@ fn roles_after_each<Tag>(pieces: [Piece<Tag>]) -> List<Role> {
 }
 
 // The role of the piece's last character. An empty run has none, and passes `before` on.
-fn last_role<Tag>(piece: Piece<Tag>, before: Role) -> Role {
+fn last_role<Tag>(piece: Piece<Tag>, trim_lines: Bool, before: Role) -> Role {
   match piece {
     :run(styled) => if styled.text.bytes.last() is some(byte) {
-      role_of(byte, styled.mode)
+      role_of(byte, styled.mode, trim_lines)
     } else {
       before
     }

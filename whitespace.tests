@@ -1,7 +1,7 @@
 // Cleans a document that's written with a | between its pieces. "#" is a block edge and "@" is an
 // object. A run is collapsible unless it starts with "line:" or "pre:", which isn't shown again.
-fn cleaned(document: Str) -> Text {
-  clean(parse(document)).pieces.map(piece => show(piece)).join("|")
+fn cleaned(document: Str, trim_lines: Bool = false) -> Text {
+  clean(parse(document), trim_lines).pieces.map(piece => show(piece)).join("|")
 }
 
 fn parse(document: Str) -> List<Piece<Int>> {
@@ -62,6 +62,16 @@ test "line breaks are kept only in runs that ask for it" {
   expect cleaned("a\n|line:\n\n|\nb") == "a |\n\n| b"
   expect cleaned("line:a\r|line:\nb") == "a\r|\nb"
   expect cleaned("#|line:\n|#") == "#|\n|#"
+}
+
+test "a space beside a kept line break survives, unless lines are trimmed" {
+  document = "a  |line:  \n  b  \r\n| c |pre:\n d\n| e"
+  expect cleaned(document) == "a |\n b \r\n| c |\n d\n| e"
+  expect cleaned(document, trim_lines: true) == "a|\nb\r\n|c|\n d\n|e"
+}
+
+test "trimming lines leaves preformatted spaces and collapsed breaks alone" {
+  expect cleaned("a |pre: \n | b \n c", trim_lines: true) == "a | \n | b c"
 }
 
 test "an empty document stays empty" { expect clean(List<Piece<Int>>()).pieces.is_empty() }
