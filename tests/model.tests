@@ -1,0 +1,139 @@
+// Compares the package with a slow model, which is written from the words of SPEC.md and NOTES.md.
+// The model sees a document as one row of characters, and shares no code with the package.
+import whitespace { Mode, Piece, Position, clean, run }
+
+type Kind = collapsible_space | line_break | visible | block_edge
+
+// Objects and block edges have no text.
+data Cell { kind: Kind, text: Text, origin: Position }
+
+fn kind_of(char: Char, mode: Mode) -> Kind {
+  is_break = char is '\n' | '\r'
+  if is_break and mode != :collapsible { return :line_break }
+  if mode == :preformatted { return :visible }
+  if is_break or char is ' ' | '\t' | '\u{c}' { :collapsible_space } else { :visible }
+}
+
+fn cells_of(pieces: [Piece<Int>]) -> List<Cell> {
+  var cells = List<Cell>()
+  for index, piece in pieces {
+    var origin = Position { piece: index, offset: 0 }
+    match piece {
+      :object(_) => cells.push(Cell { kind: :visible, text: "", origin })
+      :block_edge => cells.push(Cell { kind: :block_edge, text: "", origin })
+      :run(styled) => for char in styled.text.chars {
+        cells.push(Cell { kind: kind_of(char, styled.mode), text: "{char}", origin })
+        origin.offset += char.utf8_size()
+      }
+    }
+  }
+
+  cells
+}
+
+fn survivors(pieces: [Piece<Int>], trim_lines: Bool) -> List<Cell> {
+  groups =
+    cells_of(pieces).chunks_by(cell => cell.kind == :collapsible_space).map(group => copy group)
+  var kept = List<Cell>()
+  for index, group in groups {
+    if group[0].kind != :collapsible_space {
+      kept.extend(group)
+    } else if 0 < index < groups.size - 1 {
+      neighbors = [groups[index - 1].last()?.kind, groups[index + 1].first()?.kind]
+      is_trimmed = neighbors.has(:block_edge) or trim_lines and neighbors.has(:line_break)
+      if not is_trimmed { kept.push(Cell { ..group[0], text: " " }) }
+    }
+  }
+
+  kept
+}
+
+fn expect_like_model(pieces: [Piece<Int>], trim_lines: Bool) {
+  result = clean(copy pieces, trim_lines)
+  kept = survivors(pieces, trim_lines)
+  var expected = copy pieces, text = ""
+  for edit piece in expected {
+    if edit piece is :run(styled) { styled.text = "" }
+  }
+
+  for cell in kept {
+    :run(styled) = edit expected[cell.origin.piece] else continue
+    here = Position { piece: cell.origin.piece, offset: styled.text.size }
+    expect result.to_original(here) == cell.origin
+    expect result.to_cleaned(cell.origin) == here
+    expect result.origin_of(text.size) == cell.origin
+    styled.text.add(cell.text)
+    text.add(cell.text)
+  }
+
+  expect result.pieces == expected
+  expect result.text() == text
+  expect result.origin_of(text.size) is none
+}
+
+// Random text has little whitespace, so documents are made from these.
+table Letter | text: Str {
+  space      | " "
+  tab        | "\t"
+  line_feed  | "\n"
+  cr         | "\r"
+  form_feed  | "\u{c}"
+  plain      | "a"
+  no_break   | "\u{a0}"
+  emoji      | "🙂"
+}
+
+type Sketch = text(List<Letter>, Mode) | object | block_edge
+
+fn document_of(sketches: [Sketch]) -> List<Piece<Int>> {
+  List.filled_by(sketches.size, tag => match sketches[tag] {
+    :text(letters, mode) => run(letters.map(letter => letter.text).join(""), tag, mode)
+    :object => :object(tag)
+    :block_edge => :block_edge
+  })
+}
+
+test "it agrees with the model" (sketches: List<Sketch>, trim_lines: Bool) {
+  expect_like_model(document_of(sketches), trim_lines)
+}
+
+test "it agrees with the model on any text" (pieces: List<Piece<Int>>, trim_lines: Bool) {
+  expect_like_model(pieces, trim_lines)
+}
+
+test "it agrees with the model on every three short pieces" {
+  var choices: List<Piece<Int>> = [:object(0), :block_edge]
+  for mode in Mode.all {
+    for text in ["", " ", "\n", "a", " a", "a ", " \n "] { choices.push(run(text, 0, mode)) }
+  }
+
+  trim_lines = each(false, true)
+  for first in choices {
+    for second in choices {
+      for third in choices { expect_like_model([first, second, third], trim_lines) }
+    }
+  }
+}
+
+test "splitting a run anywhere leaves the text the same" (
+  sketches: List<Sketch>,
+  trim_lines: Bool,
+) {
+  pieces = document_of(sketches)
+  text = clean(pieces, trim_lines).text()
+  for index, piece in pieces {
+    :run(styled) = piece else continue
+    for at in 0..=styled.text.size {
+      if not styled.text.is_boundary(at) { continue }
+      var split = copy pieces
+      split[index] = run(styled.text[..at], styled.tag, styled.mode)
+      split.insert(index + 1, run(styled.text[at..], styled.tag, styled.mode))
+      expect clean(split, trim_lines).text() == text
+    }
+  }
+}
+
+test "cleaning twice changes nothing more" (sketches: List<Sketch>, trim_lines: Bool) {
+  once = clean(document_of(sketches), trim_lines)
+  expect clean(once.pieces, trim_lines).pieces == once.pieces
+}
