@@ -1,6 +1,7 @@
 // Cleans the text of one run, given what lies on either side of it.
 import ./offsets { OffsetMap }
 import ./roles { Mode, Role, role_of }
+import ./rule { collapsed, final_role, solid_role, survives_at, survivors, text_cells }
 
 // `before` is the role of whatever comes just before the run, and `after` is that of the first
 // thing after it that isn't a space.
@@ -9,9 +10,28 @@ pub data Surroundings { before: Role, after: Role }
 pub data CleanedText { text: Text, map: OffsetMap }
 
 pub fn clean(text: Str, mode: Mode, trim_lines: Bool, around: Surroundings) -> CleanedText {
+  spec cells = text_cells(text.bytes, mode, trim_lines)
+
+  claim result.text.bytes == collapsed(cells, around.before, around.after)
+  claim result.map.original_size == text.size and result.map.cleaned_size == result.text.size
+  claim result.map.origins == survivors(cells, around.before, around.after)
+  claim every at, origin in result.map.origins {
+    result.text.bytes[at] == if cells[origin].role == :space { ' ' } else { text.bytes[origin] }
+  }
+
   var kept = List<u8>(), map = OffsetMap.new(text.size), previous = around.before
   kept.reserve(text.size)
   for at, byte in text.bytes {
+    invariant previous == final_role(cells[..at], around.before)
+    invariant kept == collapsed(cells[..at], around.before, solid_role(cells[at..], around.after))
+    invariant map.original_size == text.size and map.cleaned_size == kept.size
+    invariant map.origins
+      == range_list(0, at).filter(each => survives_at(cells, each, around.before, around.after))
+    invariant every origin in map.origins { origin < at }
+    invariant every k, origin in map.origins {
+      kept[k] == if cells[origin].role == :space { ' ' } else { text.bytes[origin] }
+    }
+
     role = role_of(byte, mode, trim_lines)
 
     // Only the first space of a gap looks ahead, so a long gap takes linear time.
@@ -33,6 +53,8 @@ pub fn clean(text: Str, mode: Mode, trim_lines: Bool, around: Surroundings) -> C
 
 // The role of the first byte that isn't a space, or `after` if there's none.
 pub fn role_past_spaces(bytes: [u8], mode: Mode, trim_lines: Bool, after: Role) -> Role {
+  claim result == solid_role(text_cells(bytes, mode, trim_lines), after)
+
   for byte in bytes {
     role = role_of(byte, mode, trim_lines)
     if role != :space { return role }
