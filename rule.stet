@@ -1,6 +1,8 @@
 // The rule for collapsing, as the claims state it. It sees a document as one row of cells, with no
 // runs in it. None of this is compiled.
+import ./offsets { OffsetMap }
 import ./roles { Mode, Role, role_of }
+import ./whitespace { Piece }
 
 // A byte of text, or an object or a block edge, which has no byte.
 pub data Cell { role: Role, byte: u8? }
@@ -52,4 +54,67 @@ pub spec fn survivors(cells: [Cell], before: Role, after: Role) -> [Int] {
 pub spec fn survives_at(cells: [Cell], at: Int, before: Role, after: Role) -> Bool {
   0 <= at < cells.size
     and survives(cells[at], final_role(cells[..at], before), solid_role(cells[at + 1..], after))
+}
+
+// The bytes of a run. Other pieces have none.
+pub spec fn bytes_of<Tag>(piece: Piece<Tag>) -> [u8] {
+  if piece is :run(styled) { styled.text.bytes } else { [] }
+}
+
+pub spec fn joined<Tag>(pieces: [Piece<Tag>]) -> [u8] { pieces.flat_map(piece => bytes_of(piece)) }
+
+pub spec fn piece_cells<Tag>(piece: Piece<Tag>, trim_lines: Bool) -> [Cell] {
+  match piece {
+    :run(styled) => text_cells(styled.text.bytes, styled.mode, trim_lines)
+    :object(_) => [Cell { role: :content, byte: none }]
+    :block_edge => [Cell { role: :edge, byte: none }]
+  }
+}
+
+pub spec fn document_cells<Tag>(pieces: [Piece<Tag>], trim_lines: Bool) -> [Cell] {
+  pieces.flat_map(piece => piece_cells(piece, trim_lines))
+}
+
+// Whether two pieces are the same in everything but their text.
+pub spec fn are_alike<Tag>(a: Piece<Tag>, b: Piece<Tag>) -> Bool {
+  if a is :run(first) and b is :run(second) {
+    identical(first.tag, second.tag) and first.mode == second.mode
+  } else {
+    identical(a, b)
+  }
+}
+
+// Whether `cleaned` and `map` are what the rule makes of `piece`, in those surroundings.
+pub spec fn follows_rule<Tag>(
+  piece: Piece<Tag>,
+  trim_lines: Bool,
+  before: Role,
+  after: Role,
+  cleaned: Piece<Tag>,
+  map: OffsetMap,
+) -> Bool {
+  cells = piece_cells(piece, trim_lines)
+  are_alike(piece, cleaned)
+    and bytes_of(cleaned) == collapsed(cells, before, after)
+    and map.original_size == bytes_of(piece).size
+    and map.cleaned_size == bytes_of(cleaned).size
+    and (piece is not :run(_) or map.origins == survivors(cells, before, after))
+    and every at, origin in map.origins {
+      bytes_of(cleaned)[at]
+        == if cells[origin].role == :space { ' ' } else { bytes_of(piece)[origin] }
+    }
+}
+
+// The role of the last thing in these pieces. A document starts with an edge.
+pub spec fn role_ending<Tag>(pieces: [Piece<Tag>], trim_lines: Bool) -> Role {
+  final_role(document_cells(pieces, trim_lines), :edge)
+}
+
+// The role of the first thing in these pieces that isn't a space. A document ends with an edge.
+pub spec fn role_starting<Tag>(pieces: [Piece<Tag>], trim_lines: Bool) -> Role {
+  solid_role(document_cells(pieces, trim_lines), :edge)
+}
+
+pub proof fn solid_role_joins(a: [Cell], b: [Cell], after: Role) {
+  claim solid_role(a + b, after) == solid_role(a, solid_role(b, after))
 }

@@ -5,6 +5,7 @@ pub module
 
 import ./offsets { OffsetMap }
 import ./roles { Role, role_of }
+import ./rule
 import ./runs { CleanedText, Surroundings }
 
 // How a run treats its own whitespace.
@@ -44,9 +45,36 @@ pub data Position { piece: Int, offset: Int }
 // With `trim_lines`, no collapsible space survives beside a kept line break either, as in a
 // browser.
 pub fn clean<Tag>(take pieces: List<Piece<Tag>>, trim_lines: Bool = false) -> Cleaned<Tag> {
+  spec original = old pieces
+
+  claim result.pieces.size == original.size
+  claim every index, piece in original {
+    rule.follows_rule(
+      piece,
+      trim_lines,
+      rule.role_ending(original[..index], trim_lines),
+      rule.role_starting(original[index + 1..], trim_lines),
+      result.pieces[index],
+      result.maps[index],
+    )
+  }
+
   roles_after = roles_after_each(pieces, trim_lines)
   var maps = List<OffsetMap>(), ends = List<Size>(), before = Role.edge
   for index, edit piece in pieces {
+    invariant before == rule.role_ending(original[..index], trim_lines)
+    invariant maps.size == index and ends.size == index
+    invariant every done in 0..index {
+      rule.follows_rule(
+        original[done],
+        trim_lines,
+        rule.role_ending(original[..done], trim_lines),
+        roles_after[done],
+        pieces[done],
+        maps[done],
+      )
+    }
+
     around = Surroundings { before, after: roles_after[index] }
     before = last_role(piece, trim_lines, before)
     map = clean_piece(edit piece, trim_lines, around)
@@ -59,6 +87,8 @@ pub fn clean<Tag>(take pieces: List<Piece<Tag>>, trim_lines: Bool = false) -> Cl
 
 // The text of all the runs, joined. Objects and block edges add nothing to it.
 pub fn Cleaned.text(self) -> Text {
+  claim result.bytes == rule.joined(@pieces)
+
   var joined = ""
   for piece in @pieces {
     if piece is :run(styled) { joined.add(styled.text) }
@@ -94,6 +124,8 @@ pub fn Cleaned.to_cleaned(self, position: Position) -> Position? {
 }
 
 fn clean_piece<Tag>(edit piece: Piece<Tag>, trim_lines: Bool, around: Surroundings) -> OffsetMap {
+  claim rule.follows_rule(old piece, trim_lines, around.before, around.after, piece, result)
+
   :run(styled) = edit piece else return OffsetMap.new(0)
   CleanedText { text, map } = runs.clean(styled.text, styled.mode, trim_lines, around)
   styled.text = text
@@ -103,8 +135,21 @@ fn clean_piece<Tag>(edit piece: Piece<Tag>, trim_lines: Bool, around: Surroundin
 // For each piece, the role of the first thing after it that isn't a space. Working backward keeps
 // this linear, however many blank runs are in a row.
 fn roles_after_each<Tag>(pieces: [Piece<Tag>], trim_lines: Bool) -> List<Role> {
+  claim result.size == pieces.size
+  claim every index, role in result { role == rule.role_starting(pieces[index + 1..], trim_lines) }
+
   var found = List.filled(pieces.size, Role.edge), after = Role.edge
   for index, piece in reverse pieces {
+    invariant after == rule.role_starting(pieces[index..], trim_lines)
+    invariant every done in index..pieces.size {
+      found[done] == rule.role_starting(pieces[done + 1..], trim_lines)
+    }
+
+    proof rule.solid_role_joins(
+      rule.piece_cells(piece, trim_lines),
+      rule.document_cells(pieces[index + 1..], trim_lines),
+      :edge,
+    )
     found[index] = after
     after = match piece {
       :run(styled) => runs.role_past_spaces(styled.text.bytes, styled.mode, trim_lines, after)
@@ -118,6 +163,8 @@ fn roles_after_each<Tag>(pieces: [Piece<Tag>], trim_lines: Bool) -> List<Role> {
 
 // The role of the piece's last character. An empty run has none, and passes `before` on.
 fn last_role<Tag>(piece: Piece<Tag>, trim_lines: Bool, before: Role) -> Role {
+  claim result == rule.final_role(rule.piece_cells(piece, trim_lines), before)
+
   match piece {
     :run(styled) => if styled.text.bytes.last() is some(byte) {
       role_of(byte, styled.mode, trim_lines)
