@@ -5,7 +5,7 @@ import ./rule {
   Cell, bytes_of, collapsed, document_cells, final_role, piece_cells, role_ending, role_starting,
   solid_role, text_cells,
 }
-import ./whitespace { Piece, clean }
+import ./whitespace { Piece, clean, run }
 
 // These two don't use the package's table of roles, so that a slip in it can't hide.
 spec fn is_line_break(byte: u8) -> Bool { byte == 10 or byte == 13 }
@@ -43,6 +43,73 @@ pub fn cleaned_piece(pieces: List<Piece<Int>>, trim_lines: Bool, index: Size) ->
   proof keeps_preformatted(bytes, trim_lines, before, after)
   proof keeps_line_breaks(bytes, trim_lines, before, after)
   clean(pieces, trim_lines).pieces[index]
+}
+
+// The text depends only on the row of characters, objects and edges, and is what the rule leaves.
+pub fn cleaned_text(pieces: List<Piece<Int>>, trim_lines: Bool) -> Text {
+  claim result.bytes == collapsed(document_cells(pieces, trim_lines), :edge, :edge)
+
+  cleaned = clean(pieces, trim_lines)
+  proof joins_up(pieces, cleaned.pieces, trim_lines, pieces.size)
+  cleaned.text()
+}
+
+// Splitting a run in two never changes the resulting text.
+pub fn splitting_changes_nothing(
+  earlier: List<Piece<Int>>,
+  head: Text,
+  tail: Text,
+  tag: Int,
+  mode: Mode,
+  later: List<Piece<Int>>,
+  trim_lines: Bool,
+) -> Bool {
+  claim result
+
+  whole = earlier + [run(head + tail, tag, mode)] + later
+  split = earlier + [run(head, tag, mode), run(tail, tag, mode)] + later
+  prove document_cells(whole, trim_lines) == document_cells(split, trim_lines)
+  cleaned_text(whole, trim_lines) == cleaned_text(split, trim_lines)
+}
+
+// Pieces that each follow the rule in their own surroundings also follow it when they're joined.
+proof fn joins_up(pieces: [Piece<Int>], cleaned: [Piece<Int>], trim_lines: Bool, count: Int) {
+  require cleaned.size == pieces.size, 0 <= count <= pieces.size
+  require every index, piece in pieces {
+    bytes_of(cleaned[index]) == collapsed(
+      piece_cells(piece, trim_lines),
+      role_ending(pieces[..index], trim_lines),
+      role_starting(pieces[index + 1..], trim_lines),
+    )
+  }
+
+  claim rule.joined(cleaned[..count]) == collapsed(
+    document_cells(pieces[..count], trim_lines),
+    :edge,
+    role_starting(pieces[count..], trim_lines),
+  )
+
+  if count > 0 {
+    last = piece_cells(pieces[count - 1], trim_lines)
+    joins_up(pieces, cleaned, trim_lines, count - 1)
+    rule.solid_role_joins(last, document_cells(pieces[count..], trim_lines), :edge)
+    collapsed_joins(
+      document_cells(pieces[..count - 1], trim_lines),
+      last,
+      :edge,
+      role_starting(pieces[count..], trim_lines),
+    )
+  }
+}
+
+proof fn collapsed_joins(a: [Cell], b: [Cell], before: Role, after: Role) {
+  claim collapsed(a + b, before, after)
+    == collapsed(a, before, solid_role(b, after)) + collapsed(b, final_role(a, before), after)
+
+  if b.last() is some(last) {
+    rule.solid_role_joins(b[..b.size - 1], [last], after)
+    collapsed_joins(a, b[..b.size - 1], before, solid_role([last], after))
+  }
 }
 
 proof fn keeps_visible(bytes: [u8], mode: Mode, trim_lines: Bool, before: Role, after: Role) {
