@@ -5,7 +5,7 @@ import ./rule {
   Cell, bytes_of, collapsed, document_cells, final_role, piece_cells, role_ending, role_starting,
   solid_role, text_cells,
 }
-import ./whitespace { Piece, clean, run }
+import ./whitespace { Piece, Position, clean, run }
 
 // These two don't use the package's table of roles, so that a slip in it can't hide.
 spec fn is_line_break(byte: u8) -> Bool { byte == 10 or byte == 13 }
@@ -70,6 +70,35 @@ pub fn splitting_changes_nothing(
   split = earlier + [run(head, tag, mode), run(tail, tag, mode)] + later
   prove document_cells(whole, trim_lines) == document_cells(split, trim_lines)
   cleaned_text(whole, trim_lines) == cleaned_text(split, trim_lines)
+}
+
+// Each cleaned byte maps to the byte that survived to become it, and that maps back again.
+pub fn map_is_true(
+  pieces: List<Piece<Int>>,
+  trim_lines: Bool,
+  position: Position,
+) -> ProofOnly<Bool> {
+  claim result
+
+  cleaned = clean(pieces, trim_lines)
+  :run(styled) = cleaned.pieces.get(position.piece) else return proof_only(true)
+  byte = styled.text.bytes.get(position.offset) else return proof_only(true)
+  origin = cleaned.to_original(position) else return proof_only(false)
+  back = cleaned.to_cleaned(origin)
+
+  spec piece = pieces[position.piece]
+  spec survivors = rule.survivors(
+    piece_cells(piece, trim_lines),
+    role_ending(pieces[..position.piece], trim_lines),
+    role_starting(pieces[position.piece + 1..], trim_lines),
+  )
+  spec source = bytes_of(piece)[origin.offset]
+  proof_only(
+    origin.piece == position.piece
+      and origin.offset == survivors[position.offset]
+      and (byte == source or (byte == ' ' and not is_visible(source)))
+      and back == position
+  )
 }
 
 // Pieces that each follow the rule in their own surroundings also follow it when they're joined.
