@@ -1,6 +1,6 @@
 // The rules of NOTES.md, as laws about the public calls. This file is only here for its proofs.
 // The package never looks at a tag, so Int stands for any type of tag.
-import ./roles { Mode, Role }
+import ./roles { Mode, Role, role_of }
 import ./rule {
   Cell, bytes_of, collapsed, document_cells, final_role, piece_cells, role_ending, role_starting,
   solid_role, text_cells,
@@ -12,6 +12,43 @@ spec fn is_line_break(byte: u8) -> Bool { byte == 10 or byte == 13 }
 
 spec fn is_visible(byte: u8) -> Bool {
   not is_line_break(byte) and byte != 9 and byte != 12 and byte != 32
+}
+
+// Which characters are collapsible spaces, and which count as edges.
+pub proof fn roles_are_right(byte: u8, mode: Mode, trim_lines: Bool) {
+  spec is_kept_break = is_line_break(byte) and mode != :collapsible
+  spec role = role_of(byte, mode, trim_lines)
+
+  claim (role == :space) == (not is_visible(byte) and mode != :preformatted and not is_kept_break)
+  claim (role == :edge) == (is_kept_break and trim_lines)
+}
+
+// The rule in the words of SPEC.md: of the adjacent spaces in start..end, the first survives unless
+// they touch an edge, and no other does.
+pub proof fn only_the_first_space_survives(cells: [Cell], start: Int, end: Int, at: Int) {
+  require 0 <= start <= at < end <= cells.size
+  require every each in start..end { cells[each].role == :space }
+  require start == 0 or cells[start - 1].role != :space
+  require end == cells.size or cells[end].role != :space
+
+  spec touches_edge =
+    start == 0 or end == cells.size or cells[start - 1].role == :edge or cells[end].role == :edge
+
+  claim rule.survives_at(cells, at, :edge, :edge) == (at == start and not touches_edge)
+
+  skips_spaces(cells[at + 1..end], solid_role(cells[end..], :edge))
+  rule.solid_role_joins(cells[at + 1..end], cells[end..], :edge)
+}
+
+// `clean` claims that rule of each piece in its surroundings, which is the same as claiming it of
+// the whole document.
+pub proof fn joins_are_invisible(earlier: [Cell], own: [Cell], later: [Cell], at: Int) {
+  require 0 <= at < own.size
+
+  claim rule.survives_at(own, at, final_role(earlier, :edge), solid_role(later, :edge))
+    == rule.survives_at(earlier + own + later, earlier.size + at, :edge, :edge)
+
+  rule.solid_role_joins(own[at + 1..], later, :edge)
 }
 
 // What cleaning never harms, stated for any one piece of any document.
@@ -139,6 +176,12 @@ proof fn collapsed_joins(a: [Cell], b: [Cell], before: Role, after: Role) {
     rule.solid_role_joins(b[..b.size - 1], [last], after)
     collapsed_joins(a, b[..b.size - 1], before, solid_role([last], after))
   }
+}
+
+proof fn skips_spaces(cells: [Cell], after: Role) {
+  require every cell in cells { cell.role == :space }
+
+  claim solid_role(cells, after) == after
 }
 
 proof fn keeps_visible(bytes: [u8], mode: Mode, trim_lines: Bool, before: Role, after: Role) {
