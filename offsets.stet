@@ -86,5 +86,7 @@ pub fn OffsetMap.to_cleaned(self, original: Size) -> Size {
 
 // The last of the first `count` anchors. Before any of them, the two texts start together.
 fn OffsetMap.last_of_first(self, count: Size) -> Anchor {
+  require count <= @anchors.size
+
   if count == 0 { Anchor { cleaned: 0, original: 0 } } else { @anchors[count - 1] }
 }

@@ -3,6 +3,8 @@
 
 pub module
 
+must only panic explicitly
+
 import ./offsets { OffsetMap }
 import ./roles { Role, role_of }
 import ./rule
@@ -60,7 +62,7 @@ pub fn clean<Tag>(take pieces: List<Piece<Tag>>, trim_lines: Bool = false) -> Cl
   }
 
   roles_after = roles_after_each(pieces, trim_lines)
-  var maps = List<OffsetMap>(), ends = List<Size>(), before = Role.edge
+  var maps = List<OffsetMap>(), ends = List<Size>(), end: Size = 0, before = Role.edge
   for index, edit piece in pieces {
     invariant before == rule.role_ending(original[..index], trim_lines)
     invariant maps.size == index and ends.size == index
@@ -78,7 +80,8 @@ pub fn clean<Tag>(take pieces: List<Piece<Tag>>, trim_lines: Bool = false) -> Cl
     around = Surroundings { before, after: roles_after[index] }
     before = last_role(piece, trim_lines, before)
     map = clean_piece(edit piece, trim_lines, around)
-    ends.push((ends.last() else 0) + map.cleaned_size)
+    end = Size.of(end + map.cleaned_size) else panic("all the text is in memory, so its size fits")
+    ends.push(end)
     maps.push(map)
   }
 
