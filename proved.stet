@@ -35,9 +35,6 @@ pub proof fn only_the_first_space_survives(cells: [Cell], start: Int, end: Int, 
     start == 0 or end == cells.size or cells[start - 1].role == :edge or cells[end].role == :edge
 
   claim rule.survives_at(cells, at, :edge, :edge) == (at == start and not touches_edge)
-
-  skips_spaces(cells[at + 1..end], solid_role(cells[end..], :edge))
-  rule.solid_role_joins(cells[at + 1..end], cells[end..], :edge)
 }
 
 // `clean` claims that rule of each piece in its surroundings, which is the same as claiming it of
@@ -176,12 +173,6 @@ proof fn collapsed_joins(a: [Cell], b: [Cell], before: Role, after: Role) {
     rule.solid_role_joins(b[..b.size - 1], [last], after)
     collapsed_joins(a, b[..b.size - 1], before, solid_role([last], after))
   }
-}
-
-proof fn skips_spaces(cells: [Cell], after: Role) {
-  require every cell in cells { cell.role == :space }
-
-  claim solid_role(cells, after) == after
 }
 
 proof fn keeps_visible(bytes: [u8], mode: Mode, trim_lines: Bool, before: Role, after: Role) {

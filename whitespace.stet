@@ -144,9 +144,6 @@ fn roles_after_each<Tag>(pieces: [Piece<Tag>], trim_lines: Bool) -> List<Role> {
   var found = List.filled(pieces.size, Role.edge), after = Role.edge
   for index, piece in reverse pieces {
     invariant after == rule.role_starting(pieces[index..], trim_lines)
-    invariant every done in index..pieces.size {
-      found[done] == rule.role_starting(pieces[done + 1..], trim_lines)
-    }
 
     proof rule.solid_role_joins(
       rule.piece_cells(piece, trim_lines),
