@@ -18,3 +18,4 @@
 - Whitespace in a preformatted run isn't collapsible, so a collapsible space beside it survives.
 - Line endings aren't converted: a line-preserving run keeps each CR and each LF as it is. So if only removed spaces stood between a CR and an LF, the two end up side by side.
 - A line break in a collapsible run counts as a space in every script, even between two Chinese characters.
+- An offset inside a character isn't refused. The map takes it to the same byte of that character.
