@@ -125,3 +125,10 @@ test "a byte of the joined text maps to the piece that it came from" {
   expect result.origin_of(each(-1, 4, Int.min_value(), Int.max_value())) is none
   expect clean(List<Piece<Int>>()).origin_of(0) is none
 }
+
+test "a search hit that spans runs is traced from its first byte to just past its last" {
+  result = clean(parse("the  sea |\n  café  |  opens"))
+  start = result.text().find_bytes("sea café") else panic("it's in the text")
+  expect result.origin_of(start) == at(0, 5)
+  expect result.origin_of(start + "sea café".size - 1) == at(1, "\n  café".size - 1)
+}

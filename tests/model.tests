@@ -1,6 +1,6 @@
 // Compares the package with a slow model, which is written from the words of SPEC.md and NOTES.md.
 // The model sees a document as one row of characters, and shares no code with the package.
-import whitespace { Mode, Piece, Position, clean, run }
+import whitespace { Cleaned, Mode, Piece, Position, clean, run }
 
 type Kind = collapsible_space | line_break | visible | block_edge
 
@@ -69,6 +69,37 @@ fn expect_like_model(pieces: [Piece<Int>], trim_lines: Bool) {
   expect result.pieces == expected
   expect result.text() == text
   expect result.origin_of(text.size) is none
+  expect_maps_like_model(pieces, kept, result)
+}
+
+// Tries every position: in removed whitespace, inside a character, at the end of a run, and just
+// outside each piece and the document.
+fn expect_maps_like_model(pieces: [Piece<Int>], kept: [Cell], result: Cleaned<Int>) {
+  origins = kept.flat_map(cell => List.filled_by(cell.text.size, byte => Position {
+    piece: cell.origin.piece,
+    offset: cell.origin.offset + byte,
+  }))
+
+  for offset in -1..=origins.size { expect result.origin_of(offset) == origins.get(offset) }
+
+  for piece in -1..=pieces.size {
+    own = origins.filter(origin => origin.piece == piece).map(origin => origin.offset)
+    end = if own.last() is some(last) { last + 1 } else { 0 }
+    size = text_of(pieces, piece).size
+    for offset in -1..=size + 1 {
+      here = Position { piece, offset }
+      is_inside = 0 <= piece < pieces.size and 0 <= offset <= size
+      now = Position { piece, offset: own.count(origin => origin < offset) }
+      expect result.to_cleaned(here) == if is_inside { now } else { none }
+
+      was = Position { piece, offset: own.get(offset) else end }
+      expect result.to_original(here) == if is_inside and offset <= own.size { was } else { none }
+    }
+  }
+}
+
+fn text_of(pieces: [Piece<Int>], index: Int) -> Str {
+  if pieces.get(index) is :run(styled) { styled.text } else { "" }
 }
 
 // Random text has little whitespace, so documents are made from these.
@@ -129,6 +160,29 @@ test "splitting a run anywhere leaves the text the same" (
       split[index] = run(styled.text[..at], styled.tag, styled.mode)
       split.insert(index + 1, run(styled.text[at..], styled.tag, styled.mode))
       expect clean(split, trim_lines).text() == text
+    }
+  }
+}
+
+// A caller slices its text at these offsets, and a slice inside a character panics.
+test "a position between characters maps to one between characters" (
+  sketches: List<Sketch>,
+  trim_lines: Bool,
+) {
+  pieces = document_of(sketches)
+  result = clean(pieces, trim_lines)
+  for piece in 0..pieces.size {
+    original = text_of(pieces, piece)
+    cleaned = text_of(result.pieces, piece)
+    for offset in 0..=original.size {
+      here = Position { piece, offset }
+      if original.is_boundary(offset) {
+        expect result.to_cleaned(here) is some(now) and cleaned.is_boundary(now.offset)
+      }
+
+      if cleaned.is_boundary(offset) {
+        expect result.to_original(here) is some(was) and original.is_boundary(was.offset)
+      }
     }
   }
 }
