@@ -1,18 +1,45 @@
 // Cleans large documents, in the shapes that would take hours if any step were quadratic.
-import whitespace { Piece, Position, run }
+import whitespace { Cleaned, Piece, Position, run }
 
-fn check(name: Str, take pieces: List<Piece<Int>>, expected: Str, last_origin: Position) {
+// A document and its lookups take under a second. With a linear search, they'd take minutes.
+const time_limit = 30s
+
+fn check(
+  name: Str,
+  take pieces: List<Piece<Int>>,
+  expected: Str,
+  last_origin: Position,
+  trim_lines: Bool = false,
+) {
   started = Clock.monotonic()
-  cleaned = whitespace.clean(pieces)
+  cleaned = whitespace.clean(pieces, trim_lines)
   Console.print("{name}: {(Clock.monotonic() - started).ms()} ms")
   if cleaned.text() != expected { panic("the text is wrong") }
   if cleaned.origin_of(expected.size - 1) != last_origin { panic("the map is wrong") }
-  for offset in 0..expected.size by 97 {
-    if cleaned.origin_of(offset) is none { panic("the map has a hole") }
+  for offset in 0..expected.size {
+    if offset % 7 == 0 or offset % 97 == 0 {
+      check_lookups(cleaned, offset, expected.bytes[offset])
+      if Clock.monotonic() - started > time_limit { panic("it's too slow") }
+    }
   }
 }
 
+// Follows a byte of the joined text to the original, on to its cleaned run, and back again.
+fn check_lookups(cleaned: Cleaned<Int>, offset: Int, byte: u8) {
+  origin = cleaned.origin_of(offset) else panic("the map has a hole")
+  here = cleaned.to_cleaned(origin) else panic("an origin isn't in the document")
+  :run(styled) = cleaned.pieces[here.piece] else panic("a byte isn't in a run")
+  if styled.text.bytes.get(here.offset) != byte { panic("to_cleaned leads to another byte") }
+  if cleaned.to_original(here) != origin { panic("to_original doesn't lead back") }
+}
+
 fn main() {
+  check_long_runs()
+  check_kept_lines()
+  check_many_runs()
+}
+
+fn check_long_runs() {
   lines = 400_000
   line = "\n    The quick brown fox jumps over the lazy dog."
   prose = line.repeat(lines)
@@ -33,10 +60,43 @@ fn main() {
     piece: 0,
     offset: code.size - 1,
   })
+}
 
+fn check_kept_lines() {
+  lines = 1_000_000
+  verse = "  \n  a line of verse".repeat(lines)
+  poem = [run(verse, 0, :line_preserving)]
+  last = Position { piece: 0, offset: verse.size - 1 }
+  check("20 MB of lines", poem, " \n a line of verse".repeat(lines)[1..], last)
+  check("20 MB of lines, trimmed", poem, "\na line of verse".repeat(lines), last, trim_lines: true)
+
+  // The first space has to look past all the others to learn that a line break follows.
+  gap = " ".repeat(10_000_000)
+  spaced = [run("a{gap}\n{gap}b", 0, :line_preserving)]
+  letter = Position { piece: 0, offset: 2 * gap.size + 2 }
+  check("20 MB of spaces around a line break", spaced, "a \n b", letter)
+  check("20 MB of spaces around a line break, trimmed", spaced, "a\nb", letter, trim_lines: true)
+
+  blank_lines = List.filled_by(lines, tag => run(" \n ", tag, :line_preserving))
+  last_break = Position { piece: lines - 1, offset: 1 }
+  check("a million blank lines", blank_lines, "\n ".repeat(lines).trim_suffix(" "), last_break)
+  check(
+    "a million blank lines, trimmed",
+    blank_lines,
+    "\n".repeat(lines),
+    last_break,
+    trim_lines: true,
+  )
+}
+
+fn check_many_runs() {
   count = 1_000_000
   blanks = List.filled_by(count + 1, tag => run(if tag % count == 0 { "a" } else { " " }, tag))
   check("a million blank runs", blanks, "a a", Position { piece: count, offset: 0 })
+
+  // Each end of the gap has to look past all the empty runs.
+  empties = List.filled_by(count + 1, tag => run(if tag % count == 0 { " a " } else { "" }, tag))
+  check("a million empty runs", empties, "a a", Position { piece: count, offset: 1 })
 
   words = List.filled_by(count, tag => run(" word ", tag))
   check("a million words", words, " word".repeat(count)[1..], Position {
