@@ -12,7 +12,7 @@ pub type OffsetMap {
   kept_end: Size,
   // The original offset of each cleaned byte, which is what the anchors stand for.
   pub readonly origins: ProofOnly<List<Size>>,
-}
+} where cleaned_size <= kept_end
   claim @origins.size == @cleaned_size and @cleaned_size <= @kept_end <= @original_size
   claim @kept_end == if @cleaned_size == 0 { 0 } else { @origins[@cleaned_size - 1] + 1 }
   claim every i in 0..@origins.size { i <= @origins[i] < @kept_end }
@@ -54,8 +54,8 @@ pub fn OffsetMap.keep(edit self, original: Size) {
   claim @origins == old @origins + [original] and @original_size == old @original_size
 
   if original > @kept_end { @anchors.push(Anchor { cleaned: @cleaned_size, original }) }
-  @cleaned_size += 1
   @kept_end = original + 1
+  @cleaned_size += 1
   @origins = proof_only(@origins + [original])
 }
 
