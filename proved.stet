@@ -2,17 +2,10 @@
 // The package never looks at a tag, so Int stands for any type of tag.
 import ./roles { Mode, Role, role_of }
 import ./rule {
-  Cell, bytes_of, collapsed, document_cells, final_role, piece_cells, role_ending, role_starting,
-  solid_role, text_cells,
+  Cell, bytes_of, collapsed, document_cells, final_role, is_line_break, is_visible, piece_cells,
+  role_ending, role_starting, solid_role, text_cells,
 }
 import ./whitespace { Piece, Position, clean, run }
-
-// These two don't use the package's table of roles, so that a slip in it can't hide.
-spec fn is_line_break(byte: u8) -> Bool { byte == 10 or byte == 13 }
-
-spec fn is_visible(byte: u8) -> Bool {
-  not is_line_break(byte) and byte != 9 and byte != 12 and byte != 32
-}
 
 // Which characters are collapsible spaces, and which count as edges.
 pub proof fn roles_are_right(byte: u8, mode: Mode, trim_lines: Bool) {

@@ -1,14 +1,31 @@
 // The rule for collapsing, as the claims state it. It sees a document as one row of cells, with no
 // runs in it. None of this is compiled.
 import ./offsets { OffsetMap }
-import ./roles { Mode, Role, role_of }
+import ./roles { Mode, Role }
 import ./whitespace { Piece }
 
 // A byte of text, or an object or a block edge, which has no byte.
 pub data Cell { role: Role, byte: u8? }
 
+pub spec fn is_line_break(byte: u8) -> Bool { byte == 10 or byte == 13 }
+
+pub spec fn is_visible(byte: u8) -> Bool {
+  not is_line_break(byte) and byte != 9 and byte != 12 and byte != 32
+}
+
+// This doesn't use the package's table of roles, so that a slip in the table can't hide.
+pub spec fn byte_role(byte: u8, mode: Mode, trim_lines: Bool) -> Role {
+  if is_line_break(byte) and mode != :collapsible {
+    if trim_lines { :edge } else { :content }
+  } else if is_visible(byte) or mode == :preformatted {
+    :content
+  } else {
+    :space
+  }
+}
+
 pub spec fn text_cells(bytes: [u8], mode: Mode, trim_lines: Bool) -> [Cell] {
-  bytes.map(byte => Cell { role: role_of(byte, mode, trim_lines), byte })
+  bytes.map(byte => Cell { role: byte_role(byte, mode, trim_lines), byte })
 }
 
 // The role of the last cell, or `before` if there are none.
