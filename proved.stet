@@ -43,6 +43,45 @@ pub proof fn joins_are_invisible(earlier: [Cell], own: [Cell], later: [Cell], at
   rule.solid_role_joins(own[at + 1..], later, :edge)
 }
 
+// What's left of one cell of a whole document, in the words of SPEC.md. Of several adjacent
+// collapsible spaces, the first survives unless they touch an edge. All other text is kept.
+spec fn left_of(cells: [Cell], at: Int) -> [u8] {
+  cell = cells.get(at) else return []
+  byte = cell.byte else return []
+  if cell.role != :space { return [byte] }
+
+  is_first = at == 0 or cells[at - 1].role != :space
+  end = at + (cells[at..].find_where(each => each.role != :space) else cells.size - at)
+  touches_edge =
+    at == 0 or end == cells.size or cells[at - 1].role == :edge or cells[end].role == :edge
+  if is_first and not touches_edge { [' '] } else { [] }
+}
+
+spec fn left_between(cells: [Cell], start: Int, end: Int) -> [u8] {
+  range_list(start, end).flat_map(at => left_of(cells, at))
+}
+
+// The index of a piece's first cell in the whole document.
+spec fn start_of(pieces: [Piece<Int>], trim_lines: Bool, index: Int) -> Int {
+  require 0 <= index <= pieces.size
+
+  document_cells(pieces[..index], trim_lines).size
+}
+
+// Each run that `clean` returns has just what SPEC.md leaves of its own bytes. So a space that
+// survives stays in the run that had it.
+pub fn first_spaces_survive(pieces: List<Piece<Int>>, trim_lines: Bool, index: Size) -> Piece<Int> {
+  require index < pieces.size
+
+  spec cells = document_cells(pieces, trim_lines)
+  spec start = start_of(pieces, trim_lines, index)
+
+  claim bytes_of(result) == left_between(cells, start, start + bytes_of(pieces[index]).size)
+
+  proof piece_in_document(pieces, trim_lines, index, bytes_of(pieces[index]).size)
+  clean(pieces, trim_lines).pieces[index]
+}
+
 // What cleaning never harms, stated for any one piece of any document.
 pub fn cleaned_piece(pieces: List<Piece<Int>>, trim_lines: Bool, index: Size) -> Piece<Int> {
   require index < pieces.size
