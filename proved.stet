@@ -140,6 +140,45 @@ pub fn splitting_changes_nothing(
   cleaned_text(whole, trim_lines) == cleaned_text(split, trim_lines)
 }
 
+// Nor does it move a space to another piece, or past an object or a block edge. The two halves
+// share out the text of the whole run, and every other piece comes out the same.
+pub fn splitting_moves_nothing(
+  earlier: List<Piece<Int>>,
+  head: Text,
+  tail: Text,
+  tag: Int,
+  mode: Mode,
+  later: List<Piece<Int>>,
+  trim_lines: Bool,
+) -> (List<Piece<Int>>, List<Piece<Int>>) {
+  spec whole = result.0
+  spec split = result.1
+  spec at = earlier.size
+
+  claim split.size == whole.size + 1 and at < whole.size
+  claim every index in 0..at { split[index] == whole[index] }
+  claim bytes_of(split[at]) + bytes_of(split[at + 1]) == bytes_of(whole[at])
+  claim rule.are_alike(split[at], whole[at]) and rule.are_alike(split[at + 1], whole[at])
+  claim every index in at + 1..whole.size { split[index + 1] == whole[index] }
+
+  one = [run(head + tail, tag, mode)]
+  two = [run(head, tag, mode), run(tail, tag, mode)]
+  proof halves_share_text(earlier, one, two, later, trim_lines)
+  prove every index in 0..at {
+    are_surrounded_alike(earlier + one + later, index, earlier + two + later, index, trim_lines)
+  } by {
+    earlier_is_unmoved(earlier, one, two, later, trim_lines, index)
+  }
+
+  prove every index in at + 1..at + 1 + later.size {
+    are_surrounded_alike(earlier + one + later, index, earlier + two + later, index + 1, trim_lines)
+  } by {
+    later_is_unmoved(earlier, one, two, later, trim_lines, index - at - 1)
+  }
+
+  (clean(earlier + one + later, trim_lines).pieces, clean(earlier + two + later, trim_lines).pieces)
+}
+
 // Each cleaned byte maps to the byte that survived to become it, and that maps back again.
 pub fn map_is_true(
   pieces: List<Piece<Int>>,

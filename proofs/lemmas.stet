@@ -110,3 +110,109 @@ proof fn piece_in_document(pieces: [Piece<Int>], trim_lines: Bool, index: Int, c
   prove document_cells(pieces, trim_lines) == earlier + own + later
   left_between_follows_rule(earlier, own, later, count)
 }
+
+// Whether `a[i]` and `b[j]` are the same piece, with the same roles on either side.
+spec fn are_surrounded_alike(
+  a: [Piece<Int>],
+  i: Int,
+  b: [Piece<Int>],
+  j: Int,
+  trim_lines: Bool,
+) -> Bool {
+  0 <= i < a.size
+    and 0 <= j < b.size
+    and a[i] == b[j]
+    and role_ending(a[..i], trim_lines) == role_ending(b[..j], trim_lines)
+    and role_starting(a[i + 1..], trim_lines) == role_starting(b[j + 1..], trim_lines)
+}
+
+proof fn cells_join(a: [Piece<Int>], b: [Piece<Int>], c: [Piece<Int>], trim_lines: Bool) {
+  claim document_cells(a + b + c, trim_lines)
+    == document_cells(a, trim_lines) + document_cells(b, trim_lines) + document_cells(c, trim_lines)
+}
+
+// Pieces can be swapped for others with the same cells, and those around them won't notice.
+proof fn earlier_is_unmoved(
+  earlier: [Piece<Int>],
+  one: [Piece<Int>],
+  two: [Piece<Int>],
+  later: [Piece<Int>],
+  trim_lines: Bool,
+  index: Int,
+) {
+  require document_cells(one, trim_lines) == document_cells(two, trim_lines)
+  require 0 <= index < earlier.size
+
+  claim are_surrounded_alike(earlier + one + later, index, earlier + two + later, index, trim_lines)
+
+  prove (earlier + one + later)[..index] == earlier[..index]
+  prove (earlier + two + later)[..index] == earlier[..index]
+  prove (earlier + one + later)[index + 1..] == earlier[index + 1..] + one + later
+  prove (earlier + two + later)[index + 1..] == earlier[index + 1..] + two + later
+
+  cells_join(earlier[index + 1..], one, later, trim_lines)
+  cells_join(earlier[index + 1..], two, later, trim_lines)
+}
+
+proof fn later_is_unmoved(
+  earlier: [Piece<Int>],
+  one: [Piece<Int>],
+  two: [Piece<Int>],
+  later: [Piece<Int>],
+  trim_lines: Bool,
+  index: Int,
+) {
+  require document_cells(one, trim_lines) == document_cells(two, trim_lines)
+  require 0 <= index < later.size
+
+  spec i = earlier.size + one.size + index
+  spec j = earlier.size + two.size + index
+
+  claim are_surrounded_alike(earlier + one + later, i, earlier + two + later, j, trim_lines)
+
+  prove (earlier + one + later)[..i] == earlier + one + later[..index]
+  prove (earlier + two + later)[..j] == earlier + two + later[..index]
+  prove (earlier + one + later)[i + 1..] == later[index + 1..]
+  prove (earlier + two + later)[j + 1..] == later[index + 1..]
+  cells_join(earlier, one, later[..index], trim_lines)
+  cells_join(earlier, two, later[..index], trim_lines)
+}
+
+// The text that `clean` claims for one piece of a document.
+spec fn collapsed_at(pieces: [Piece<Int>], index: Int, trim_lines: Bool) -> [u8] {
+  piece = pieces.get(index) else return []
+  collapsed(
+    piece_cells(piece, trim_lines),
+    role_ending(pieces[..index], trim_lines),
+    role_starting(pieces[index + 1..], trim_lines),
+  )
+}
+
+proof fn halves_share_text(
+  earlier: [Piece<Int>],
+  one: [Piece<Int>],
+  two: [Piece<Int>],
+  later: [Piece<Int>],
+  trim_lines: Bool,
+) {
+  require one.size == 1, two.size == 2
+  require piece_cells(one[0], trim_lines)
+    == piece_cells(two[0], trim_lines) + piece_cells(two[1], trim_lines)
+
+  spec at = earlier.size
+  spec whole = earlier + one + later
+  spec split = earlier + two + later
+
+  claim collapsed_at(whole, at, trim_lines)
+    == collapsed_at(split, at, trim_lines) + collapsed_at(split, at + 1, trim_lines)
+  claim document_cells(one, trim_lines) == document_cells(two, trim_lines)
+
+  head = piece_cells(two[0], trim_lines)
+  tail = piece_cells(two[1], trim_lines)
+  prove whole[..at] == earlier and split[..at] == earlier
+  prove whole[at + 1..] == later and split[at + 2..] == later
+  prove document_cells(split[..at + 1], trim_lines) == document_cells(earlier, trim_lines) + head
+  prove document_cells(split[at + 1..], trim_lines) == tail + document_cells(later, trim_lines)
+  rule.solid_role_joins(tail, document_cells(later, trim_lines), :edge)
+  collapsed_joins(head, tail, role_ending(earlier, trim_lines), role_starting(later, trim_lines))
+}
