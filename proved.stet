@@ -207,3 +207,60 @@ pub fn map_is_true(
       and back == position
   )
 }
+
+// Whether a position is in one of these pieces, or at its end.
+spec fn has_position(pieces: [Piece<Int>], position: Position) -> Bool {
+  0 <= position.piece < pieces.size
+    and 0 <= position.offset <= bytes_of(pieces[position.piece]).size
+}
+
+// An original position moves to just after what's left of the text before it in its run. That
+// covers removed whitespace, and the end of the run.
+pub fn position_now(pieces: List<Piece<Int>>, trim_lines: Bool, position: Position) -> Position? {
+  spec cells = document_cells(pieces, trim_lines)
+
+  claim (result is not none) == has_position(pieces, position)
+  claim if result is some(now) {
+    start = start_of(pieces, trim_lines, position.piece)
+    now.piece == position.piece
+      and now.offset == left_between(cells, start, start + position.offset).size
+  }
+
+  cleaned = clean(pieces, trim_lines)
+  now = try cleaned.to_cleaned(position)
+  proof counts_survivors(pieces, trim_lines, position, now.offset)
+  now
+}
+
+// A cleaned byte came from the byte that's left as it. The end of a run goes to just past the last
+// byte that's left, or to 0 if none is.
+pub fn position_before(
+  pieces: List<Piece<Int>>,
+  trim_lines: Bool,
+  position: Position,
+) -> (List<Piece<Int>>, Position?) {
+  spec cells = document_cells(pieces, trim_lines)
+  spec cleaned = result.0
+
+  claim (result.1 is not none) == has_position(cleaned, position)
+  claim if result.1 is some(was) {
+    start = start_of(pieces, trim_lines, position.piece)
+    bytes = bytes_of(cleaned[position.piece])
+    was.piece == position.piece
+      and has_position(pieces, was)
+      and left_between(cells, start, start + was.offset).size == position.offset
+      and if position.offset < bytes.size {
+        was.offset < bytes_of(pieces[was.piece]).size
+          and left_of(cells, start + was.offset) == [bytes[position.offset]]
+      } else {
+        was.offset == 0 or left_of(cells, start + was.offset - 1).size == 1
+      }
+  }
+
+  document = clean(pieces, trim_lines)
+  was = document.to_original(position) else return (document.pieces, none)
+  proof counts_survivors(pieces, trim_lines, was, position.offset)
+  proof left_in_piece(pieces, trim_lines, was.piece, was.offset)
+  proof left_in_piece(pieces, trim_lines, was.piece, was.offset - 1)
+  (document.pieces, was)
+}

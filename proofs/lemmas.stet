@@ -216,3 +216,123 @@ proof fn halves_share_text(
   rule.solid_role_joins(tail, document_cells(later, trim_lines), :edge)
   collapsed_joins(head, tail, role_ending(earlier, trim_lines), role_starting(later, trim_lines))
 }
+
+// The offsets that `clean` claims for one piece's map. A piece with no text has none.
+spec fn survivors_in(pieces: [Piece<Int>], trim_lines: Bool, index: Int) -> [Int] {
+  :run(styled) = pieces.get(index) else return []
+  rule.survivors(
+    text_cells(styled.text.bytes, styled.mode, trim_lines),
+    role_ending(pieces[..index], trim_lines),
+    role_starting(pieces[index + 1..], trim_lines),
+  )
+}
+
+// A byte of a run leaves something just when it's one of the run's survivors.
+proof fn left_in_piece(pieces: [Piece<Int>], trim_lines: Bool, index: Int, offset: Int) {
+  require 0 <= index < pieces.size
+
+  spec own = piece_cells(pieces[index], trim_lines)
+  spec left =
+    left_of(document_cells(pieces, trim_lines), start_of(pieces, trim_lines, index) + offset)
+
+  claim if 0 <= offset < bytes_of(pieces[index]).size {
+    left
+      == if survivors_in(pieces, trim_lines, index).has(offset) {
+        rule.written(own[offset])
+      } else {
+        []
+      }
+  }
+
+  if 0 <= offset < bytes_of(pieces[index]).size {
+    earlier = document_cells(pieces[..index], trim_lines)
+    later = document_cells(pieces[index + 1..], trim_lines)
+    prove document_cells(pieces, trim_lines) == earlier + own + later
+    left_of_follows_rule(earlier + own + later, earlier.size + offset)
+    joins_are_invisible(earlier, own, later, offset)
+    survivors_survive(own, final_role(earlier, :edge), solid_role(later, :edge), offset)
+    prove survivors_in(pieces, trim_lines, index)
+      == rule.survivors(own, final_role(earlier, :edge), solid_role(later, :edge))
+    prove (earlier + own + later)[earlier.size + offset] == own[offset]
+  }
+}
+
+proof fn survivors_survive(cells: [Cell], before: Role, after: Role, at: Int) {
+  claim rule.survivors(cells, before, after).has(at) == rule.survives_at(cells, at, before, after)
+}
+
+// If just `count` of a run's survivors lie before a position, that's how much is left before it.
+proof fn counts_survivors(pieces: [Piece<Int>], trim_lines: Bool, position: Position, count: Int) {
+  spec survivors = survivors_in(pieces, trim_lines, position.piece)
+
+  require has_position(pieces, position), 0 <= count <= survivors.size
+  require every at, origin in survivors { (at < count) == (origin < position.offset) }
+
+  spec start = start_of(pieces, trim_lines, position.piece)
+
+  claim left_between(document_cells(pieces, trim_lines), start, start + position.offset).size
+    == count
+
+  piece_in_document(pieces, trim_lines, position.piece, position.offset)
+  counts_first(survivors, position.offset, count)
+  if pieces[position.piece] is :run(styled) {
+    survivors_before(
+      styled.text.bytes,
+      styled.mode,
+      trim_lines,
+      role_ending(pieces[..position.piece], trim_lines),
+      role_starting(pieces[position.piece + 1..], trim_lines),
+      position.offset,
+    )
+  }
+}
+
+proof fn counts_first(offsets: [Int], limit: Int, count: Int) {
+  require 0 <= count <= offsets.size
+  require every at, offset in offsets { (at < count) == (offset < limit) }
+
+  claim offsets.count(offset => offset < limit) == count
+}
+
+proof fn survivors_before(
+  bytes: [u8],
+  mode: Mode,
+  trim_lines: Bool,
+  before: Role,
+  after: Role,
+  limit: Int,
+) {
+  require 0 <= limit <= bytes.size
+
+  spec cells = text_cells(bytes, mode, trim_lines)
+
+  claim collapsed(cells[..limit], before, solid_role(cells[limit..], after)).size
+    == rule.survivors(cells, before, after).count(offset => offset < limit)
+
+  collapsed_size(bytes, mode, trim_lines, before, after, limit)
+  prove range_list(0, cells.size) == range_list(0, limit) + range_list(limit, cells.size)
+  first = range_list(0, limit).filter(at => rule.survives_at(cells, at, before, after))
+  rest = range_list(limit, cells.size).filter(at => rule.survives_at(cells, at, before, after))
+  prove rule.survivors(cells, before, after) == first + rest
+  counts_first(first + rest, limit, first.size)
+}
+
+proof fn collapsed_size(
+  bytes: [u8],
+  mode: Mode,
+  trim_lines: Bool,
+  before: Role,
+  after: Role,
+  limit: Int,
+) {
+  require 0 <= limit <= bytes.size
+
+  spec cells = text_cells(bytes, mode, trim_lines)
+
+  claim collapsed(cells[..limit], before, solid_role(cells[limit..], after)).size
+    == range_list(0, limit).filter(at => rule.survives_at(cells, at, before, after)).size
+
+  if limit > 0 {
+    collapsed_size(bytes, mode, trim_lines, before, after, limit - 1)
+  }
+}
