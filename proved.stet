@@ -264,3 +264,28 @@ pub fn position_before(
   proof left_in_piece(pieces, trim_lines, was.piece, was.offset - 1)
   (document.pieces, was)
 }
+
+// A byte of the joined text leads to a byte of an original run. That's left as this very byte, and
+// what's left of the document before it is all the text before it.
+pub fn origin_of_hit(pieces: List<Piece<Int>>, trim_lines: Bool, offset: Int) -> (Text, Position?) {
+  spec cells = document_cells(pieces, trim_lines)
+  spec text = result.0.bytes
+
+  claim (result.1 is not none) == (0 <= offset < text.size)
+  claim if result.1 is some(origin) {
+    has_position(pieces, origin) and origin.offset < bytes_of(pieces[origin.piece]).size
+  }
+
+  claim if result.1 is some(origin) {
+    at = start_of(pieces, trim_lines, origin.piece) + origin.offset
+    left_between(cells, 0, at) == text[..offset] and left_of(cells, at) == [text[offset]]
+  }
+
+  cleaned = clean(pieces, trim_lines)
+  origin = cleaned.origin_of(offset) else return (cleaned.text(), none)
+  spec count = offset - rule.joined(cleaned.pieces[..origin.piece]).size
+  proof counts_survivors(pieces, trim_lines, origin, count)
+  proof left_in_piece(pieces, trim_lines, origin.piece, origin.offset)
+  proof text_before(pieces, cleaned.pieces, trim_lines, origin, count)
+  (cleaned.text(), origin)
+}

@@ -135,3 +135,11 @@ pub spec fn role_starting<Tag>(pieces: [Piece<Tag>], trim_lines: Bool) -> Role {
 pub proof fn solid_role_joins(a: [Cell], b: [Cell], after: Role) {
   claim solid_role(a + b, after) == solid_role(a, solid_role(b, after))
 }
+
+// The joined text is what comes before a piece, the piece's own text and what comes after it.
+pub proof fn joined_splits<Tag>(pieces: [Piece<Tag>], index: Int) {
+  claim if 0 <= index < pieces.size {
+    joined(pieces[..index + 1]) == joined(pieces[..index]) + bytes_of(pieces[index])
+      and joined(pieces) == joined(pieces[..index + 1]) + joined(pieces[index + 1..])
+  }
+}

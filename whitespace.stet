@@ -35,6 +35,8 @@ pub type Cleaned<Tag> {
   // Where each piece ends in the joined text.
   ends: List<Size>,
 } where maps.size == pieces.size and ends.size == pieces.size
+  claim every index, map in @maps { map.cleaned_size == rule.bytes_of(@pieces[index]).size }
+  claim every index, end in @ends { end == rule.joined(@pieces[..index + 1]).size }
 
 // A place in a document: the index of a piece, and an offset in bytes into its text. The offset may
 // be the end of the text. In an object or a block edge, it's always 0.
@@ -66,6 +68,8 @@ pub fn clean<Tag>(take pieces: List<Piece<Tag>>, trim_lines: Bool = false) -> Cl
   for index, edit piece in pieces {
     invariant before == rule.role_ending(original[..index], trim_lines)
     invariant maps.size == index and ends.size == index
+    invariant end == rule.joined(pieces[..index]).size
+    invariant every done in 0..index { ends[done] == rule.joined(pieces[..done + 1]).size }
     invariant every done in 0..index {
       rule.follows_rule(
         original[done],
@@ -103,9 +107,22 @@ pub fn Cleaned.text(self) -> Text {
 // Where a byte of `text()` came from, as for showing a search hit in the original document. It's
 // none if the text has no such byte.
 pub fn Cleaned.origin_of(self, text_offset: Int) -> Position? {
+  claim (result is not none) == (0 <= text_offset < rule.joined(@pieces).size)
+
+  // It's the origin of that same byte, in the cleaned run that holds it.
+  claim if result is some(origin) { 0 <= origin.piece < @pieces.size }
+  claim if result is some(origin) {
+    offset = text_offset - rule.joined(@pieces[..origin.piece]).size
+    0 <= offset < rule.bytes_of(@pieces[origin.piece]).size
+      and origin == @to_original(Position { piece: origin.piece, offset })
+  }
+
   if text_offset < 0 { return none }
   piece = @ends.partition_point(end => end <= text_offset)
   start = if piece == 0 { 0 } else { @ends[piece - 1] }
+
+  // Without this, the prover takes seconds to see that no piece ends past the end of the text.
+  proof rule.joined_splits(@pieces, piece)
   @to_original(Position { piece, offset: text_offset - start })
 }
 

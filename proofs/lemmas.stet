@@ -336,3 +336,55 @@ proof fn collapsed_size(
     collapsed_size(bytes, mode, trim_lines, before, after, limit - 1)
   }
 }
+
+proof fn left_between_joins(cells: [Cell], start: Int, middle: Int, end: Int) {
+  require start <= middle <= end
+
+  claim left_between(cells, start, end)
+    == left_between(cells, start, middle) + left_between(cells, middle, end)
+
+  prove range_list(start, end) == range_list(start, middle) + range_list(middle, end)
+}
+
+// If `count` bytes are left before a position in its own run, they follow the earlier runs' bytes
+// in the joined text.
+proof fn text_before(
+  pieces: [Piece<Int>],
+  cleaned: [Piece<Int>],
+  trim_lines: Bool,
+  position: Position,
+  count: Int,
+) {
+  require cleaned.size == pieces.size, has_position(pieces, position)
+  require every index, _ in pieces {
+    bytes_of(cleaned[index]) == collapsed_at(pieces, index, trim_lines)
+  }
+
+  spec cells = document_cells(pieces, trim_lines)
+  spec start = start_of(pieces, trim_lines, position.piece)
+
+  require left_between(cells, start, start + position.offset).size == count
+  require count < bytes_of(cleaned[position.piece]).size
+
+  spec offset = rule.joined(cleaned[..position.piece]).size + count
+
+  claim offset < rule.joined(cleaned).size
+  claim left_between(cells, 0, start + position.offset) == rule.joined(cleaned)[..offset]
+  claim rule.joined(cleaned)[offset] == bytes_of(cleaned[position.piece])[count]
+
+  index = position.piece
+  own = bytes_of(cleaned[index])
+  earlier = document_cells(pieces[..index], trim_lines)
+  rest = document_cells(pieces[index..], trim_lines)
+  joins_up(pieces, cleaned, trim_lines, index)
+  prove cells == earlier + rest
+  left_between_follows_rule([], earlier, rest, earlier.size)
+  prove left_between(cells, 0, start) == rule.joined(cleaned[..index])
+  piece_in_document(pieces, trim_lines, index, bytes_of(pieces[index]).size)
+  prove left_between(cells, start, start + bytes_of(pieces[index]).size) == own
+  left_between_joins(cells, start, start + position.offset, start + bytes_of(pieces[index]).size)
+  prove left_between(cells, start, start + position.offset) == own[..count]
+  left_between_joins(cells, 0, start, start + position.offset)
+  prove rule.joined(cleaned)
+    == rule.joined(cleaned[..index]) + own + rule.joined(cleaned[index + 1..])
+}
