@@ -143,3 +143,58 @@ pub proof fn joined_splits<Tag>(pieces: [Piece<Tag>], index: Int) {
       and joined(pieces) == joined(pieces[..index + 1]) + joined(pieces[index + 1..])
   }
 }
+
+pub proof fn collapsed_joins(a: [Cell], b: [Cell], before: Role, after: Role) {
+  claim collapsed(a + b, before, after)
+    == collapsed(a, before, solid_role(b, after)) + collapsed(b, final_role(a, before), after)
+
+  if b.last() is some(last) {
+    solid_role_joins(b[..b.size - 1], [last], after)
+    collapsed_joins(a, b[..b.size - 1], before, solid_role([last], after))
+  }
+}
+
+// Only whole ASCII characters are removed or replaced, so the text is still UTF-8.
+pub proof fn stays_utf8(bytes: [u8], mode: Mode, trim_lines: Bool, before: Role, after: Role) {
+  require is_utf8(bytes)
+
+  claim is_utf8(collapsed(text_cells(bytes, mode, trim_lines), before, after))
+
+  decreases bytes.size
+
+  if bytes.find_where(byte => not is_visible(byte)) is some(at) {
+    head = text_cells(bytes[..at], mode, trim_lines)
+    blank = text_cells([bytes[at]], mode, trim_lines)
+    tail = text_cells(bytes[at + 1..], mode, trim_lines)
+    prove text_cells(bytes, mode, trim_lines) == head + blank + tail
+    utf8_chars_around(bytes, at, _ => false)
+    collapsed_joins(head + blank, tail, before, after)
+    collapsed_joins(head, blank, before, solid_role(tail, after))
+    visible_text_is_kept(
+      bytes[..at],
+      mode,
+      trim_lines,
+      before,
+      solid_role(blank, solid_role(tail, after)),
+    )
+    middle = collapsed(blank, final_role(head, before), solid_role(tail, after))
+    utf8_ascii(middle)
+    stays_utf8(bytes[at + 1..], mode, trim_lines, final_role(head + blank, before), after)
+    utf8_join(bytes[..at], middle)
+    utf8_join(bytes[..at] + middle, collapsed(tail, final_role(head + blank, before), after))
+  } else {
+    visible_text_is_kept(bytes, mode, trim_lines, before, after)
+  }
+}
+
+proof fn visible_text_is_kept(
+  bytes: [u8],
+  mode: Mode,
+  trim_lines: Bool,
+  before: Role,
+  after: Role,
+) {
+  require every byte in bytes { is_visible(byte) }
+
+  claim collapsed(text_cells(bytes, mode, trim_lines), before, after) == bytes
+}

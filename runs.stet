@@ -12,6 +12,7 @@ pub data CleanedText { text: Text, map: OffsetMap }
 pub fn clean(text: Str, mode: Mode, trim_lines: Bool, around: Surroundings) -> CleanedText {
   spec cells = text_cells(text.bytes, mode, trim_lines)
 
+  claim never panics
   claim result.text.bytes == collapsed(cells, around.before, around.after)
   claim result.map.original_size == text.size and result.map.cleaned_size == result.text.size
   claim result.map.origins == survivors(cells, around.before, around.after)
@@ -47,6 +48,7 @@ pub fn clean(text: Str, mode: Mode, trim_lines: Bool, around: Surroundings) -> C
     previous = role
   }
 
+  proof rule.stays_utf8(text.bytes, mode, trim_lines, around.before, around.after)
   cleaned = kept.into_text() else panic("only ASCII was changed, so the text is still UTF-8")
   CleanedText { text: cleaned, map }
 }

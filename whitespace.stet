@@ -51,6 +51,7 @@ pub data Position { piece: Int, offset: Int }
 pub fn clean<Tag>(take pieces: List<Piece<Tag>>, trim_lines: Bool = false) -> Cleaned<Tag> {
   spec original = old pieces
 
+  claim never panics except [text_is_too_large]
   claim result.pieces.size == original.size
   claim every index, piece in original {
     rule.follows_rule(
@@ -84,7 +85,7 @@ pub fn clean<Tag>(take pieces: List<Piece<Tag>>, trim_lines: Bool = false) -> Cl
     around = Surroundings { before, after: roles_after[index] }
     before = last_role(piece, trim_lines, before)
     map = clean_piece(edit piece, trim_lines, around)
-    end = Size.of(end + map.cleaned_size) else panic("all the text is in memory, so its size fits")
+    end = Size.of(end + map.cleaned_size) else text_is_too_large()
     ends.push(end)
     maps.push(map)
   }
@@ -142,6 +143,9 @@ pub fn Cleaned.to_cleaned(self, position: Position) -> Position? {
   if not 0 <= position.offset <= map.original_size { return none }
   Position { ..position, offset: map.to_cleaned(position.offset) }
 }
+
+// This takes more than 2^56 bytes of cleaned text, which no machine can hold.
+fn text_is_too_large() -> never { panic("all the text is in memory, so its size fits") }
 
 fn clean_piece<Tag>(edit piece: Piece<Tag>, trim_lines: Bool, around: Surroundings) -> OffsetMap {
   claim rule.follows_rule(old piece, trim_lines, around.before, around.after, piece, result)

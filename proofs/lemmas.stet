@@ -22,22 +22,12 @@ proof fn joins_up(pieces: [Piece<Int>], cleaned: [Piece<Int>], trim_lines: Bool,
     last = piece_cells(pieces[count - 1], trim_lines)
     joins_up(pieces, cleaned, trim_lines, count - 1)
     rule.solid_role_joins(last, document_cells(pieces[count..], trim_lines), :edge)
-    collapsed_joins(
+    rule.collapsed_joins(
       document_cells(pieces[..count - 1], trim_lines),
       last,
       :edge,
       role_starting(pieces[count..], trim_lines),
     )
-  }
-}
-
-proof fn collapsed_joins(a: [Cell], b: [Cell], before: Role, after: Role) {
-  claim collapsed(a + b, before, after)
-    == collapsed(a, before, solid_role(b, after)) + collapsed(b, final_role(a, before), after)
-
-  if b.last() is some(last) {
-    rule.solid_role_joins(b[..b.size - 1], [last], after)
-    collapsed_joins(a, b[..b.size - 1], before, solid_role([last], after))
   }
 }
 
@@ -214,7 +204,12 @@ proof fn halves_share_text(
   prove document_cells(split[..at + 1], trim_lines) == document_cells(earlier, trim_lines) + head
   prove document_cells(split[at + 1..], trim_lines) == tail + document_cells(later, trim_lines)
   rule.solid_role_joins(tail, document_cells(later, trim_lines), :edge)
-  collapsed_joins(head, tail, role_ending(earlier, trim_lines), role_starting(later, trim_lines))
+  rule.collapsed_joins(
+    head,
+    tail,
+    role_ending(earlier, trim_lines),
+    role_starting(later, trim_lines),
+  )
 }
 
 // The offsets that `clean` claims for one piece's map. A piece with no text has none.
