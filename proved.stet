@@ -289,3 +289,74 @@ pub fn origin_of_hit(pieces: List<Piece<Int>>, trim_lines: Bool, offset: Int) ->
   proof text_before(pieces, cleaned.pieces, trim_lines, origin, count)
   (cleaned.text(), origin)
 }
+
+// What would harm a caller who moves a selection, and then slices the cleaned run by it: ends that
+// have swapped, left the text or landed inside a character.
+pub fn moved_selection(
+  pieces: List<Piece<Int>>,
+  trim_lines: Bool,
+  piece: Size,
+  start: Size,
+  end: Size,
+) -> (Piece<Int>, Position?, Position?) {
+  require piece < pieces.size, start <= end
+
+  spec original = bytes_of(pieces[piece])
+  spec cleaned = bytes_of(result.0)
+
+  claim if original.is_boundary(start) and original.is_boundary(end) {
+    result.1 is some(first)
+      and result.2 is some(last)
+      and first.offset <= last.offset
+      and cleaned.is_boundary(first.offset)
+      and cleaned.is_boundary(last.offset)
+  }
+
+  document = clean(pieces, trim_lines)
+  first = document.to_cleaned(Position { piece, offset: start })
+  last = document.to_cleaned(Position { piece, offset: end })
+  if first is some(now) {
+    proof boundary_is_kept(pieces, trim_lines, Position { piece, offset: start }, now.offset)
+  }
+
+  if last is some(now) {
+    proof boundary_is_kept(pieces, trim_lines, Position { piece, offset: end }, now.offset)
+  }
+
+  (document.pieces[piece], first, last)
+}
+
+// The same for one who traces a selection back, and then slices the original run by it.
+pub fn traced_selection(
+  pieces: List<Piece<Int>>,
+  trim_lines: Bool,
+  piece: Size,
+  start: Size,
+  end: Size,
+) -> (Piece<Int>, Position?, Position?) {
+  require piece < pieces.size, start <= end
+
+  spec original = bytes_of(pieces[piece])
+  spec cleaned = bytes_of(result.0)
+
+  claim if cleaned.is_boundary(start) and cleaned.is_boundary(end) {
+    result.1 is some(first)
+      and result.2 is some(last)
+      and first.offset <= last.offset
+      and original.is_boundary(first.offset)
+      and original.is_boundary(last.offset)
+  }
+
+  document = clean(pieces, trim_lines)
+  first = document.to_original(Position { piece, offset: start })
+  last = document.to_original(Position { piece, offset: end })
+  if first is some(was) {
+    proof left_in_piece(pieces, trim_lines, piece, was.offset)
+  }
+
+  if last is some(was) {
+    proof left_in_piece(pieces, trim_lines, piece, was.offset)
+  }
+
+  (document.pieces[piece], first, last)
+}

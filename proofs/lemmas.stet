@@ -383,3 +383,34 @@ proof fn text_before(
   prove rule.joined(cleaned)
     == rule.joined(cleaned[..index]) + own + rule.joined(cleaned[index + 1..])
 }
+
+// What's left of a run after a boundary is UTF-8 by itself, so it starts with a whole character.
+proof fn boundary_is_kept(pieces: [Piece<Int>], trim_lines: Bool, position: Position, count: Int) {
+  spec survivors = survivors_in(pieces, trim_lines, position.piece)
+
+  require has_position(pieces, position), 0 <= count <= survivors.size
+  require every at, origin in survivors { (at < count) == (origin < position.offset) }
+
+  claim if bytes_of(pieces[position.piece]).is_boundary(position.offset) {
+    collapsed_at(pieces, position.piece, trim_lines).is_boundary(count)
+  }
+
+  if pieces[position.piece] is :run(styled) and styled.text.bytes.is_boundary(position.offset) {
+    bytes = styled.text.bytes
+    cells = text_cells(bytes, styled.mode, trim_lines)
+    before = role_ending(pieces[..position.piece], trim_lines)
+    after = role_starting(pieces[position.piece + 1..], trim_lines)
+    counts_survivors(pieces, trim_lines, position, count)
+    piece_in_document(pieces, trim_lines, position.piece, position.offset)
+    rule.collapsed_joins(cells[..position.offset], cells[position.offset..], before, after)
+    utf8_chars_cut(bytes, position.offset)
+    prove cells[position.offset..] == text_cells(bytes[position.offset..], styled.mode, trim_lines)
+    rule.stays_utf8(
+      bytes[position.offset..],
+      styled.mode,
+      trim_lines,
+      final_role(cells[..position.offset], before),
+      after,
+    )
+  }
+}
