@@ -162,12 +162,12 @@ pub proof fn stays_utf8(bytes: [u8], mode: Mode, trim_lines: Bool, before: Role,
 
   decreases bytes.size
 
+  // The text up to the first whitespace is kept as it is, and the rest follows by induction.
   if bytes.find_where(byte => not is_visible(byte)) is some(at) {
     head = text_cells(bytes[..at], mode, trim_lines)
     blank = text_cells([bytes[at]], mode, trim_lines)
     tail = text_cells(bytes[at + 1..], mode, trim_lines)
     prove text_cells(bytes, mode, trim_lines) == head + blank + tail
-    utf8_chars_around(bytes, at, _ => false)
     collapsed_joins(head + blank, tail, before, after)
     collapsed_joins(head, blank, before, solid_role(tail, after))
     visible_text_is_kept(
@@ -178,12 +178,8 @@ pub proof fn stays_utf8(bytes: [u8], mode: Mode, trim_lines: Bool, before: Role,
       solid_role(blank, solid_role(tail, after)),
     )
     middle = collapsed(blank, final_role(head, before), solid_role(tail, after))
-    utf8_ascii(middle)
     stays_utf8(bytes[at + 1..], mode, trim_lines, final_role(head + blank, before), after)
     utf8_join(bytes[..at], middle)
-    utf8_join(bytes[..at] + middle, collapsed(tail, final_role(head + blank, before), after))
-  } else {
-    visible_text_is_kept(bytes, mode, trim_lines, before, after)
   }
 }
 

@@ -68,18 +68,19 @@ pub fn clean<Tag>(take pieces: List<Piece<Tag>>, trim_lines: Bool = false) -> Cl
   var maps = List<OffsetMap>(), ends = List<Size>(), end: Size = 0, before = Role.edge
   for index, edit piece in pieces {
     invariant before == rule.role_ending(original[..index], trim_lines)
-    invariant maps.size == index and ends.size == index
     invariant end == rule.joined(pieces[..index]).size
-    invariant every done in 0..index { ends[done] == rule.joined(pieces[..done + 1]).size }
+
+    // The pieces that are done each follow the rule, and have their end recorded.
     invariant every done in 0..index {
-      rule.follows_rule(
-        original[done],
-        trim_lines,
-        rule.role_ending(original[..done], trim_lines),
-        roles_after[done],
-        pieces[done],
-        maps[done],
-      )
+      ends[done] == rule.joined(pieces[..done + 1]).size
+        and rule.follows_rule(
+          original[done],
+          trim_lines,
+          rule.role_ending(original[..done], trim_lines),
+          roles_after[done],
+          pieces[done],
+          maps[done],
+        )
     }
 
     around = Surroundings { before, after: roles_after[index] }

@@ -47,23 +47,12 @@ proof fn keeps_line_breaks(bytes: [u8], trim_lines: Bool, before: Role, after: R
     == bytes.filter(byte => is_line_break(byte))
 }
 
-proof fn solid_role_is_found(cells: [Cell], after: Role) {
-  claim solid_role(cells, after)
-    == if cells.find_where(each => each.role != :space) is some(at) {
-      cells[at].role
-    } else {
-      after
-    }
-}
-
 // SPEC.md's words and the rule that `clean` claims agree on each cell.
 proof fn left_of_follows_rule(cells: [Cell], at: Int) {
   require 0 <= at < cells.size
 
   claim left_of(cells, at)
     == if rule.survives_at(cells, at, :edge, :edge) { rule.written(cells[at]) } else { [] }
-
-  solid_role_is_found(cells[at..], :edge)
 }
 
 // The same for the first `count` cells of some part of a document.
@@ -116,11 +105,6 @@ spec fn are_surrounded_alike(
     and role_starting(a[i + 1..], trim_lines) == role_starting(b[j + 1..], trim_lines)
 }
 
-proof fn cells_join(a: [Piece<Int>], b: [Piece<Int>], c: [Piece<Int>], trim_lines: Bool) {
-  claim document_cells(a + b + c, trim_lines)
-    == document_cells(a, trim_lines) + document_cells(b, trim_lines) + document_cells(c, trim_lines)
-}
-
 // Pieces can be swapped for others with the same cells, and those around them won't notice.
 proof fn earlier_is_unmoved(
   earlier: [Piece<Int>],
@@ -135,13 +119,8 @@ proof fn earlier_is_unmoved(
 
   claim are_surrounded_alike(earlier + one + later, index, earlier + two + later, index, trim_lines)
 
-  prove (earlier + one + later)[..index] == earlier[..index]
-  prove (earlier + two + later)[..index] == earlier[..index]
   prove (earlier + one + later)[index + 1..] == earlier[index + 1..] + one + later
   prove (earlier + two + later)[index + 1..] == earlier[index + 1..] + two + later
-
-  cells_join(earlier[index + 1..], one, later, trim_lines)
-  cells_join(earlier[index + 1..], two, later, trim_lines)
 }
 
 proof fn later_is_unmoved(
@@ -162,10 +141,6 @@ proof fn later_is_unmoved(
 
   prove (earlier + one + later)[..i] == earlier + one + later[..index]
   prove (earlier + two + later)[..j] == earlier + two + later[..index]
-  prove (earlier + one + later)[i + 1..] == later[index + 1..]
-  prove (earlier + two + later)[j + 1..] == later[index + 1..]
-  cells_join(earlier, one, later[..index], trim_lines)
-  cells_join(earlier, two, later[..index], trim_lines)
 }
 
 // The text that `clean` claims for one piece of a document.
@@ -199,9 +174,7 @@ proof fn halves_share_text(
 
   head = piece_cells(two[0], trim_lines)
   tail = piece_cells(two[1], trim_lines)
-  prove whole[..at] == earlier and split[..at] == earlier
   prove whole[at + 1..] == later and split[at + 2..] == later
-  prove document_cells(split[..at + 1], trim_lines) == document_cells(earlier, trim_lines) + head
   prove document_cells(split[at + 1..], trim_lines) == tail + document_cells(later, trim_lines)
   rule.solid_role_joins(tail, document_cells(later, trim_lines), :edge)
   rule.collapsed_joins(
@@ -246,9 +219,6 @@ proof fn left_in_piece(pieces: [Piece<Int>], trim_lines: Bool, index: Int, offse
     left_of_follows_rule(earlier + own + later, earlier.size + offset)
     joins_are_invisible(earlier, own, later, offset)
     survivors_survive(own, final_role(earlier, :edge), solid_role(later, :edge), offset)
-    prove survivors_in(pieces, trim_lines, index)
-      == rule.survivors(own, final_role(earlier, :edge), solid_role(later, :edge))
-    prove (earlier + own + later)[earlier.size + offset] == own[offset]
   }
 }
 
@@ -305,10 +275,8 @@ proof fn survivors_before(
     == rule.survivors(cells, before, after).count(offset => offset < limit)
 
   collapsed_size(bytes, mode, trim_lines, before, after, limit)
-  prove range_list(0, cells.size) == range_list(0, limit) + range_list(limit, cells.size)
   first = range_list(0, limit).filter(at => rule.survives_at(cells, at, before, after))
   rest = range_list(limit, cells.size).filter(at => rule.survives_at(cells, at, before, after))
-  prove rule.survivors(cells, before, after) == first + rest
   counts_first(first + rest, limit, first.size)
 }
 
@@ -372,13 +340,9 @@ proof fn text_before(
   earlier = document_cells(pieces[..index], trim_lines)
   rest = document_cells(pieces[index..], trim_lines)
   joins_up(pieces, cleaned, trim_lines, index)
-  prove cells == earlier + rest
   left_between_follows_rule([], earlier, rest, earlier.size)
-  prove left_between(cells, 0, start) == rule.joined(cleaned[..index])
   piece_in_document(pieces, trim_lines, index, bytes_of(pieces[index]).size)
-  prove left_between(cells, start, start + bytes_of(pieces[index]).size) == own
   left_between_joins(cells, start, start + position.offset, start + bytes_of(pieces[index]).size)
-  prove left_between(cells, start, start + position.offset) == own[..count]
   left_between_joins(cells, 0, start, start + position.offset)
   prove rule.joined(cleaned)
     == rule.joined(cleaned[..index]) + own + rule.joined(cleaned[index + 1..])
@@ -403,7 +367,6 @@ proof fn boundary_is_kept(pieces: [Piece<Int>], trim_lines: Bool, position: Posi
     counts_survivors(pieces, trim_lines, position, count)
     piece_in_document(pieces, trim_lines, position.piece, position.offset)
     rule.collapsed_joins(cells[..position.offset], cells[position.offset..], before, after)
-    utf8_chars_cut(bytes, position.offset)
     prove cells[position.offset..] == text_cells(bytes[position.offset..], styled.mode, trim_lines)
     rule.stays_utf8(
       bytes[position.offset..],
