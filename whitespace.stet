@@ -25,6 +25,11 @@ pub type Piece<Tag> = run(Run<Tag>) | object(Tag) | block_edge
 
 // Makes a piece of text.
 pub fn run<Tag>(take text: Text, take tag: Tag, mode: Mode = :collapsible) -> Piece<Tag> {
+  claim result is :run(styled)
+    and styled.text == old text
+    and identical(styled.tag, old tag)
+    and styled.mode == mode
+
   :run(Run { text, tag, mode })
 }
 

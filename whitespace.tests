@@ -74,6 +74,13 @@ test "trimming lines leaves preformatted spaces and collapsed breaks alone" {
   expect cleaned("a |pre: \n | b \n c", trim_lines: true) == "a | \n | b c"
 }
 
+// The claims hold for any arguments, so only a test can notice that a default has changed.
+test "by default, a run is collapsible and lines aren't trimmed" {
+  expect clean([run(" a \n b ", 0)]).text() == "a b"
+  expect clean([Piece.run(Run { text: " a \n b ", tag: 0 })]).text() == "a b"
+  expect clean([run(" a \n b ", 0, :line_preserving)]).text() == "a \n b"
+}
+
 test "an empty document stays empty" { expect clean(List<Piece<Int>>()).pieces.is_empty() }
 
 test "tags and modes come back, even on a run that was emptied" {
