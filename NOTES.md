@@ -8,9 +8,10 @@
 1. Visible characters keep their order and their tags.
 2. A preformatted run never changes.
 3. Of several adjacent collapsible spaces, the first survives unless it touches a block edge, and the others never do.
-4. Splitting a run in two never changes the resulting text.
+4. Splitting a run in two never changes the resulting text, or moves a space to another piece.
 5. A line-preserving run never loses a line break.
-6. The map takes each cleaned character back to the character that it came from.
+6. The map takes each cleaned character back to the character that it came from, whether it's named by its position or by its offset in the joined text.
+7. A selection in a run that's mapped either way keeps its ends in order, inside the text and between characters.
 
 ## Other rules
 - Spaces that reach a block edge all go, however many runs they are spread over.

@@ -56,14 +56,29 @@ A space beside a kept line break survives like any other. To remove it, as a bro
 A `Position` is a piece's index and an offset into its text, in UTF-8 bytes. The last three calls return none for a position that doesn't exist. Cleaning takes linear time, and a lookup is a binary search.
 
 ## What's proved
-These hold for every document, with or without `trim_lines`. The laws are in proved.stet, and are checked with Int as the tag, since the package never looks at one.
-- Every piece keeps its place, its tag and its visible characters, in order.
-- A preformatted run never changes, and a line-preserving run keeps all its line breaks.
-- Of several adjacent collapsible spaces, the first survives unless they touch a block edge (or, with `trim_lines`, a kept line break). The others never do.
-- Splitting a run in two never changes the resulting text.
-- `to_original` takes each cleaned byte to the byte that survived to become it, and `to_cleaned` takes that back again.
-- No index in the package is out of range.
+These hold for every document, with or without `trim_lines`. Each is a law in proved.stet about what the public calls return.
 
-Checked on every call: that the cleaned text is still UTF-8, and that counting its bytes doesn't overflow.
+| What holds | Its law |
+|-|-|
+| Every piece keeps its place, its tag and its visible characters, in order. A preformatted run never changes, and a line-preserving run keeps all its line breaks. | `cleaned_piece` |
+| Of several adjacent collapsible spaces, the first survives, as a plain space in the run that had it, unless they touch a block edge (or, with `trim_lines`, a kept line break). The others never do. | `first_spaces_survive` |
+| Splitting a run in two never changes the resulting text. The two halves share what the whole run would have kept, and every other piece comes out the same, so no space crosses an object or a block edge. | `splitting_changes_nothing`, `splitting_moves_nothing` |
+| `to_original` takes each cleaned byte to the byte that survived to become it, and `to_cleaned` takes that back again. | `map_is_true` |
+| `to_original` takes the end of a run to just past the last byte that it kept, or to 0 if it kept none. It gives none exactly when the cleaned pieces have no such position. | `position_before` |
+| `to_cleaned` takes any position, even one in removed whitespace or at the end of a run, to just after what's left of the run before it. It gives none exactly when the original has no such position. | `position_now` |
+| `origin_of` takes each byte of `text()` to the original byte that survived to become it. It gives none exactly when the text has no such byte. | `origin_of_hit` |
+| If a selection in one run starts and ends between characters, it still does after `to_cleaned` or `to_original`, and its ends stay in order. So you can always slice by it. | `moved_selection`, `traced_selection` |
 
-Only tested: `origin_of`, where the ends of runs and removed whitespace map to, which positions give none, and that cleaning twice changes nothing more. The tests also compare the package with a plain model of the spec, and test/large.stet cleans runs of 20 MB and documents of a million runs.
+It's also proved that no index or sum in the package is out of range, and that `clean` doesn't panic unless the cleaned text is over 2^56 bytes.
+
+**Where the proofs stop.** They're checked with Int as the tag, since the package never looks at one. They say nothing about time, or about running out of memory. They take the meaning of a space, an object and an edge from rule.stet, which shares no code with the cleaning.
+
+**Checked at run time.** `stet add` reports two calls of `panic`, and there are no other checks left to fail. One is for cleaned text that isn't UTF-8, and is proved never to happen. The other is for text over 2^56 bytes, which no machine can hold.
+
+**Only tested.**
+- That cleaning takes linear time, and a lookup is a binary search. test/large.stet cleans runs of 20 MB and documents of a million runs, in every mode and with `trim_lines`, and makes all three lookups throughout them, under a time limit.
+- That a run is collapsible and `trim_lines` is off by default.
+- That cleaning twice changes nothing more.
+- Tags of other types, including one that can't be copied.
+
+The tests also compare the text, and the maps at every position, with a plain model of the spec.
