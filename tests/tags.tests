@@ -1,5 +1,5 @@
 // SPEC.md allows a tag of any type. These tests see only what a caller does.
-import whitespace { Piece, Run, clean, run }
+import whitespace { Piece, Position, Run, clean, run }
 
 unique type Image { id: Int }
 
@@ -33,4 +33,46 @@ fn settle_all(take pieces: List<Piece<Loan>>) -> List<Piece<Int>> {
 test "a tag that must be finished is accepted, and handed back" {
   pieces = clean([run(" a  ", Loan { id: 1 }), :object(Loan { id: 2 })]).pieces
   expect settle_all(pieces) == [run("a ", 1), :object(2)]
+}
+
+// Everything that a caller can learn from cleaning, apart from the pieces.
+data Answers { text: Text, positions: List<Position?> }
+
+// The compiler checks this once for every type of tag. So it only compiles if each public call
+// accepts them all, and none of those calls can copy or drop one.
+fn use_every_call<Tag: Any>(
+  take pieces: List<Piece<Tag>>,
+  trim_lines: Bool,
+  at: Position,
+) -> (List<Piece<Tag>>, Answers) {
+  cleaned = clean(pieces, trim_lines)
+  answers = Answers {
+    text: cleaned.text(),
+    positions: [cleaned.origin_of(at.offset), cleaned.to_original(at), cleaned.to_cleaned(at)],
+  }
+
+  (cleaned.pieces, answers)
+}
+
+fn lend_all(pieces: [Piece<Int>]) -> List<Piece<Loan>> {
+  var lent = List<Piece<Loan>>()
+  for piece in pieces {
+    lent.push(match piece {
+      :run(styled) => run(styled.text, Loan { id: styled.tag }, styled.mode)
+      :object(id) => :object(Loan { id })
+      :block_edge => :block_edge
+    })
+  }
+
+  lent
+}
+
+test "every tag comes back, and its type changes no answer" (
+  pieces: List<Piece<Int>>,
+  trim_lines: Bool,
+  at: Position,
+) {
+  (returned, answers) = use_every_call(lend_all(pieces), trim_lines, at)
+  expect settle_all(returned) == clean(pieces, trim_lines).pieces
+  expect answers == use_every_call(pieces, trim_lines, at).1
 }
