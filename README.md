@@ -48,6 +48,7 @@ A space beside a kept line break survives like any other. To remove it, as a bro
 | Call | What it gives |
 |-|-|
 | `cleaned.pieces` | One piece for each original piece, at the same index. A run may now be empty. |
+| `cleaned.into_pieces()` | The same pieces, moved out for you to keep or change. This uses `cleaned` up, so make your lookups first. It's how you get back tags that can't be copied. |
 | `cleaned.text()` | The text of all the runs, joined. Objects and block edges add nothing, so to keep paragraphs apart, walk through `pieces`. |
 | `cleaned.to_original(position)` | Where a cleaned position was. The end of a run maps to just past the last character that it kept. |
 | `cleaned.to_cleaned(position)` | Where an original position is now. Removed whitespace maps to where it would have been. |
@@ -79,6 +80,6 @@ It's also proved that no index or sum in the package is out of range, and that `
 - That cleaning takes linear time, and a lookup is a binary search. test/large.stet cleans runs of 20 MB and documents of a million runs, in every mode and with `trim_lines`, and makes all three lookups throughout them, under a time limit.
 - That a run is collapsible and `trim_lines` is off by default.
 - That cleaning twice changes nothing more.
-- Tags of other types, including one that can't be copied.
+- That other types of tag give the same answers as Int. The compiler checks that every call accepts any type, and never copies or drops a tag.
 
 The tests also compare the text, and the maps at every position, with a plain model of the spec.

@@ -74,13 +74,15 @@ pub spec fn survives_at(cells: [Cell], at: Int, before: Role, after: Role) -> Bo
 }
 
 // The bytes of a run. Other pieces have none.
-pub spec fn bytes_of<Tag>(piece: Piece<Tag>) -> [u8] {
+pub spec fn bytes_of<Tag: Any>(piece: Piece<Tag>) -> [u8] {
   if piece is :run(styled) { styled.text.bytes } else { [] }
 }
 
-pub spec fn joined<Tag>(pieces: [Piece<Tag>]) -> [u8] { pieces.flat_map(piece => bytes_of(piece)) }
+pub spec fn joined<Tag: Any>(pieces: [Piece<Tag>]) -> [u8] {
+  pieces.flat_map(piece => bytes_of(piece))
+}
 
-pub spec fn piece_cells<Tag>(piece: Piece<Tag>, trim_lines: Bool) -> [Cell] {
+pub spec fn piece_cells<Tag: Any>(piece: Piece<Tag>, trim_lines: Bool) -> [Cell] {
   match piece {
     :run(styled) => text_cells(styled.text.bytes, styled.mode, trim_lines)
     :object(_) => [Cell { role: :content, byte: none }]
@@ -88,12 +90,12 @@ pub spec fn piece_cells<Tag>(piece: Piece<Tag>, trim_lines: Bool) -> [Cell] {
   }
 }
 
-pub spec fn document_cells<Tag>(pieces: [Piece<Tag>], trim_lines: Bool) -> [Cell] {
+pub spec fn document_cells<Tag: Any>(pieces: [Piece<Tag>], trim_lines: Bool) -> [Cell] {
   pieces.flat_map(piece => piece_cells(piece, trim_lines))
 }
 
 // Whether two pieces are the same in everything but their text.
-pub spec fn are_alike<Tag>(a: Piece<Tag>, b: Piece<Tag>) -> Bool {
+pub spec fn are_alike<Tag: Any>(a: Piece<Tag>, b: Piece<Tag>) -> Bool {
   if a is :run(first) and b is :run(second) {
     identical(first.tag, second.tag) and first.mode == second.mode
   } else {
@@ -102,7 +104,7 @@ pub spec fn are_alike<Tag>(a: Piece<Tag>, b: Piece<Tag>) -> Bool {
 }
 
 // Whether `cleaned` and `map` are what the rule makes of `piece`, in those surroundings.
-pub spec fn follows_rule<Tag>(
+pub spec fn follows_rule<Tag: Any>(
   piece: Piece<Tag>,
   trim_lines: Bool,
   before: Role,
@@ -123,12 +125,12 @@ pub spec fn follows_rule<Tag>(
 }
 
 // The role of the last thing in these pieces. A document starts with an edge.
-pub spec fn role_ending<Tag>(pieces: [Piece<Tag>], trim_lines: Bool) -> Role {
+pub spec fn role_ending<Tag: Any>(pieces: [Piece<Tag>], trim_lines: Bool) -> Role {
   final_role(document_cells(pieces, trim_lines), :edge)
 }
 
 // The role of the first thing in these pieces that isn't a space. A document ends with an edge.
-pub spec fn role_starting<Tag>(pieces: [Piece<Tag>], trim_lines: Bool) -> Role {
+pub spec fn role_starting<Tag: Any>(pieces: [Piece<Tag>], trim_lines: Bool) -> Role {
   solid_role(document_cells(pieces, trim_lines), :edge)
 }
 
@@ -137,7 +139,7 @@ pub proof fn solid_role_joins(a: [Cell], b: [Cell], after: Role) {
 }
 
 // The joined text is what comes before a piece, the piece's own text and what comes after it.
-pub proof fn joined_splits<Tag>(pieces: [Piece<Tag>], index: Int) {
+pub proof fn joined_splits<Tag: Any>(pieces: [Piece<Tag>], index: Int) {
   claim if 0 <= index < pieces.size {
     joined(pieces[..index + 1]) == joined(pieces[..index]) + bytes_of(pieces[index])
       and joined(pieces) == joined(pieces[..index + 1]) + joined(pieces[index + 1..])

@@ -17,14 +17,14 @@ import ./runs { CleanedText, Surroundings }
 pub type Mode = roles.Mode
 
 // Some text in one style. The tag is yours, and the package never looks at it.
-pub data Run<Tag> { text: Text, tag: Tag, mode: Mode = :collapsible }
+pub data Run<Tag: Any> { text: Text, tag: Tag, mode: Mode = :collapsible }
 
 // A part of a document. An object, such as an image, stands in the text as a visible character
 // would. A block edge is where a paragraph, a list item or a table cell starts or ends.
-pub type Piece<Tag> = run(Run<Tag>) | object(Tag) | block_edge
+pub type Piece<Tag: Any> = run(Run<Tag>) | object(Tag) | block_edge
 
 // Makes a piece of text.
-pub fn run<Tag>(take text: Text, take tag: Tag, mode: Mode = :collapsible) -> Piece<Tag> {
+pub fn run<Tag: Any>(take text: Text, take tag: Tag, mode: Mode = :collapsible) -> Piece<Tag> {
   claim result is :run(styled)
     and styled.text == old text
     and identical(styled.tag, old tag)
@@ -34,7 +34,7 @@ pub fn run<Tag>(take text: Text, take tag: Tag, mode: Mode = :collapsible) -> Pi
 }
 
 // There's one cleaned piece for each original one, at the same index, so a run may now be empty.
-pub type Cleaned<Tag> {
+pub type Cleaned<Tag: Any> {
   pub readonly pieces: List<Piece<Tag>>,
   maps: List<OffsetMap>,
   // Where each piece ends in the joined text.
@@ -53,7 +53,7 @@ pub data Position { piece: Int, offset: Int }
 //
 // With `trim_lines`, no collapsible space survives beside a kept line break either, as in a
 // browser.
-pub fn clean<Tag>(take pieces: List<Piece<Tag>>, trim_lines: Bool = false) -> Cleaned<Tag> {
+pub fn clean<Tag: Any>(take pieces: List<Piece<Tag>>, trim_lines: Bool = false) -> Cleaned<Tag> {
   spec original = old pieces
 
   claim never panics except [text_is_too_large]
@@ -97,6 +97,14 @@ pub fn clean<Tag>(take pieces: List<Piece<Tag>>, trim_lines: Bool = false) -> Cl
   }
 
   Cleaned { pieces, maps, ends }
+}
+
+// Hands the cleaned pieces over without copying them, and gives up the map. Tags that can't be
+// copied come back this way.
+pub fn Cleaned.into_pieces(take self) -> List<Piece<Tag>> {
+  claim identical(result, old @pieces)
+
+  take @pieces
 }
 
 // The text of all the runs, joined. Objects and block edges add nothing to it.
@@ -153,7 +161,11 @@ pub fn Cleaned.to_cleaned(self, position: Position) -> Position? {
 // This takes more than 2^56 bytes of cleaned text, which no machine can hold.
 fn text_is_too_large() -> never { panic("all the text is in memory, so its size fits") }
 
-fn clean_piece<Tag>(edit piece: Piece<Tag>, trim_lines: Bool, around: Surroundings) -> OffsetMap {
+fn clean_piece<Tag: Any>(
+  edit piece: Piece<Tag>,
+  trim_lines: Bool,
+  around: Surroundings,
+) -> OffsetMap {
   claim rule.follows_rule(old piece, trim_lines, around.before, around.after, piece, result)
 
   :run(styled) = edit piece else return OffsetMap.new(0)
@@ -164,7 +176,7 @@ fn clean_piece<Tag>(edit piece: Piece<Tag>, trim_lines: Bool, around: Surroundin
 
 // For each piece, the role of the first thing after it that isn't a space. Working backward keeps
 // this linear, however many blank runs are in a row.
-fn roles_after_each<Tag>(pieces: [Piece<Tag>], trim_lines: Bool) -> List<Role> {
+fn roles_after_each<Tag: Any>(pieces: [Piece<Tag>], trim_lines: Bool) -> List<Role> {
   claim result.size == pieces.size
   claim every index, role in result { role == rule.role_starting(pieces[index + 1..], trim_lines) }
 
@@ -189,7 +201,7 @@ fn roles_after_each<Tag>(pieces: [Piece<Tag>], trim_lines: Bool) -> List<Role> {
 }
 
 // The role of the piece's last character. An empty run has none, and passes `before` on.
-fn last_role<Tag>(piece: Piece<Tag>, trim_lines: Bool, before: Role) -> Role {
+fn last_role<Tag: Any>(piece: Piece<Tag>, trim_lines: Bool, before: Role) -> Role {
   claim result == rule.final_role(rule.piece_cells(piece, trim_lines), before)
 
   match piece {

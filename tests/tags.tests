@@ -4,7 +4,7 @@ import whitespace { Piece, Position, Run, clean, run }
 unique type Image { id: Int }
 
 test "a tag that can't be copied can be taken back" {
-  var pieces = clean([run(" a  ", Image { id: 1 }), :object(Image { id: 2 })]).pieces
+  var pieces = clean([run(" a  ", Image { id: 1 }), :object(Image { id: 2 })]).into_pieces()
   expect pieces.pop() is :object(image) and image.id == 2
   expect pieces.pop() is :run(styled) and styled.text == "a " and styled.tag.id == 1
 }
@@ -31,7 +31,7 @@ fn settle_all(take pieces: List<Piece<Loan>>) -> List<Piece<Int>> {
 }
 
 test "a tag that must be finished is accepted, and handed back" {
-  pieces = clean([run(" a  ", Loan { id: 1 }), :object(Loan { id: 2 })]).pieces
+  pieces = clean([run(" a  ", Loan { id: 1 }), :object(Loan { id: 2 })]).into_pieces()
   expect settle_all(pieces) == [run("a ", 1), :object(2)]
 }
 
@@ -51,7 +51,7 @@ fn use_every_call<Tag: Any>(
     positions: [cleaned.origin_of(at.offset), cleaned.to_original(at), cleaned.to_cleaned(at)],
   }
 
-  (cleaned.pieces, answers)
+  (cleaned.into_pieces(), answers)
 }
 
 fn lend_all(pieces: [Piece<Int>]) -> List<Piece<Loan>> {
