@@ -70,7 +70,7 @@ These hold for every document, with or without `trim_lines`. Each is a law in pr
 | `origin_of` takes each byte of `text()` to the original byte that survived to become it. It gives none exactly when the text has no such byte. | `origin_of_hit` |
 | If a selection in one run starts and ends between characters, it still does after `to_cleaned` or `to_original`, and its ends stay in order. So you can always slice by it. | `moved_selection`, `traced_selection` |
 
-It's also proved that no index or sum in the package is out of range, and that `clean` doesn't panic unless the cleaned text is over 2^56 bytes.
+It's also proved that no index or sum in the package is out of range, and that no call panics, except `clean` on a document of over 2^56 bytes.
 
 **Where the proofs stop.** They're checked with Int as the tag, since the package never looks at one. They say nothing about time, or about running out of memory. They take the meaning of a space, an object and an edge from rule.stet, which shares no code with the cleaning.
 

@@ -25,6 +25,7 @@ pub type Piece<Tag: Any> = run(Run<Tag>) | object(Tag) | block_edge
 
 // Makes a piece of text.
 pub fn run<Tag: Any>(take text: Text, take tag: Tag, mode: Mode = :collapsible) -> Piece<Tag> {
+  claim never panics
   claim result is :run(styled)
     and styled.text == old text
     and identical(styled.tag, old tag)
@@ -57,6 +58,7 @@ pub fn clean<Tag: Any>(take pieces: List<Piece<Tag>>, trim_lines: Bool = false) 
   spec original = old pieces
 
   claim never panics except [text_is_too_large]
+  claim if rule.joined(original).size <= 1 << 56 { text_is_too_large never called }
   claim result.pieces.size == original.size
   claim every index, piece in original {
     rule.follows_rule(
@@ -74,6 +76,7 @@ pub fn clean<Tag: Any>(take pieces: List<Piece<Tag>>, trim_lines: Bool = false) 
   for index, edit piece in pieces {
     invariant before == rule.role_ending(original[..index], trim_lines)
     invariant end == rule.joined(pieces[..index]).size
+    invariant end <= rule.joined(original[..index]).size
 
     // The pieces that are done each follow the rule, and have their end recorded.
     invariant every done in 0..index {
@@ -91,6 +94,7 @@ pub fn clean<Tag: Any>(take pieces: List<Piece<Tag>>, trim_lines: Bool = false) 
     around = Surroundings { before, after: roles_after[index] }
     before = last_role(piece, trim_lines, before)
     map = clean_piece(edit piece, trim_lines, around)
+    proof rule.joined_splits(original, index)
     end = Size.of(end + map.cleaned_size) else text_is_too_large()
     ends.push(end)
     maps.push(map)
@@ -102,6 +106,7 @@ pub fn clean<Tag: Any>(take pieces: List<Piece<Tag>>, trim_lines: Bool = false) 
 // Hands the cleaned pieces over without copying them, and gives up the map. Tags that can't be
 // copied come back this way.
 pub fn Cleaned.into_pieces(take self) -> List<Piece<Tag>> {
+  claim never panics
   claim identical(result, old @pieces)
 
   take @pieces
@@ -109,6 +114,7 @@ pub fn Cleaned.into_pieces(take self) -> List<Piece<Tag>> {
 
 // The text of all the runs, joined. Objects and block edges add nothing to it.
 pub fn Cleaned.text(self) -> Text {
+  claim never panics
   claim result.bytes == rule.joined(@pieces)
 
   var joined = ""
@@ -122,6 +128,7 @@ pub fn Cleaned.text(self) -> Text {
 // Where a byte of `text()` came from, as for showing a search hit in the original document. It's
 // none if the text has no such byte.
 pub fn Cleaned.origin_of(self, text_offset: Int) -> Position? {
+  claim never panics
   claim (result is not none) == (0 <= text_offset < rule.joined(@pieces).size)
 
   // It's the origin of that same byte, in the cleaned run that holds it.
@@ -144,6 +151,8 @@ pub fn Cleaned.origin_of(self, text_offset: Int) -> Position? {
 // Where the character at a cleaned position came from. The end of a run maps to just past the last
 // character that it kept. It's none if the cleaned pieces have no such position.
 pub fn Cleaned.to_original(self, position: Position) -> Position? {
+  claim never panics
+
   map = try @maps.get(position.piece)
   if not 0 <= position.offset <= map.cleaned_size { return none }
   Position { ..position, offset: map.to_original(position.offset) }
@@ -153,12 +162,14 @@ pub fn Cleaned.to_original(self, position: Position) -> Position? {
 // that was removed maps to where it would have been. It's none if the original had no such
 // position.
 pub fn Cleaned.to_cleaned(self, position: Position) -> Position? {
+  claim never panics
+
   map = try @maps.get(position.piece)
   if not 0 <= position.offset <= map.original_size { return none }
   Position { ..position, offset: map.to_cleaned(position.offset) }
 }
 
-// This takes more than 2^56 bytes of cleaned text, which no machine can hold.
+// This takes more than 2^56 bytes of text, which no machine can hold.
 fn text_is_too_large() -> never { panic("all the text is in memory, so its size fits") }
 
 fn clean_piece<Tag: Any>(
