@@ -42,7 +42,7 @@ A document is a list of pieces. A tag can be of any type.
 
 Of several adjacent collapsible spaces, even in different runs, the first survives as a plain space, unless they touch a block edge. No-break spaces and other Unicode spaces count as visible.
 
-A space beside a kept line break survives like any other. To remove it, as a browser does, call `clean(pieces, trim_lines: true)`. For HTML's `<br>`, pass a line-preserving `"\n"`.
+A space beside a kept line break survives like any other. To remove it, as a browser does, call `clean(pieces, trim_lines: true)`. If that leaves a CR just before an LF, the two then read as one line break. For HTML's `<br>`, pass a line-preserving `"\n"`.
 
 ## What comes out
 | Call | What it gives |
@@ -61,7 +61,7 @@ These hold for every document, with or without `trim_lines`. Each is a law in pr
 
 | What holds | Its law |
 |-|-|
-| Every piece keeps its place, its tag and its visible characters, in order. A preformatted run never changes, and a line-preserving run keeps all its line breaks. | `cleaned_piece` |
+| Every piece keeps its place, its tag and its visible characters, in order. A preformatted run never changes, and a line-preserving run keeps every CR and LF. | `cleaned_piece` |
 | Of several adjacent collapsible spaces, the first survives, as a plain space in the run that had it, unless they touch a block edge (or, with `trim_lines`, a kept line break). The others never do. | `first_spaces_survive` |
 | Splitting a run in two never changes the resulting text. The two halves share what the whole run would have kept, and every other piece comes out the same, so no space crosses an object or a block edge. | `splitting_changes_nothing`, `splitting_moves_nothing` |
 | `to_original` takes each cleaned byte to the byte that survived to become it, and `to_cleaned` takes that back again. | `map_is_true` |

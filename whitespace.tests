@@ -74,6 +74,17 @@ test "trimming lines leaves preformatted spaces and collapsed breaks alone" {
   expect cleaned("a |pre: \n | b \n c", trim_lines: true) == "a | \n | b c"
 }
 
+// This and the next are open questions in NOTES.md.
+test "trimming lines can bring a CR and an LF together" {
+  expect cleaned("line:a\r \nb") == "a\r \nb"
+  expect cleaned("line:a\r \nb", trim_lines: true) == "a\r\nb"
+}
+
+test "the joined text has nothing for a block edge or an object" {
+  expect clean(parse("the |#| me")).text() == "theme"
+  expect clean(parse("the|@|me")).text() == "theme"
+}
+
 // The claims hold for any arguments, so only a test can notice that a default has changed.
 test "by default, a run is collapsible and lines aren't trimmed" {
   expect clean([run(" a \n b ", 0)]).text() == "a b"
