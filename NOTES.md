@@ -1,10 +1,7 @@
 # Notes
 
 ## Open questions about the spec
-- **Is a line break a block edge?** SPEC.md lets the first of several spaces survive "unless it touches a block edge", and names no other exception. So by default a space beside a kept line break survives. Browsers remove it, and a caller who wants that passes `trim_lines: true`.
-- **What is whitespace?** SPEC.md doesn't say. It's the five characters of HTML: space, tab, line feed, carriage return and form feed. All else is visible, including no-break, ideographic and zero-width spaces.
-- **Is a CR, then spaces, then an LF one line break or two?** With `trim_lines` the spaces go, so `"a\r \nb"` becomes `"a\r\nb"`, which reads as one. That's right for a CR LF with a stray space in it, but loses a blank line if the CR was a break by itself. Keeping both would take leaving the space in, or changing the CR.
-- **Should `text()` keep blocks apart?** It adds nothing for a block edge or an object, so the paragraphs "the" and "me" give "theme", and a search finds a word that isn't there. It could put in a line feed and U+FFFC, but then it would no longer be just the runs' text, and its offsets would change.
+None.
 
 ## Rules that must always hold
 1. Visible characters keep their order and their tags.
@@ -15,11 +12,29 @@
 6. The map takes each cleaned character back to the character that it came from, whether it's named by its position or by its offset in the joined text.
 7. A selection in a run that's mapped either way keeps its ends in order, inside the text and between characters.
 8. A tag can be of any type, and the caller can always get it back.
+9. Take a range of plain text that isn't empty to the original, and select from the start of its first span to the end of its last. That maps back to the same range, widened only to whole stand-ins and separators.
+10. A run's span can always be sliced from its original text, and holds exactly the visible characters that the run gave to the range.
+11. The plain text has every visible character and every preformatted run, unchanged and in order, and splitting a run in two never changes it.
 
 ## Other rules
+- A line break isn't a block edge, so a space beside a kept one survives unless lines are trimmed.
+- Whitespace is HTML's five characters: space, tab, line feed, carriage return and form feed. All else is visible, including no-break, ideographic and zero-width spaces.
+- Trimming lines may bring a CR and an LF together, as when `"a\r \nb"` becomes `"a\r\nb"`.
+- The joined text, `text()`, adds nothing for a block edge or an object. Those who search should use the plain text.
 - Spaces that reach a block edge all go, however many runs they are spread over.
 - An empty run has no effect on its neighbors, even if it's preformatted.
 - Whitespace in a preformatted run isn't collapsible, so a collapsible space beside it survives.
 - Line endings aren't converted: a line-preserving run keeps each CR and each LF as it is.
 - A line break in a collapsible run counts as a space in every script, even between two Chinese characters.
-- An offset inside a character isn't refused. The map takes it to the same byte of that character.
+- A cleaned document's own lookups don't refuse an offset inside a character. They take it to the same byte of that character.
+
+### The plain text
+- It's the cleaned runs' text in order, with a stand-in for each object and a separator between blocks. Both are copied exactly, and a stand-in of only spaces counts as visible.
+- A stand-in is U+FFFC, unless the caller chooses one by the object's tag. An object whose stand-in is empty is left out, as if the document had been cleaned in the same way without it.
+- One separator goes between each two blocks that give any text, even after a kept line break, and none at either end. It's a line feed unless the caller chooses another text, which may be empty. It comes from the first block edge after the earlier block's text.
+- One cleaned document can give several plain texts, and stays as it was.
+- A range includes its start but not its end. In the plain text's two lookups alone, an object or a block edge is one unit long: 0 is before it, and 1 is after.
+- A range gives one span for each piece that gave a byte of it, in order. A run's reaches from the origin of the range's first byte there to just past the origin of its last. An object's or a block edge's is 0 to 1.
+- Each end of a selection maps to the count of plain text bytes that came from before it.
+- Either lookup refuses an end that doesn't exist or is inside a character, and an end that's before the start, going by piece and then by offset. A refusal isn't the same as an empty answer.
+- Making it takes linear time, and tracing 100,000 short hits both ways in a million runs takes a few seconds at most.

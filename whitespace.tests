@@ -74,7 +74,6 @@ test "trimming lines leaves preformatted spaces and collapsed breaks alone" {
   expect cleaned("a |pre: \n | b \n c", trim_lines: true) == "a | \n | b c"
 }
 
-// This and the next are open questions in NOTES.md.
 test "trimming lines can bring a CR and an LF together" {
   expect cleaned("line:a\r \nb") == "a\r \nb"
   expect cleaned("line:a\r \nb", trim_lines: true) == "a\r\nb"
