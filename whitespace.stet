@@ -6,6 +6,7 @@ pub module
 must only panic explicitly
 
 import ./offsets { OffsetMap }
+import ./plain
 import ./roles { Role, role_of }
 import ./rule
 import ./runs { CleanedText, Surroundings }
@@ -47,6 +48,9 @@ pub type Cleaned<Tag: Any> {
 // A place in a document: the index of a piece, and an offset in bytes into its text. The offset may
 // be the end of the text. In an object or a block edge, it's always 0.
 pub data Position { piece: Int, offset: Int }
+
+// A document's text for search or export. `Cleaned.plain_text` makes one.
+pub type PlainText = plain.PlainText
 
 // Removes the collapsible whitespace that doesn't survive, and turns what does into plain spaces.
 // Of several adjacent collapsible spaces the first survives, unless they touch a block edge. The
@@ -112,7 +116,8 @@ pub fn Cleaned.into_pieces(take self) -> List<Piece<Tag>> {
   take @pieces
 }
 
-// The text of all the runs, joined. Objects and block edges add nothing to it.
+// The text of all the runs, joined. Objects and block edges add nothing to it, so search
+// `plain_text()` instead.
 pub fn Cleaned.text(self) -> Text {
   claim never panics
   claim result.bytes == rule.joined(@pieces)
@@ -124,6 +129,19 @@ pub fn Cleaned.text(self) -> Text {
 
   joined
 }
+
+// The text for search or export. It has the runs' text, what `stand_in` gives for each object's
+// tag, and one separator between each two blocks that give any text.
+pub fn Cleaned.plain_text(
+  self,
+  separator: Str = "\n",
+  stand_in: fn(Tag) -> Text = default_stand_in,
+) -> PlainText {
+  plain.lay_out(@pieces.map(piece => with_stand_in(piece, stand_in)), separator)
+}
+
+// Every object's stand-in, unless you choose another: the object replacement character.
+pub fn default_stand_in<Tag: Any>(_tag: Tag) -> Text { "\u{fffc}" }
 
 // Where a byte of `text()` came from, as for showing a search hit in the original document. It's
 // none if the text has no such byte.
@@ -171,6 +189,15 @@ pub fn Cleaned.to_cleaned(self, position: Position) -> Position? {
 
 // This takes more than 2^56 bytes of text, which no machine can hold.
 fn text_is_too_large() -> never { panic("all the text is in memory, so its size fits") }
+
+// A copy of a piece in which an object's tag is its stand-in. A run needs no tag.
+fn with_stand_in<Tag: Any>(piece: Piece<Tag>, stand_in: fn(Tag) -> Text) -> Piece<Text> {
+  match piece {
+    :run(styled) => run(styled.text, "", styled.mode)
+    :object(tag) => :object(stand_in(tag))
+    :block_edge => :block_edge
+  }
+}
 
 fn clean_piece<Tag: Any>(
   edit piece: Piece<Tag>,

@@ -36,7 +36,7 @@ test "a tag that must be finished is accepted, and handed back" {
 }
 
 // Everything that a caller can learn from cleaning, apart from the pieces.
-data Answers { text: Text, positions: List<Position?> }
+data Answers { text: Text, positions: List<Position?>, plain_texts: List<Text> }
 
 // The compiler checks this once for every type of tag. So it only compiles if each public call
 // accepts them all, and none of those calls can copy or drop one.
@@ -49,6 +49,7 @@ fn use_every_call<Tag: Any>(
   answers = Answers {
     text: cleaned.text(),
     positions: [cleaned.origin_of(at.offset), cleaned.to_original(at), cleaned.to_cleaned(at)],
+    plain_texts: [cleaned.plain_text().text, cleaned.plain_text("--", _ => "image").text],
   }
 
   (cleaned.into_pieces(), answers)

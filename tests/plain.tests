@@ -1,0 +1,72 @@
+// Examples of the plain text, as a caller sees it.
+import whitespace { Piece, PlainText, clean, run }
+
+// A document that's written with a | between its pieces. "#" is a block edge, and "@" starts an
+// object, whose tag is the rest. A run is collapsible unless it starts with "line:" or "pre:".
+fn parse(document: Str) -> List<Piece<Text>> { document.split('|').map(part => parse_piece(part)) }
+
+fn parse_piece(part: Str) -> Piece<Text> {
+  if part == "#" { return :block_edge }
+  if part.strip_prefix("@") is some(tag) { return :object(tag) }
+  if part.strip_prefix("line:") is some(text) { return run(text, "", :line_preserving) }
+  if part.strip_prefix("pre:") is some(text) { return run(text, "", :preformatted) }
+  run(part, "")
+}
+
+fn by_default(document: Str) -> PlainText { clean(parse(document)).plain_text() }
+
+// Each object's stand-in is its tag.
+fn described(document: Str, trim_lines: Bool = false) -> PlainText {
+  clean(parse(document), trim_lines).plain_text(stand_in: tag => tag)
+}
+
+const paragraphs = "#| the |#| \n|#| me |#"
+const otter = "  Feed  the |  | hungry\n  otter "
+const code = "pre: x \n|#|pre:|#|pre: |#|y"
+
+test "one separator goes between blocks that give text, and none at either end" {
+  cleaned = clean(parse(paragraphs))
+  expect cleaned.plain_text().text == "the\nme"
+  expect cleaned.plain_text(separator: "\n\n").text == "the\n\nme"
+  expect cleaned.plain_text(separator: "").text == "theme"
+  expect cleaned.plain_text(separator: "  ¶\t").text == "the  ¶\tme"
+}
+
+test "a separator follows a kept line break too, and kept whitespace counts as text" {
+  expect by_default(code).text == " x \n\n \ny"
+  expect described("line:a\n|#|line:\n|#|b", trim_lines: true).text == "a\n\n\n\nb"
+}
+
+test "runs give their cleaned text" {
+  expect by_default(otter).text == "Feed the hungry otter"
+  expect by_default(" é  日").text == "é 日"
+}
+
+test "an object gives U+FFFC, or the stand-in that's chosen by its tag" {
+  expect by_default("a |@big  cat| b").text == "a \u{fffc} b"
+  expect described("a |@big  cat| b").text == "a big  cat b"
+  expect described("@cat|#|@dog").text == "cat\ndog"
+}
+
+test "a stand-in of only whitespace counts as visible" {
+  expect described("a |@ | b").text == "a   b"
+  expect described("@ |#|@\t").text == " \n\t"
+  expect described("a |@\n| b", trim_lines: true).text == "a \n b"
+}
+
+test "a document with nothing in it gives no text" {
+  expect clean(List<Piece<Int>>()).plain_text().text == ""
+  expect by_default("#| |#").text == ""
+}
+
+port Captions {
+  find(name: Str) -> Text
+}
+
+test "each object is asked for its stand-in once, in order" {
+  Captions.find.answer_next("a cat")
+  Captions.find.answer_next("a dog")
+  plain = clean(parse("@cat.png| and |@dog.png")).plain_text(stand_in: tag => Captions.find(tag))
+  expect plain.text == "a cat and a dog"
+  expect Captions.find.calls.map(call => call.args.name) == ["cat.png", "dog.png"]
+}
