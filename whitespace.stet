@@ -41,6 +41,7 @@ pub type Cleaned<Tag: Any> {
   maps: List<OffsetMap>,
   // Where each piece ends in the joined text.
   ends: List<Size>,
+  trim_lines: Bool,
 } where maps.size == pieces.size and ends.size == pieces.size
   claim every index, map in @maps { map.cleaned_size == rule.bytes_of(@pieces[index]).size }
   claim every index, end in @ends { end == rule.joined(@pieces[..index + 1]).size }
@@ -104,7 +105,7 @@ pub fn clean<Tag: Any>(take pieces: List<Piece<Tag>>, trim_lines: Bool = false) 
     maps.push(map)
   }
 
-  Cleaned { pieces, maps, ends }
+  Cleaned { pieces, maps, ends, trim_lines }
 }
 
 // Hands the cleaned pieces over without copying them, and gives up the map. Tags that can't be
@@ -131,13 +132,17 @@ pub fn Cleaned.text(self) -> Text {
 }
 
 // The text for search or export. It has the runs' text, what `stand_in` gives for each object's
-// tag, and one separator between each two blocks that give any text.
+// tag, and one separator between each two blocks that give any text. An object whose stand-in is
+// empty is left out, as if the document had been cleaned without it.
 pub fn Cleaned.plain_text(
   self,
   separator: Str = "\n",
   stand_in: fn(Tag) -> Text = default_stand_in,
 ) -> PlainText {
-  plain.lay_out(@pieces.map(piece => with_stand_in(piece, stand_in)), separator)
+  // Leaving an object out can bring a space up against another space or an edge. It never brings
+  // back a space that was removed, so it's enough to clean what's left once more.
+  again = clean(@pieces.map(piece => with_stand_in(piece, stand_in)), @trim_lines)
+  plain.lay_out(again.pieces, separator)
 }
 
 // Every object's stand-in, unless you choose another: the object replacement character.
@@ -190,11 +195,15 @@ pub fn Cleaned.to_cleaned(self, position: Position) -> Position? {
 // This takes more than 2^56 bytes of text, which no machine can hold.
 fn text_is_too_large() -> never { panic("all the text is in memory, so its size fits") }
 
-// A copy of a piece in which an object's tag is its stand-in. A run needs no tag.
+// A copy of a piece in which an object's tag is its stand-in. A run needs no tag. An object that's
+// left out becomes an empty run, which keeps its index and has no effect on its neighbors.
 fn with_stand_in<Tag: Any>(piece: Piece<Tag>, stand_in: fn(Tag) -> Text) -> Piece<Text> {
   match piece {
     :run(styled) => run(styled.text, "", styled.mode)
-    :object(tag) => :object(stand_in(tag))
+    :object(tag) => {
+      text = stand_in(tag)
+      if text.is_empty() { run("", "") } else { :object(text) }
+    }
     :block_edge => :block_edge
   }
 }

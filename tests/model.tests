@@ -2,10 +2,10 @@
 // The model sees a document as one row of characters, and shares no code with the package.
 import whitespace { Cleaned, Mode, Piece, Position, clean, run }
 
-type Kind = collapsible_space | line_break | visible | block_edge
+pub type Kind = collapsible_space | line_break | visible | block_edge
 
 // Objects and block edges have no text.
-data Cell { kind: Kind, text: Text, origin: Position }
+pub data Cell { kind: Kind, text: Text, origin: Position }
 
 fn kind_of(char: Char, mode: Mode) -> Kind {
   is_break = char is '\n' | '\r'
@@ -31,7 +31,7 @@ fn cells_of(pieces: [Piece<Int>]) -> List<Cell> {
   cells
 }
 
-fn survivors(pieces: [Piece<Int>], trim_lines: Bool) -> List<Cell> {
+pub fn survivors(pieces: [Piece<Int>], trim_lines: Bool) -> List<Cell> {
   groups =
     cells_of(pieces).chunks_by(cell => cell.kind == :collapsible_space).map(group => copy group)
   var kept = List<Cell>()
@@ -98,25 +98,25 @@ fn expect_maps_like_model(pieces: [Piece<Int>], kept: [Cell], result: Cleaned<In
   }
 }
 
-fn text_of(pieces: [Piece<Int>], index: Int) -> Str {
+pub fn text_of(pieces: [Piece<Int>], index: Int) -> Str {
   if pieces.get(index) is :run(styled) { styled.text } else { "" }
 }
 
 // Random text has little whitespace, so documents are made from these.
-table Letter | text: Str {
-  space      | " "
-  tab        | "\t"
-  line_feed  | "\n"
-  cr         | "\r"
-  form_feed  | "\u{c}"
-  plain      | "a"
-  no_break   | "\u{a0}"
-  emoji      | "🙂"
+pub table Letter | text: Str {
+  space          | " "
+  tab            | "\t"
+  line_feed      | "\n"
+  cr             | "\r"
+  form_feed      | "\u{c}"
+  plain          | "a"
+  no_break       | "\u{a0}"
+  emoji          | "🙂"
 }
 
-type Sketch = text(List<Letter>, Mode) | object | block_edge
+pub type Sketch = text(List<Letter>, Mode) | object | block_edge
 
-fn document_of(sketches: [Sketch]) -> List<Piece<Int>> {
+pub fn document_of(sketches: [Sketch]) -> List<Piece<Int>> {
   List.filled_by(sketches.size, tag => match sketches[tag] {
     :text(letters, mode) => run(letters.map(letter => letter.text).join(""), tag, mode)
     :object => :object(tag)

@@ -23,6 +23,7 @@ fn described(document: Str, trim_lines: Bool = false) -> PlainText {
 const paragraphs = "#| the |#| \n|#| me |#"
 const otter = "  Feed  the |  | hungry\n  otter "
 const code = "pre: x \n|#|pre:|#|pre: |#|y"
+const gallery = "a |@| b |@|#|@|#|@| c"
 
 test "one separator goes between blocks that give text, and none at either end" {
   cleaned = clean(parse(paragraphs))
@@ -52,6 +53,27 @@ test "a stand-in of only whitespace counts as visible" {
   expect described("a |@ | b").text == "a   b"
   expect described("@ |#|@\t").text == " \n\t"
   expect described("a |@\n| b", trim_lines: true).text == "a \n b"
+}
+
+test "an object whose stand-in is empty is left out, as if it had never been there" {
+  expect described(gallery).text == "a b\nc"
+  expect described("@| |@| a |@| |@").text == "a"
+  expect described("a|@| |@| |@cat| |@| b").text == "a cat b"
+  expect described("pre:a |@| b").text == "a  b"
+}
+
+test "what's left is cleaned in the same way, with or without trimming lines" {
+  expect described("line:a\n|@| b").text == "a\n b"
+  expect described("line:a\n|@| b", trim_lines: true).text == "a\nb"
+  expect described("a |@|pre:\nb", trim_lines: true).text == "a\nb"
+}
+
+test "one cleaned document gives several plain texts, and stays as it was" {
+  cleaned = clean(parse(gallery))
+  expect cleaned.plain_text(stand_in: _ => "").text == "a b\nc"
+  expect cleaned.plain_text(" / ", _ => "*").text == "a * b * / * / * c"
+  expect cleaned.pieces[2] is :run(styled) and styled.text == " b "
+  expect cleaned.pieces == clean(parse(gallery)).pieces
 }
 
 test "a document with nothing in it gives no text" {

@@ -1,0 +1,125 @@
+// Compares the plain text with a slow model, which is written from the words of NOTES.md. The model
+// really takes the left-out objects away, and then cleans the original document once.
+import whitespace { Piece, PlainText, Position, clean, run }
+import ./model { Sketch, document_of, survivors }
+
+// The texts that are tried as stand-ins and separators.
+table Filler | text: Str {
+  nothing    | ""
+  space      | " "
+  line_feed  | "\n"
+  phrase     | " é  x"
+}
+
+// `stand_ins` goes by an object's tag. Those past its end are left out.
+data Choices { trim_lines: Bool, separator: Filler, stand_ins: List<Filler> }
+
+fn Choices.stand_in(self, tag: Int) -> Text { @stand_ins.get(tag)?.text else "" }
+
+fn Choices.apply(self, pieces: [Piece<Int>]) -> PlainText {
+  clean(copy pieces, @trim_lines).plain_text(@separator.text, tag => @stand_in(tag))
+}
+
+// A byte of the plain text. One that came from an object or a block edge has the offset 0.
+data Byte { value: u8, origin: Position }
+
+fn bytes_from(text: Str, piece: Int) -> List<Byte> {
+  text.bytes.map(value => Byte { value, origin: Position { piece, offset: 0 } })
+}
+
+// What a block gives, and the index of the edge that closes it.
+data Block { bytes: List<Byte> = [], closing_edge: Int? = none }
+
+fn blocks_of(pieces: [Piece<Int>], choices: Choices) -> List<Block> {
+  indexes = List
+    .filled_by(pieces.size, index => index)
+    .filter(index => not (pieces[index] is :object(tag) and choices.stand_in(tag).is_empty()))
+  var blocks = List<Block>(), block = Block {}
+  for cell in survivors(indexes.map(index => pieces[index]), choices.trim_lines) {
+    piece = indexes[cell.origin.piece]
+    match pieces[piece] {
+      :run(_) => for at, value in cell.text.bytes {
+        block.bytes.push(Byte {
+          value,
+          origin: Position { piece, offset: cell.origin.offset + at },
+        })
+      }
+      :object(tag) => block.bytes.append(bytes_from(choices.stand_in(tag), piece))
+      :block_edge => {
+        block.closing_edge = piece
+        blocks.push(replace(edit block, Block {}))
+      }
+    }
+  }
+
+  blocks + [block]
+}
+
+fn model_of(pieces: [Piece<Int>], choices: Choices) -> List<Byte> {
+  blocks = blocks_of(pieces, choices).filter(block => not block.bytes.is_empty())
+  var bytes = List<Byte>()
+  for index, block in blocks {
+    bytes.extend(block.bytes)
+    if index < blocks.size - 1 {
+      edge = block.closing_edge else panic("only the last block is open")
+      bytes.append(bytes_from(choices.separator.text, edge))
+    }
+  }
+
+  bytes
+}
+
+fn expect_like_model(pieces: [Piece<Int>], choices: Choices) {
+  plain = choices.apply(pieces)
+  bytes = model_of(pieces, choices)
+  expect plain.text.bytes == bytes.map(byte => byte.value)
+}
+
+test "it agrees with the model" (sketches: List<Sketch>, choices: Choices) {
+  expect_like_model(document_of(sketches), choices)
+}
+
+test "it agrees with the model on every four short pieces" {
+  // The first object is left out, and the second has a stand-in.
+  kinds: List<Piece<Int>> = [
+    :object(0),
+    :object(1),
+    :block_edge,
+    run(" ", 0),
+    run("a", 0),
+    run("  a\t", 0),
+    run("\n ", 0, :line_preserving),
+    run(" ", 0, :preformatted),
+  ]
+  choices = Choices {
+    trim_lines: each(false, true),
+    separator: each(Filler.nothing, Filler.line_feed),
+    stand_ins: [:nothing, :space],
+  }
+
+  for first in kinds {
+    for second in kinds {
+      for third in kinds {
+        for fourth in kinds { expect_like_model([first, second, third, fourth], choices) }
+      }
+    }
+  }
+}
+
+test "splitting a run anywhere leaves the plain text the same" (
+  sketches: List<Sketch>,
+  choices: Choices,
+) {
+  pieces = document_of(sketches)
+  text = choices.apply(pieces).text
+  for index, piece in pieces {
+    :run(styled) = piece else continue
+    for at in 0..=styled.text.size {
+      if not styled.text.is_boundary(at) { continue }
+      var split = copy pieces
+      split[index] = run(styled.text[..at], styled.tag, styled.mode)
+      split.insert(index + 1, run(styled.text[at..], styled.tag, styled.mode))
+      expect choices.apply(split).text == text
+    }
+  }
+}
