@@ -1,13 +1,27 @@
-// Lays a cleaned document out as plain text, for search and export.
-import ./whitespace { Piece }
+// Lays a cleaned document out as plain text, and maps ranges between that and the original.
+import ./offsets { OffsetMap }
+import ./whitespace { Piece, Span }
 
 // A document's text, with a stand-in for each object and a separator between blocks.
-pub type PlainText { pub readonly text: Text }
+pub type PlainText {
+  pub readonly text: Text,
+  // Each piece has a source, and an end in the text, even if it gave nothing.
+  sources: List<Source>,
+  ends: List<Size>,
+} where ends.size == sources.size
+
+// How what a piece gave lines up with the original. An object or a block edge is one unit.
+pub type Source = run(RunMap) | unit
+
+// A run is cleaned twice on its way to the plain text, and each time has its own map.
+pub data RunMap { first: OffsetMap, second: OffsetMap }
 
 // Joins cleaned pieces. Each object's tag is its stand-in.
-pub fn lay_out(pieces: [Piece<Text>], separator: Str) -> PlainText {
+pub fn lay_out(pieces: [Piece<Text>], take sources: List<Source>, separator: Str) -> PlainText {
+  require sources.size == pieces.size
+
   last_with_text = pieces.find_last_where(piece => not own_text(piece).is_empty()) else 0
-  var text = "", block_has_text = false
+  var text = "", ends = List<Size>(), block_has_text = false
   for index, piece in pieces {
     if piece is :block_edge {
       if block_has_text and index < last_with_text { text.add(separator) }
@@ -16,10 +30,44 @@ pub fn lay_out(pieces: [Piece<Text>], separator: Str) -> PlainText {
       text.add(own_text(piece))
       block_has_text = true
     }
+
+    ends.push(text.size)
   }
 
-  PlainText { text }
+  PlainText { text, sources, ends }
 }
+
+// Where the bytes in start..end came from, as one span for each piece that gave any, in order. An
+// empty range has no spans. It's none if an end is outside the text or inside a character, or if
+// the end is before the start.
+pub fn PlainText.spans_of(self, start: Int, end: Int) -> List<Span>? {
+  if not (start <= end and @text.is_boundary(start) and @text.is_boundary(end)) { return none }
+
+  var spans = List<Span>(), at = start
+  while at < end {
+    // Searching again for each piece skips those that gave nothing, however many are in a row.
+    piece = @ends.partition_point(piece_end => piece_end <= at)
+    stop = min(end, @ends[piece])
+    spans.push(@span_in(piece, at, stop))
+    at = stop
+  }
+
+  spans
+}
+
+// The span for some bytes of the text that one piece gave.
+fn PlainText.span_in(self, piece: Size, start: Size, end: Size) -> Span {
+  :run(map) = @sources[piece] else return Span { piece, start: 0, end: 1 }
+  base = @start_of(piece)
+  Span { piece, start: map.origin_of(start - base), end: map.origin_of(end - 1 - base) + 1 }
+}
+
+fn PlainText.start_of(self, piece: Size) -> Size {
+  if piece == 0 { 0 } else { @ends[piece - 1] }
+}
+
+// Where a byte that the run gave was in the original.
+fn RunMap.origin_of(self, offset: Size) -> Size { @first.to_original(@second.to_original(offset)) }
 
 fn own_text(piece: Piece<Text>) -> Str {
   match piece {

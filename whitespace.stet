@@ -6,7 +6,7 @@ pub module
 must only panic explicitly
 
 import ./offsets { OffsetMap }
-import ./plain
+import ./plain { RunMap, Source }
 import ./roles { Role, role_of }
 import ./rule
 import ./runs { CleanedText, Surroundings }
@@ -52,6 +52,10 @@ pub data Position { piece: Int, offset: Int }
 
 // A document's text for search or export. `Cleaned.plain_text` makes one.
 pub type PlainText = plain.PlainText
+
+// A part of one original piece, from `start` up to `end`. In an object or a block edge, it's 0
+// to 1.
+pub data Span { piece: Int, start: Int, end: Int }
 
 // Removes the collapsible whitespace that doesn't survive, and turns what does into plain spaces.
 // Of several adjacent collapsible spaces the first survives, unless they touch a block edge. The
@@ -142,7 +146,13 @@ pub fn Cleaned.plain_text(
   // Leaving an object out can bring a space up against another space or an edge. It never brings
   // back a space that was removed, so it's enough to clean what's left once more.
   again = clean(@pieces.map(piece => with_stand_in(piece, stand_in)), @trim_lines)
-  plain.lay_out(again.pieces, separator)
+  sources = List.filled_by(@pieces.size, index => if @pieces[index] is :run(_) {
+    Source.run(RunMap { first: @maps[index], second: again.maps[index] })
+  } else {
+    Source.unit
+  })
+
+  plain.lay_out(again.pieces, sources, separator)
 }
 
 // Every object's stand-in, unless you choose another: the object replacement character.

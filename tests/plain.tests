@@ -81,6 +81,45 @@ test "a document with nothing in it gives no text" {
   expect by_default("#| |#").text == ""
 }
 
+// The spans of a range, each as its piece, start and end.
+fn spans(plain: PlainText, start: Int, end: Int) -> List<(Int, Int, Int)> {
+  found = plain.spans_of(start, end) else panic("the range was refused")
+  found.map(span => (span.piece, span.start, span.end))
+}
+
+test "a range has one span for each piece that gave a byte of it" {
+  expect spans(by_default(otter), 5, 18) == [(0, 8, 12), (2, 1, 12)]
+  expect spans(by_default(otter), 4, 5) == [(0, 6, 7)]
+  expect spans(by_default(" é  日"), 3, 6) == [(0, 5, 8)]
+  expect spans(described(gallery), 0, 5) == [(0, 0, 2), (2, 1, 2), (4, 0, 1), (8, 1, 2)]
+}
+
+test "a separator comes from the first block edge after the earlier block's text" {
+  cleaned = clean(parse(paragraphs))
+  expect spans(cleaned.plain_text(), 2, 5) == [(1, 3, 4), (2, 0, 1), (5, 1, 2)]
+  expect spans(cleaned.plain_text(separator: ""), 2, 4) == [(1, 3, 4), (5, 1, 2)]
+  expect spans(by_default(code), 3, 7) == [(0, 3, 4), (1, 0, 1), (4, 0, 1), (5, 0, 1)]
+}
+
+test "an object or a block edge gives 0 to 1, however little of its text the range covers" {
+  expect spans(by_default("a |@| b"), 2, 5) == [(1, 0, 1)]
+  expect spans(described("a |@big  cat| b"), 7, 12) == [(1, 0, 1), (2, 0, 2)]
+  expect spans(clean(parse(paragraphs)).plain_text("\n\n"), 4, 6) == [(2, 0, 1), (5, 1, 2)]
+}
+
+test "an empty range has no spans" {
+  expect spans(by_default(" é  日"), 6, 6).is_empty()
+  expect spans(described("@cat"), 1, 1).is_empty()
+  expect spans(clean(List<Piece<Int>>()).plain_text(), 0, 0).is_empty()
+}
+
+test "a range is refused if it's backward, or an end is outside the text or inside a character" {
+  (start, end) = each((1, 3), (3, 2), (0, 7), (-1, 0), (1, 1), (7, 7), (3, 4))
+  expect by_default(" é  日").spans_of(start, end) is none
+  expect by_default(" é  日").spans_of(Int.min_value(), Int.max_value()) is none
+  expect by_default("a |@| b").spans_of(2, 3) is none
+}
+
 port Captions {
   find(name: Str) -> Text
 }

@@ -1,7 +1,7 @@
 // Compares the plain text with a slow model, which is written from the words of NOTES.md. The model
 // really takes the left-out objects away, and then cleans the original document once.
-import whitespace { Piece, PlainText, Position, clean, run }
-import ./model { Sketch, document_of, survivors }
+import whitespace { Mode, Piece, PlainText, Position, Span, clean, run }
+import ./model { Letter, Sketch, document_of, survivors }
 
 // The texts that are tried as stand-ins and separators.
 table Filler | text: Str {
@@ -69,14 +69,47 @@ fn model_of(pieces: [Piece<Int>], choices: Choices) -> List<Byte> {
   bytes
 }
 
+fn spans_of(bytes: [Byte], start: Int, end: Int) -> List<Span>? {
+  if not 0 <= start <= end <= bytes.size { return none }
+  if [start, end].any(at => bytes.get(at)?.value is some(0x80..=0xbf)) { return none }
+  bytes[start..end].chunks_by(byte => byte.origin.piece).map(own => Span {
+    piece: own[0].origin.piece,
+    start: own[0].origin.offset,
+    end: own[own.size - 1].origin.offset + 1,
+  })
+}
+
 fn expect_like_model(pieces: [Piece<Int>], choices: Choices) {
   plain = choices.apply(pieces)
   bytes = model_of(pieces, choices)
   expect plain.text.bytes == bytes.map(byte => byte.value)
+  for start in -1..=bytes.size + 1 {
+    for end in -1..=bytes.size + 1 {
+      expect plain.spans_of(start, end) == spans_of(bytes, start, end)
+    }
+  }
 }
 
-test "it agrees with the model" (sketches: List<Sketch>, choices: Choices) {
-  expect_like_model(document_of(sketches), choices)
+// Every range is tried, so these documents are kept short.
+type Letters = List<Letter> where it.size <= 6
+type ShortSketch = text(Letters, Mode) | object | block_edge
+type ShortSketches = List<ShortSketch> where it.size <= 12
+
+fn short_document_of(sketches: [ShortSketch]) -> List<Piece<Int>> {
+  document_of(sketches.map(sketch => match sketch {
+    :text(letters, mode) => Sketch.text(letters, mode)
+    :object => Sketch.object
+    :block_edge => Sketch.block_edge
+  }))
+}
+
+test "its text agrees with the model" (sketches: List<Sketch>, choices: Choices) {
+  pieces = document_of(sketches)
+  expect choices.apply(pieces).text.bytes == model_of(pieces, choices).map(byte => byte.value)
+}
+
+test "its lookups agree with the model" (sketches: ShortSketches, choices: Choices) {
+  expect_like_model(short_document_of(sketches), choices)
 }
 
 test "it agrees with the model on every four short pieces" {
