@@ -1,6 +1,6 @@
 // Lays a cleaned document out as plain text, and maps ranges between that and the original.
 import ./offsets { OffsetMap }
-import ./whitespace { Piece, Span }
+import ./whitespace { Piece, Position, Span, TextRange }
 
 // A document's text, with a stand-in for each object and a separator between blocks.
 pub type PlainText {
@@ -55,6 +55,34 @@ pub fn PlainText.spans_of(self, start: Int, end: Int) -> List<Span>? {
   spans
 }
 
+// The range that a selection in the original gave. Each end maps to the count of bytes that came
+// from before it. In an object or a block edge, the offset 0 is before it and 1 is after. It's none
+// if an end doesn't exist or is inside a character, or if the end is before the start.
+pub fn PlainText.range_of(self, start: Position, end: Position) -> TextRange? {
+  if (end.piece, end.offset) < (start.piece, start.offset) { return none }
+  TextRange { start: try @count_before(start), end: try @count_before(end) }
+}
+
+// How many bytes came from before an original position. It's none if that doesn't exist, or is
+// inside a character.
+fn PlainText.count_before(self, position: Position) -> Int? {
+  Position { piece, offset } = position
+  match try @sources.get(piece) {
+    :run(map) => {
+      if not 0 <= offset <= map.first.original_size { return none }
+      count = @start_of(piece) + map.count_before(offset)
+
+      // Only whole characters are removed, so a position that was inside one still is.
+      if @text.is_boundary(count) { count } else { none }
+    }
+    :unit => match offset {
+      0 => @start_of(piece)
+      1 => @ends[piece]
+      else => none
+    }
+  }
+}
+
 // The span for some bytes of the text that one piece gave.
 fn PlainText.span_in(self, piece: Size, start: Size, end: Size) -> Span {
   :run(map) = @sources[piece] else return Span { piece, start: 0, end: 1 }
@@ -68,6 +96,9 @@ fn PlainText.start_of(self, piece: Size) -> Size {
 
 // Where a byte that the run gave was in the original.
 fn RunMap.origin_of(self, offset: Size) -> Size { @first.to_original(@second.to_original(offset)) }
+
+// How many of the bytes that the run gave came from before this offset in the original.
+fn RunMap.count_before(self, offset: Size) -> Size { @second.to_cleaned(@first.to_cleaned(offset)) }
 
 fn own_text(piece: Piece<Text>) -> Str {
   match piece {

@@ -47,14 +47,17 @@ pub type Cleaned<Tag: Any> {
   claim every index, end in @ends { end == rule.joined(@pieces[..index + 1]).size }
 
 // A place in a document: the index of a piece, and an offset in bytes into its text. The offset may
-// be the end of the text. In an object or a block edge, it's always 0.
+// be the end of the text. In an object or a block edge it's 0, though `PlainText.range_of` also
+// takes 1, for after it.
 pub data Position { piece: Int, offset: Int }
 
 // A document's text for search or export. `Cleaned.plain_text` makes one.
 pub type PlainText = plain.PlainText
 
-// A part of one original piece, from `start` up to `end`. In an object or a block edge, it's 0
-// to 1.
+// The bytes of a plain text from `start` up to, but not including, `end`.
+pub data TextRange { start: Int, end: Int }
+
+// The same in one original piece. The span of an object or a block edge is always 0 to 1.
 pub data Span { piece: Int, start: Int, end: Int }
 
 // Removes the collapsible whitespace that doesn't survive, and turns what does into plain spaces.

@@ -1,5 +1,5 @@
 // Examples of the plain text, as a caller sees it.
-import whitespace { Piece, PlainText, clean, run }
+import whitespace { Piece, PlainText, Position, clean, run }
 
 // A document that's written with a | between its pieces. "#" is a block edge, and "@" starts an
 // object, whose tag is the rest. A run is collapsible unless it starts with "line:" or "pre:".
@@ -118,6 +118,49 @@ test "a range is refused if it's backward, or an end is outside the text or insi
   expect by_default(" é  日").spans_of(start, end) is none
   expect by_default(" é  日").spans_of(Int.min_value(), Int.max_value()) is none
   expect by_default("a |@| b").spans_of(2, 3) is none
+}
+
+// The range of a selection, whose ends are each a piece and an offset.
+fn range(plain: PlainText, start: (Int, Int), end: (Int, Int)) -> (Int, Int)? {
+  found = try plain.range_of(
+    Position { piece: start.0, offset: start.1 },
+    Position { piece: end.0, offset: end.1 },
+  )
+  (found.start, found.end)
+}
+
+test "each end of a selection maps to the count of bytes that came from before it" {
+  expect range(by_default(otter), (0, 8), (2, 12)) == (5, 18)
+  expect range(by_default(paragraphs), (3, 0), (5, 4)) == (4, 6)
+  expect range(by_default(" é  日"), (0, 3), (0, 8)) == (2, 6)
+}
+
+test "in a selection, an object or a block edge is one unit long" {
+  expect range(by_default("a |@| b"), (1, 0), (1, 1)) == (2, 5)
+  expect range(described("a |@big  cat| b"), (1, 0), (2, 2)) == (2, 12)
+  expect range(clean(parse(paragraphs)).plain_text("\n\n"), (2, 0), (5, 3)) == (3, 7)
+}
+
+test "a selection of what gave nothing has an empty range" {
+  expect range(by_default(otter), (1, 0), (2, 1)) == (9, 9)
+  expect range(described(gallery), (2, 0), (2, 1)) == (2, 2)
+  expect range(described(gallery), (1, 0), (1, 1)) == (2, 2)
+  expect range(described(gallery), (6, 0), (6, 1)) == (4, 4)
+}
+
+test "a selection is refused if an end doesn't exist or is inside a character" {
+  plain = by_default(" é  日")
+  expect range(plain, (0, 2), (0, 8)) is none
+  expect range(plain, (0, 0), each((1, 0), (0, 7), (0, 9), (0, Int.max_value()))) is none
+  expect range(plain, each((-1, 0), (0, -1), (Int.min_value(), 0)), (0, 0)) is none
+  expect range(described("@cat|#|@|a"), (0, 0), each((0, 2), (1, 2), (2, 2))) is none
+  expect range(clean(List<Piece<Int>>()).plain_text(), (0, 0), (0, 0)) is none
+}
+
+test "a backward selection is refused, even if both ends map to the same place" {
+  expect range(by_default(" é  日"), (0, 5), (0, 1)) is none
+  expect range(by_default(" é  日"), (0, 5), (0, 4)) is none
+  expect range(by_default("a|b"), (1, 0), (0, 1)) is none
 }
 
 port Captions {

@@ -1,7 +1,7 @@
 // Compares the plain text with a slow model, which is written from the words of NOTES.md. The model
 // really takes the left-out objects away, and then cleans the original document once.
-import whitespace { Mode, Piece, PlainText, Position, Span, clean, run }
-import ./model { Letter, Sketch, document_of, survivors }
+import whitespace { Mode, Piece, PlainText, Position, Span, TextRange, clean, run }
+import ./model { Letter, Sketch, document_of, survivors, text_of }
 
 // The texts that are tried as stand-ins and separators.
 table Filler | text: Str {
@@ -79,6 +79,29 @@ fn spans_of(bytes: [Byte], start: Int, end: Int) -> List<Span>? {
   })
 }
 
+fn count_before(pieces: [Piece<Int>], bytes: [Byte], position: Position) -> Int? {
+  Position { piece, offset } = position
+  exists = match try pieces.get(piece) {
+    :run(styled) => styled.text.is_boundary(offset)
+    :object(_) | :block_edge => offset is 0 | 1
+  }
+
+  if not exists { return none }
+  bytes.count(byte => (byte.origin.piece, byte.origin.offset) < (piece, offset))
+}
+
+// Every position in order, and those just outside each piece and the document.
+fn positions_around(pieces: [Piece<Int>]) -> List<Position> {
+  var positions = List<Position>()
+  for piece in -1..=pieces.size {
+    for offset in -1..=text_of(pieces, piece).size + 2 {
+      positions.push(Position { piece, offset })
+    }
+  }
+
+  positions
+}
+
 fn expect_like_model(pieces: [Piece<Int>], choices: Choices) {
   plain = choices.apply(pieces)
   bytes = model_of(pieces, choices)
@@ -88,9 +111,22 @@ fn expect_like_model(pieces: [Piece<Int>], choices: Choices) {
       expect plain.spans_of(start, end) == spans_of(bytes, start, end)
     }
   }
+
+  positions = positions_around(pieces)
+  counts = positions.map(position => count_before(pieces, bytes, position))
+  for i, start in positions {
+    for j, end in positions {
+      expect plain.range_of(start, end)
+        == if i <= j and counts[i] is some(first) and counts[j] is some(last) {
+          TextRange { start: first, end: last }
+        } else {
+          none
+        }
+    }
+  }
 }
 
-// Every range is tried, so these documents are kept short.
+// Every range and every selection is tried, so these documents are kept short.
 type Letters = List<Letter> where it.size <= 6
 type ShortSketch = text(Letters, Mode) | object | block_edge
 type ShortSketches = List<ShortSketch> where it.size <= 12
@@ -137,6 +173,46 @@ test "it agrees with the model on every four short pieces" {
       }
     }
   }
+}
+
+// This doesn't use the model. It does what a caller does with a search hit.
+test "a range comes back from its spans, and a run's span holds what's visible in its part" (
+  sketches: ShortSketches,
+  choices: Choices,
+) {
+  pieces = short_document_of(sketches)
+  plain = choices.apply(pieces)
+  for end in 0..=plain.text.size {
+    for start in 0..end {
+      if plain.text.is_boundary(start) and plain.text.is_boundary(end) {
+        expect_round_trip(pieces, plain, start, end)
+      }
+    }
+  }
+}
+
+fn expect_round_trip(pieces: [Piece<Int>], plain: PlainText, start: Int, end: Int) {
+  spans = plain.spans_of(start, end) else panic("the range was refused")
+  (first, last) = (spans[0], spans[spans.size - 1])
+  back = select(plain, first, last)
+  expect back.start == start or (back.start < start and pieces[first.piece] is not :run(_))
+  expect back.end == end or (back.end > end and pieces[last.piece] is not :run(_))
+  for span in spans {
+    :run(styled) = pieces[span.piece] else continue
+    part = select(plain, span, span)
+    expect start <= part.start < part.end <= end
+    expect visible(styled.text[span.start..span.end]) == visible(plain.text[part.start..part.end])
+  }
+}
+
+fn select(plain: PlainText, first: Span, last: Span) -> TextRange {
+  start = Position { piece: first.piece, offset: first.start }
+  end = Position { piece: last.piece, offset: last.end }
+  plain.range_of(start, end) else panic("the selection was refused")
+}
+
+fn visible(text: Str) -> List<Char> {
+  text.char_list().filter(char => char is not ' ' | '\t' | '\n' | '\r' | '\u{c}')
 }
 
 test "splitting a run anywhere leaves the plain text the same" (

@@ -1,5 +1,5 @@
 // SPEC.md allows a tag of any type. These tests see only what a caller does.
-import whitespace { Piece, Position, Run, clean, run }
+import whitespace { Piece, Position, Run, Span, TextRange, clean, run }
 
 unique type Image { id: Int }
 
@@ -7,6 +7,14 @@ test "a tag that can't be copied can be taken back" {
   var pieces = clean([run(" a  ", Image { id: 1 }), :object(Image { id: 2 })]).into_pieces()
   expect pieces.pop() is :object(image) and image.id == 2
   expect pieces.pop() is :run(styled) and styled.text == "a " and styled.tag.id == 1
+}
+
+test "a stand-in can go by a tag that can't be copied, and the plain text outlives the document" {
+  cleaned = clean([run("see ", Image { id: 1 }), :object(Image { id: 2 })])
+  plain = cleaned.plain_text(stand_in: image => "figure {image.id}")
+  expect cleaned.into_pieces()[1] is :object(image) and image.id == 2
+  expect plain.text == "see figure 2"
+  expect plain.spans_of(4, 10) == [Span { piece: 1, start: 0, end: 1 }]
 }
 
 // This can be neither copied nor dropped.
@@ -36,7 +44,13 @@ test "a tag that must be finished is accepted, and handed back" {
 }
 
 // Everything that a caller can learn from cleaning, apart from the pieces.
-data Answers { text: Text, positions: List<Position?>, plain_texts: List<Text> }
+data Answers {
+  text: Text,
+  positions: List<Position?>,
+  plain_texts: List<Text>,
+  spans: List<Span>?,
+  range: TextRange?,
+}
 
 // The compiler checks this once for every type of tag. So it only compiles if each public call
 // accepts them all, and none of those calls can copy or drop one.
@@ -46,10 +60,13 @@ fn use_every_call<Tag: Any>(
   at: Position,
 ) -> (List<Piece<Tag>>, Answers) {
   cleaned = clean(pieces, trim_lines)
+  plain = cleaned.plain_text()
   answers = Answers {
     text: cleaned.text(),
     positions: [cleaned.origin_of(at.offset), cleaned.to_original(at), cleaned.to_cleaned(at)],
-    plain_texts: [cleaned.plain_text().text, cleaned.plain_text("--", _ => "image").text],
+    plain_texts: [plain.text, cleaned.plain_text("--", _ => "image").text],
+    spans: plain.spans_of(0, plain.text.size),
+    range: plain.range_of(Position { piece: 0, offset: 0 }, at),
   }
 
   (cleaned.into_pieces(), answers)
