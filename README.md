@@ -1,5 +1,5 @@
 # whitespace
-A Stet package that collapses and trims whitespace over a sequence of tagged text runs. It decides which spaces and line breaks survive across the joins between runs, around images and at the edges of blocks, and returns the cleaned runs with a map to the original positions.
+A Stet package that collapses and trims whitespace over a sequence of tagged text runs. It decides which spaces and line breaks survive across the joins between runs, around images and at the edges of blocks, and returns the cleaned runs with a map to the original positions. For search and export, it also gives the document's plain text, and maps ranges between that and the original.
 
 Add it to your project with `stet add PATH_TO_THIS_FOLDER text/whitespace`.
 
@@ -27,7 +27,7 @@ fn main() {
   }
 }
 ```
-demo/main.stet is a longer example, which walks through the cleaned runs and traces a search hit.
+demo/main.stet is a longer example, which walks through the cleaned runs and traces a search hit in the plain text.
 
 ## What goes in
 A document is a list of pieces. A tag can be of any type.
@@ -49,12 +49,54 @@ A space beside a kept line break survives like any other. To remove it, as a bro
 |-|-|
 | `cleaned.pieces` | One piece for each original piece, at the same index. A run may now be empty. |
 | `cleaned.into_pieces()` | The same pieces, moved out for you to keep or change. This uses `cleaned` up, so make your lookups first. It's how you get back tags that can't be copied. |
-| `cleaned.text()` | The text of all the runs, joined. Objects and block edges add nothing, so to keep paragraphs apart, walk through `pieces`. |
+| `cleaned.text()` | The text of all the runs, joined. Objects and block edges add nothing, so the paragraphs "the" and "me" read "theme". To search or export, use the [plain text](#plain-text-for-search-and-export). |
 | `cleaned.to_original(position)` | Where a cleaned position was. The end of a run maps to just past the last character that it kept. |
 | `cleaned.to_cleaned(position)` | Where an original position is now. Removed whitespace maps to where it would have been. |
-| `cleaned.origin_of(offset)` | The original position of a byte of `text()`. For the end of a search hit, look up its last byte and add 1 to the offset. |
+| `cleaned.origin_of(offset)` | The original position of a byte of `text()`. |
 
 A `Position` is a piece's index and an offset into its text, in UTF-8 bytes. The last three calls return none for a position that doesn't exist. Cleaning takes linear time, and a lookup is a binary search.
+
+## Plain text for search and export
+```stet
+import text/whitespace { Position, run }
+
+fn main() {
+  cleaned = whitespace.clean([
+    run(" Feed  the ", "bold"),
+    :object("otter"),
+    :block_edge,
+    run(" now ", "plain"),
+  ])
+
+  // The text is "Feed the otter\nnow".
+  plain = cleaned.plain_text(stand_in: tag => tag)
+
+  // Prints "0: 7 to 11" and "1: 0 to 1".
+  if plain.text.find_bytes("the otter") is some(hit)
+      and plain.spans_of(hit, hit + "the otter".size) is some(spans) {
+    for span in spans { Console.print("{span.piece}: {span.start} to {span.end}") }
+  }
+
+  // Prints "otter" and "now", on two lines.
+  if plain.range_of(Position { piece: 1, offset: 0 }, Position { piece: 3, offset: 5 }) is some(range) {
+    Console.print(plain.text[range.start..range.end])
+  }
+}
+```
+
+| Call | What it gives |
+|-|-|
+| `cleaned.plain_text(separator, stand_in)` | A `PlainText`. Both arguments are optional. It leaves `cleaned` as it was, and holds no tags, so you can make several and keep them after `cleaned` is gone. |
+| `plain.text` | The cleaned runs' text, with a stand-in for each object and a separator between blocks. |
+| `plain.spans_of(start, end)` | Where a range of the text came from, as one `Span` for each piece that gave a byte of it, in order. An empty range gives an empty list. |
+| `plain.range_of(start, end)` | The `TextRange` for a selection between two original `Position`s. Each end maps to the count of bytes that came from before it. |
+
+- **Stand-ins.** `stand_in` is called once for each object, in order, with its tag. The default, `whitespace.default_stand_in`, gives U+FFFC. A stand-in is copied exactly, and counts as visible even if it's all spaces. If it's empty, the object is left out, and the text is what the document would give if it were cleaned in the same way without it.
+- **Separators.** One goes between each two blocks that give any text, even after a kept line break. It's a line feed by default, and may be any text, even an empty one. It comes from the first block edge after the earlier block's text.
+- **Offsets** are UTF-8 bytes, and a range includes its start but not its end. A run's span reaches from the origin of the range's first byte there to just past the origin of its last. In these two lookups alone, an object or a block edge is one unit long: 0 is before it, and 1 is after. Its span is 0 to 1, however little of its text the range covers.
+- **Refusals.** Both lookups return none if an end doesn't exist or is inside a character, or if the end is before the start. Positions are ordered by piece, and then by offset.
+
+Making the plain text takes linear time. A lookup takes a few binary searches for each end or span.
 
 ## What's proved
 These hold for every document, with or without `trim_lines`. Each is a law in proved.stet about what the public calls return.

@@ -1,5 +1,5 @@
-// Cleans the runs of two paragraphs, as an HTML parser might give them, and then finds a word in
-// the cleaned text and says where it is in the original.
+// Cleans the runs of two paragraphs, as an HTML parser might give them, and then finds a phrase in
+// the plain text and says where it is in the original.
 import whitespace { Piece, run }
 
 type Style = plain | bold | code | picture
@@ -29,7 +29,12 @@ fn main() {
     }
   }
 
-  if cleaned.text().find_bytes("otter") is some(hit) and cleaned.origin_of(hit) is some(origin) {
-    Console.print("The otter was at byte {origin.offset} of piece {origin.piece}.")
+  plain = cleaned.plain_text()
+  phrase = "the hungry otter"
+  if plain.text.find_bytes(phrase) is some(hit)
+      and plain.spans_of(hit, hit + phrase.size) is some(spans) {
+    for span in spans {
+      Console.print("Found in piece {span.piece}, from byte {span.start} to {span.end}.")
+    }
   }
 }

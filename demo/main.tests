@@ -11,6 +11,7 @@ test "the demo shows the cleaned runs, and finds the otter" {
     "---",
     "plain [Then type ]",
     "code [fish  -n 2]",
-    "The otter was at byte 10 of piece 1.",
+    "Found in piece 0, from byte 10 to 14.",
+    "Found in piece 1, from byte 1 to 15.",
   ]
 }
