@@ -52,10 +52,7 @@ pub fn lay_out(pieces: [Piece<Text>], take sources: List<Source>, separator: Str
 
   claim never panics
   claim identical(result.sources, old sources)
-  claim result.text.bytes == given_before(parts, separator.bytes, pieces.size)
-  claim every index, end in result.ends {
-    end == given_before(parts, separator.bytes, index + 1).size
-  }
+  claim plain_rule.is_laid_out(result, parts, separator.bytes)
 
   last_with_text = pieces.find_last_where(piece => not own_text(piece).is_empty()) else 0
   var text = "", ends = List<Size>(), block_has_text = false

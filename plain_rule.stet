@@ -1,7 +1,9 @@
 // The rule for the plain text, as the claims state it. An object's tag is its stand-in here. None
 // of this is compiled.
-import ./rule { bytes_of }
-import ./whitespace { Piece }
+import ./offsets { OffsetMap }
+import ./plain { PlainText }
+import ./rule { bytes_of, collapsed, piece_cells, role_ending, role_starting, survivors }
+import ./whitespace { Piece, Run }
 
 // What a piece has to give, apart from a separator. A block edge has no text.
 pub spec data Part { is_edge: Bool, text: List<u8> }
@@ -35,4 +37,58 @@ pub spec fn given(parts: [Part], separator: [u8], index: Int) -> [u8] {
 pub spec fn given_before(parts: [Part], separator: [u8], count: Int) -> [u8] {
   if count <= 0 { return [] }
   given_before(parts, separator, count - 1) + given(parts, separator, count - 1)
+}
+
+// Whether `plain` has just what these parts give, each in its place.
+pub spec fn is_laid_out(plain: PlainText, parts: [Part], separator: [u8]) -> Bool {
+  plain.ends.size == parts.size
+    and plain.text.bytes == given_before(parts, separator, parts.size)
+    and every index, end in plain.ends { end == given_before(parts, separator, index + 1).size }
+}
+
+// An empty run takes the place of an object that's left out.
+pub spec fn unless_left_out(piece: Piece<Text>) -> Piece<Text> {
+  if piece is :object(stand_in) and stand_in.size == 0 {
+    :run(Run { text: "", tag: "" })
+  } else {
+    piece
+  }
+}
+
+// The parts of these pieces once they've been cleaned.
+pub spec fn cleaned_parts(pieces: [Piece<Text>], trim_lines: Bool) -> [Part] {
+  range_list(0, pieces.size).map(index => cleaned_part(pieces, trim_lines, index))
+}
+
+pub spec fn cleaned_part(pieces: [Piece<Text>], trim_lines: Bool, index: Int) -> Part {
+  piece = pieces.get(index) else return Part { is_edge: true, text: [] }
+  if piece is not :run(_) { return part_of(piece) }
+  Part {
+    is_edge: false,
+    text: collapsed(
+      piece_cells(piece, trim_lines),
+      role_ending(pieces[..index], trim_lines),
+      role_starting(pieces[index + 1..], trim_lines),
+    ),
+  }
+}
+
+// Whether `map` is the one that cleaning makes for the run at this index.
+pub spec fn is_map_of(map: OffsetMap, pieces: [Piece<Text>], trim_lines: Bool, index: Int) -> Bool {
+  piece = pieces.get(index) else return false
+  map.original_size == bytes_of(piece).size
+    and map.origins == survivors(
+      piece_cells(piece, trim_lines),
+      role_ending(pieces[..index], trim_lines),
+      role_starting(pieces[index + 1..], trim_lines),
+    )
+}
+
+pub proof fn same_text_joins_alike(a: [Piece<Text>], b: [Piece<Text>]) {
+  require a.size == b.size
+  require every index, piece in a { bytes_of(piece) == bytes_of(b[index]) }
+
+  claim rule.joined(a) == rule.joined(b)
+
+  if a.size > 0 { same_text_joins_alike(a[..a.size - 1], b[..a.size - 1]) }
 }

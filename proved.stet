@@ -1,13 +1,15 @@
 // The rules of NOTES.md, as laws about the public calls. This file is only here for its proofs.
 // The package never looks at a tag, so Int stands for any type of tag.
-part proofs/lemmas
+part proved_plain, proofs/lemmas, proofs/left_out
 
+import ./plain { RunMap, start_in }
+import ./plain_rule { Part, given, given_before }
 import ./roles { Mode, Role, role_of }
 import ./rule {
   Cell, bytes_of, collapsed, document_cells, final_role, is_line_break, is_visible, piece_cells,
   role_ending, role_starting, solid_role, text_cells,
 }
-import ./whitespace { Piece, Position, clean, run }
+import ./whitespace { Piece, PlainText, Position, clean, run }
 
 // Which characters are collapsible spaces, and which count as edges.
 pub proof fn roles_are_right(byte: u8, mode: Mode, trim_lines: Bool) {

@@ -7,6 +7,7 @@ must only panic explicitly
 
 import ./offsets { OffsetMap }
 import ./plain { RunMap, Source }
+import ./plain_rule
 import ./roles { Role, role_of }
 import ./rule
 import ./runs { CleanedText, Surroundings }
@@ -71,7 +72,7 @@ pub fn clean<Tag: Any>(take pieces: List<Piece<Tag>>, trim_lines: Bool = false) 
 
   claim never panics except [text_is_too_large]
   claim if rule.joined(original).size <= 1 << 56 { text_is_too_large never called }
-  claim result.pieces.size == original.size
+  claim result.pieces.size == original.size and result.trim_lines == trim_lines
   claim every index, piece in original {
     rule.follows_rule(
       piece,
@@ -146,16 +147,9 @@ pub fn Cleaned.plain_text(
   separator: Str = "\n",
   stand_in: fn(Tag) -> Text = default_stand_in,
 ) -> PlainText {
-  // Leaving an object out can bring a space up against another space or an edge. It never brings
-  // back a space that was removed, so it's enough to clean what's left once more.
-  again = clean(@pieces.map(piece => with_stand_in(piece, stand_in)), @trim_lines)
-  sources = List.filled_by(@pieces.size, index => if @pieces[index] is :run(_) {
-    Source.run(RunMap { first: @maps[index], second: again.maps[index] })
-  } else {
-    Source.unit
-  })
-
-  plain.lay_out(again.pieces, sources, separator)
+  // This is compiled again for each caller's tag and closure, so it leaves all that needs a proof
+  // to a function that isn't.
+  clean_again(@pieces.map(piece => with_stand_in(piece, stand_in)), @maps, @trim_lines, separator)
 }
 
 // Every object's stand-in, unless you choose another: the object replacement character.
@@ -205,20 +199,77 @@ pub fn Cleaned.to_cleaned(self, position: Position) -> Position? {
   Position { ..position, offset: map.to_cleaned(position.offset) }
 }
 
+// Its text ends where its last piece does, so it's never too large to clean again.
+internal proof fn text_fits(cleaned: Cleaned<Text>) {
+  claim rule.joined(cleaned.pieces).size <= 1 << 56
+
+  prove if cleaned.ends.last() is some(end) { end == rule.joined(cleaned.pieces).size }
+}
+
 // This takes more than 2^56 bytes of text, which no machine can hold.
 fn text_is_too_large() -> never { panic("all the text is in memory, so its size fits") }
 
-// A copy of a piece in which an object's tag is its stand-in. A run needs no tag. An object that's
-// left out becomes an empty run, which keeps its index and has no effect on its neighbors.
-fn with_stand_in<Tag: Any>(piece: Piece<Tag>, stand_in: fn(Tag) -> Text) -> Piece<Text> {
+fn maps_disagree() -> never {
+  panic("the second cleaning starts from what the first one left")
+}
+
+// A copy of a piece in which an object's tag is its stand-in. A run needs no tag.
+internal fn with_stand_in<Tag: Any>(piece: Piece<Tag>, stand_in: fn(Tag) -> Text) -> Piece<Text> {
   match piece {
     :run(styled) => run(styled.text, "", styled.mode)
-    :object(tag) => {
-      text = stand_in(tag)
-      if text.is_empty() { run("", "") } else { :object(text) }
-    }
+    :object(tag) => :object(stand_in(tag))
     :block_edge => :block_edge
   }
+}
+
+// Makes the plain text of cleaned pieces, given their maps. Leaving an object out can bring a space
+// up against another space or an edge. It never brings back a space that was removed, so it's
+// enough to clean what's left once more.
+fn clean_again(
+  take pieces: List<Piece<Text>>,
+  maps: [OffsetMap],
+  trim_lines: Bool,
+  separator: Str,
+) -> PlainText {
+  require maps.size == pieces.size
+
+  spec cleaned = old pieces
+  spec shown = cleaned.map(piece => plain_rule.unless_left_out(piece))
+  spec parts = plain_rule.cleaned_parts(shown, trim_lines)
+
+  claim never panics except [text_is_too_large, maps_disagree]
+  claim if rule.joined(cleaned).size <= 1 << 56 { text_is_too_large never called }
+  claim if (every index, map in maps { map.cleaned_size == rule.bytes_of(cleaned[index]).size }) {
+    maps_disagree never called
+  }
+
+  claim plain_rule.is_laid_out(result, parts, separator.bytes)
+  claim every index, source in result.sources {
+    (source is :run(_)) == (cleaned[index] is :run(_))
+      and if source is :run(map) {
+        identical(map.first, maps[index])
+          and plain_rule.is_map_of(map.second, shown, trim_lines, index)
+      }
+  }
+
+  is_run = pieces.map(piece => piece is :run(_))
+  for edit piece in pieces {
+    // An empty run keeps the object's index, and has no effect on its neighbors.
+    if piece is :object(stand_in) and stand_in.is_empty() { piece = run("", "") }
+  }
+
+  prove pieces == shown
+  proof plain_rule.same_text_joins_alike(cleaned, shown)
+  again = clean(pieces, trim_lines)
+  sources = List.filled_by(maps.size, index => {
+    if not is_run[index] { return Source.unit }
+    (first, second) = (maps[index], again.maps[index])
+    if second.original_size != first.cleaned_size { maps_disagree() }
+    Source.run(RunMap { first, second })
+  })
+
+  prove again.pieces.map(piece => plain_rule.part_of(piece)) == parts
+  plain.lay_out(again.pieces, sources, separator)
 }
 
 fn clean_piece<Tag: Any>(

@@ -1,0 +1,434 @@
+// The lemmas that show that cleaning again, without the objects that are left out, gives what one
+// cleaning without them would.
+part of proved
+
+// Whether `shown` has the cleaned piece at this index, or an empty run for an object that's left
+// out.
+spec fn is_shown_at(
+  pieces: [Piece<Text>],
+  shown: [Piece<Text>],
+  trim_lines: Bool,
+  index: Int,
+) -> Bool {
+  if not (shown.size == pieces.size and 0 <= index < pieces.size) { return false }
+  match pieces[index] {
+    :run(styled) => shown[index] is :run(cleaned)
+      and cleaned.mode == styled.mode
+      and cleaned.text.bytes == plain_rule.cleaned_part(pieces, trim_lines, index).text
+    :object(stand_in) => if stand_in.size == 0 {
+      shown[index] is :run(empty) and empty.text.size == 0
+    } else {
+      shown[index] is :object(same) and same == stand_in
+    }
+    :block_edge => shown[index] is :block_edge
+  }
+}
+
+spec fn is_shown(pieces: [Piece<Text>], shown: [Piece<Text>], trim_lines: Bool) -> Bool {
+  shown.size == pieces.size
+    and every index in 0..pieces.size { is_shown_at(pieces, shown, trim_lines, index) }
+}
+
+// How the roles just before some place are related, in the first cleaning, the second and the
+// single one. The second may see content where the single one sees a space, but only if the first
+// removed that space because of an edge ahead. `next` is the first role ahead that isn't a space.
+spec fn are_in_step(first: Role, second: Role, single: Role, next: Role) -> Bool {
+  if single == :content {
+    first == :content and second == :content
+  } else {
+    second != :content or next != :content
+  }
+}
+
+proof fn solid_role_is_kept(
+  bytes: [u8],
+  mode: Mode,
+  trim_lines: Bool,
+  before: Role,
+  after: Role,
+  next: Role,
+) {
+  spec cells = text_cells(bytes, mode, trim_lines)
+
+  claim solid_role(text_cells(collapsed(cells, before, after), mode, trim_lines), next)
+    == solid_role(cells, next)
+
+  if bytes.last() is some(byte) {
+    earlier = text_cells(bytes[..bytes.size - 1], mode, trim_lines)
+    last = text_cells([byte], mode, trim_lines)
+    prove cells == earlier + last
+    left = text_cells(collapsed(earlier, before, solid_role(last, after)), mode, trim_lines)
+    tail = text_cells(collapsed(last, final_role(earlier, before), after), mode, trim_lines)
+    solid_role_is_kept(
+      bytes[..bytes.size - 1],
+      mode,
+      trim_lines,
+      before,
+      solid_role(last, after),
+      solid_role(last, next),
+    )
+    prove text_cells(collapsed(cells, before, after), mode, trim_lines) == left + tail
+    rule.solid_role_joins(earlier, last, next)
+    rule.solid_role_joins(left, tail, next)
+  }
+}
+
+// One run, cleaned twice, comes out as it would from the single cleaning, and the roles stay in
+// step.
+proof fn twice_is_once(
+  bytes: [u8],
+  mode: Mode,
+  trim_lines: Bool,
+  first: Role,
+  second: Role,
+  single: Role,
+  after: Role,
+  plain_after: Role,
+) {
+  spec cells = text_cells(bytes, mode, trim_lines)
+  spec left = text_cells(collapsed(cells, first, after), mode, trim_lines)
+
+  require plain_after != :content or after == :content
+  require are_in_step(first, second, single, solid_role(cells, after))
+
+  claim collapsed(left, second, plain_after) == collapsed(cells, single, plain_after)
+  claim are_in_step(
+    final_role(cells, first),
+    final_role(left, second),
+    final_role(cells, single),
+    after,
+  )
+
+  if bytes.last() is some(byte) {
+    earlier = text_cells(bytes[..bytes.size - 1], mode, trim_lines)
+    last = text_cells([byte], mode, trim_lines)
+    prove cells == earlier + last
+    rule.solid_role_joins(earlier, last, after)
+    twice_is_once(
+      bytes[..bytes.size - 1],
+      mode,
+      trim_lines,
+      first,
+      second,
+      single,
+      solid_role(last, after),
+      solid_role(last, plain_after),
+    )
+    head = text_cells(collapsed(earlier, first, solid_role(last, after)), mode, trim_lines)
+    tail = text_cells(collapsed(last, final_role(earlier, first), after), mode, trim_lines)
+    prove left == head + tail
+    rule.collapsed_joins(head, tail, second, plain_after)
+  }
+}
+
+proof fn roles_ahead_agree(
+  pieces: [Piece<Text>],
+  shown: [Piece<Text>],
+  trim_lines: Bool,
+  index: Int,
+) {
+  require is_shown(pieces, shown, trim_lines), 0 <= index <= pieces.size
+
+  spec role = plain_role_from(pieces, trim_lines, index)
+
+  claim role_starting(shown[index..], trim_lines) == role
+  claim role != :content or role_starting(pieces[index..], trim_lines) == :content
+
+  decreases pieces.size - index
+
+  if index < pieces.size {
+    roles_ahead_agree(pieces, shown, trim_lines, index + 1)
+    prove is_shown_at(pieces, shown, trim_lines, index)
+    role_steps(pieces, trim_lines, index)
+    role_steps(shown, trim_lines, index)
+    after = role_starting(pieces[index + 1..], trim_lines)
+    plain_after = plain_role_from(pieces, trim_lines, index + 1)
+    content_stays_ahead(piece_cells(pieces[index], trim_lines), after, plain_after)
+    if pieces[index] is :run(styled) {
+      solid_role_is_kept(
+        styled.text.bytes,
+        styled.mode,
+        trim_lines,
+        role_ending(pieces[..index], trim_lines),
+        after,
+        plain_after,
+      )
+    }
+  }
+}
+
+proof fn content_stays_ahead(cells: [Cell], after: Role, plain_after: Role) {
+  require plain_after != :content or after == :content
+
+  claim solid_role(cells, plain_after) != :content or solid_role(cells, after) == :content
+}
+
+// How the roles on one side of a piece follow from those on the other.
+proof fn role_steps(pieces: [Piece<Text>], trim_lines: Bool, index: Int) {
+  require 0 <= index < pieces.size
+
+  spec cells = piece_cells(pieces[index], trim_lines)
+  spec own = plain_cells(pieces[index], trim_lines)
+
+  claim role_starting(pieces[index..], trim_lines)
+    == solid_role(cells, role_starting(pieces[index + 1..], trim_lines))
+  claim role_ending(pieces[..index + 1], trim_lines)
+    == final_role(cells, role_ending(pieces[..index], trim_lines))
+  claim plain_role_from(pieces, trim_lines, index)
+    == solid_role(own, plain_role_from(pieces, trim_lines, index + 1))
+  claim plain_role_before(pieces, trim_lines, index + 1)
+    == final_role(own, plain_role_before(pieces, trim_lines, index))
+
+  rule.solid_role_joins(cells, document_cells(pieces[index + 1..], trim_lines), :edge)
+  rule.solid_role_joins(own, all_plain_cells(pieces[index + 1..], trim_lines), :edge)
+}
+
+proof fn roles_behind_agree(
+  pieces: [Piece<Text>],
+  shown: [Piece<Text>],
+  trim_lines: Bool,
+  index: Int,
+) {
+  require is_shown(pieces, shown, trim_lines), 0 <= index <= pieces.size
+
+  claim are_in_step(
+    role_ending(pieces[..index], trim_lines),
+    role_ending(shown[..index], trim_lines),
+    plain_role_before(pieces, trim_lines, index),
+    role_starting(pieces[index..], trim_lines),
+  )
+
+  if index > 0 {
+    roles_behind_agree(pieces, shown, trim_lines, index - 1)
+    prove is_shown_at(pieces, shown, trim_lines, index - 1)
+    role_steps(pieces, trim_lines, index - 1)
+    role_steps(shown, trim_lines, index - 1)
+    if pieces[index - 1] is :run(styled) {
+      twice_is_once(
+        styled.text.bytes,
+        styled.mode,
+        trim_lines,
+        role_ending(pieces[..index - 1], trim_lines),
+        role_ending(shown[..index - 1], trim_lines),
+        plain_role_before(pieces, trim_lines, index - 1),
+        role_starting(pieces[index..], trim_lines),
+        :edge,
+      )
+    }
+  }
+}
+
+proof fn stand_in_is_kept(bytes: [u8], before: Role, after: Role) {
+  claim collapsed(bytes.map(byte => Cell { role: :content, byte }), before, after) == bytes
+}
+
+proof fn part_agrees(pieces: [Piece<Text>], shown: [Piece<Text>], trim_lines: Bool, index: Int) {
+  require is_shown(pieces, shown, trim_lines), 0 <= index < pieces.size
+
+  claim plain_rule.cleaned_part(shown, trim_lines, index) == plain_part(pieces, trim_lines, index)
+
+  prove is_shown_at(pieces, shown, trim_lines, index)
+
+  before = plain_role_before(pieces, trim_lines, index)
+  after = plain_role_from(pieces, trim_lines, index + 1)
+  prove plain_part(pieces, trim_lines, index).text
+    == collapsed(plain_cells(pieces[index], trim_lines), before, after)
+  if pieces[index] is :object(stand_in) { stand_in_is_kept(stand_in.bytes, before, after) }
+  if pieces[index] is :run(styled) {
+    roles_ahead_agree(pieces, shown, trim_lines, index + 1)
+    roles_behind_agree(pieces, shown, trim_lines, index)
+    role_steps(pieces, trim_lines, index)
+    twice_is_once(
+      styled.text.bytes,
+      styled.mode,
+      trim_lines,
+      role_ending(pieces[..index], trim_lines),
+      role_ending(shown[..index], trim_lines),
+      before,
+      role_starting(pieces[index + 1..], trim_lines),
+      after,
+    )
+  }
+}
+
+proof fn parts_agree(pieces: [Piece<Text>], shown: [Piece<Text>], trim_lines: Bool) {
+  require is_shown(pieces, shown, trim_lines)
+
+  claim plain_rule.cleaned_parts(shown, trim_lines) == plain_parts(pieces, trim_lines)
+
+  prove every index in 0..pieces.size {
+    plain_rule.cleaned_part(shown, trim_lines, index) == plain_part(pieces, trim_lines, index)
+  } by {
+    part_agrees(pieces, shown, trim_lines, index)
+  }
+}
+
+// Whether just the first `count` bytes that a run gave came from before `offset`.
+spec fn counts(map: RunMap, offset: Int, count: Int) -> Bool {
+  0 <= count <= map.second.cleaned_size
+    and every at in 0..map.second.cleaned_size { (at < count) == (map.origin(at) < offset) }
+}
+
+spec fn is_true_map(map: RunMap, pieces: [Piece<Text>], trim_lines: Bool, index: Int) -> Bool {
+  :run(styled) = pieces.get(index) else return false
+  map.first.original_size == styled.text.size and every offset in 0..=styled.text.size {
+    counts(map, offset, left_before(pieces, trim_lines, index, offset).size)
+  }
+}
+
+spec fn are_sources_of(sources: [plain.Source], pieces: [Piece<Text>], trim_lines: Bool) -> Bool {
+  sources.size == pieces.size and every index, source in sources {
+    if source is :run(map) {
+      is_true_map(map, pieces, trim_lines, index)
+    } else {
+      pieces[index] is not :run(_)
+    }
+  }
+}
+
+// The survivors that lie before `limit` are as many as the bytes that are left before it.
+proof fn survivors_split(
+  origins: [Int],
+  bytes: [u8],
+  mode: Mode,
+  trim_lines: Bool,
+  before: Role,
+  after: Role,
+  limit: Int,
+) {
+  spec cells = text_cells(bytes, mode, trim_lines)
+
+  require 0 <= limit <= bytes.size
+  require origins == rule.survivors(cells, before, after)
+
+  spec count = collapsed(cells[..limit], before, solid_role(cells[limit..], after)).size
+
+  claim count <= origins.size
+  claim every at, origin in origins { (at < count) == (origin < limit) }
+
+  collapsed_size(bytes, mode, trim_lines, before, after, limit)
+  first = range_list(0, limit).filter(at => rule.survives_at(cells, at, before, after))
+  rest = range_list(limit, cells.size).filter(at => rule.survives_at(cells, at, before, after))
+  prove range_list(0, cells.size) == range_list(0, limit) + range_list(limit, cells.size)
+  prove rule.survivors(cells, before, after) == first + rest
+}
+
+// The same as `twice_is_once`, for the first `limit` bytes of a run.
+proof fn prefix_agrees(
+  bytes: [u8],
+  mode: Mode,
+  trim_lines: Bool,
+  first: Role,
+  second: Role,
+  single: Role,
+  after: Role,
+  plain_after: Role,
+  limit: Int,
+) {
+  spec cells = text_cells(bytes, mode, trim_lines)
+  spec left = text_cells(collapsed(cells, first, after), mode, trim_lines)
+
+  require 0 <= limit <= bytes.size
+  require plain_after != :content or after == :content
+  require are_in_step(first, second, single, solid_role(cells, after))
+
+  spec count = collapsed(cells[..limit], first, solid_role(cells[limit..], after)).size
+
+  claim count <= left.size
+  claim collapsed(left[..count], second, solid_role(left[count..], plain_after))
+    == collapsed(cells[..limit], single, solid_role(cells[limit..], plain_after))
+
+  head = text_cells(bytes[..limit], mode, trim_lines)
+  tail = text_cells(bytes[limit..], mode, trim_lines)
+  prove cells[..limit] == head and cells[limit..] == tail and cells == head + tail
+  rule.collapsed_joins(head, tail, first, after)
+  rule.solid_role_joins(head, tail, after)
+  left_head = text_cells(collapsed(head, first, solid_role(tail, after)), mode, trim_lines)
+  left_tail = text_cells(collapsed(tail, final_role(head, first), after), mode, trim_lines)
+  prove left == left_head + left_tail
+  prove left[..count] == left_head and left[count..] == left_tail
+  solid_role_is_kept(bytes[limit..], mode, trim_lines, final_role(head, first), after, plain_after)
+  content_stays_ahead(tail, after, plain_after)
+  twice_is_once(
+    bytes[..limit],
+    mode,
+    trim_lines,
+    first,
+    second,
+    single,
+    solid_role(tail, after),
+    solid_role(tail, plain_after),
+  )
+}
+
+proof fn count_agrees(
+  map: RunMap,
+  pieces: [Piece<Text>],
+  shown: [Piece<Text>],
+  trim_lines: Bool,
+  index: Int,
+  offset: Int,
+) {
+  require is_shown(pieces, shown, trim_lines), 0 <= index < pieces.size
+  require pieces[index] is :run(_), 0 <= offset <= bytes_of(pieces[index]).size
+  require plain_rule.is_map_of(map.first, pieces, trim_lines, index)
+  require plain_rule.is_map_of(map.second, shown, trim_lines, index)
+
+  claim counts(map, offset, left_before(pieces, trim_lines, index, offset).size)
+
+  prove is_shown_at(pieces, shown, trim_lines, index)
+
+  roles_ahead_agree(pieces, shown, trim_lines, index + 1)
+  roles_behind_agree(pieces, shown, trim_lines, index)
+  role_steps(pieces, trim_lines, index)
+  if pieces[index] is :run(styled) {
+    bytes = styled.text.bytes
+    cells = text_cells(bytes, styled.mode, trim_lines)
+    first = role_ending(pieces[..index], trim_lines)
+    second = role_ending(shown[..index], trim_lines)
+    after = role_starting(pieces[index + 1..], trim_lines)
+    plain_after = plain_role_from(pieces, trim_lines, index + 1)
+    count = collapsed(cells[..offset], first, solid_role(cells[offset..], after)).size
+    prefix_agrees(
+      bytes,
+      styled.mode,
+      trim_lines,
+      first,
+      second,
+      plain_role_before(pieces, trim_lines, index),
+      after,
+      plain_after,
+      offset,
+    )
+    survivors_split(map.first.origins, bytes, styled.mode, trim_lines, first, after, offset)
+    survivors_split(
+      map.second.origins,
+      collapsed(cells, first, after),
+      styled.mode,
+      trim_lines,
+      second,
+      plain_after,
+      count,
+    )
+  }
+}
+
+proof fn map_agrees(
+  map: RunMap,
+  pieces: [Piece<Text>],
+  shown: [Piece<Text>],
+  trim_lines: Bool,
+  index: Int,
+) {
+  require is_shown(pieces, shown, trim_lines), 0 <= index < pieces.size, pieces[index] is :run(_)
+  require plain_rule.is_map_of(map.first, pieces, trim_lines, index)
+  require plain_rule.is_map_of(map.second, shown, trim_lines, index)
+
+  claim is_true_map(map, pieces, trim_lines, index)
+
+  prove every offset in 0..=bytes_of(pieces[index]).size {
+    counts(map, offset, left_before(pieces, trim_lines, index, offset).size)
+  } by {
+    count_agrees(map, pieces, shown, trim_lines, index, offset)
+  }
+}
