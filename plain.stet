@@ -162,7 +162,7 @@ pub fn PlainText.range_of(self, start: Position, end: Position) -> TextRange? {
 
 // How many bytes came from before an original position. It's none if that doesn't exist, or is
 // inside a character.
-fn PlainText.count_before(self, position: Position) -> Int? {
+internal fn PlainText.count_before(self, position: Position) -> Int? {
   Position { piece, offset } = position
   match try @sources.get(piece) {
     :run(map) => {

@@ -1,6 +1,6 @@
 // The rules of NOTES.md, as laws about the public calls. This file is only here for its proofs.
 // The package never looks at a tag, so Int stands for any type of tag.
-part proved_plain, proofs/lemmas, proofs/left_out
+part proved_plain, proofs/lemmas, proofs/left_out, proofs/ranges
 
 import ./plain { RunMap, start_in }
 import ./plain_rule { Part, given, given_before }
@@ -9,7 +9,7 @@ import ./rule {
   Cell, bytes_of, collapsed, document_cells, final_role, is_line_break, is_visible, piece_cells,
   role_ending, role_starting, solid_role, text_cells,
 }
-import ./whitespace { Piece, PlainText, Position, clean, run }
+import ./whitespace { Piece, PlainText, Position, Span, TextRange, clean, run }
 
 // Which characters are collapsible spaces, and which count as edges.
 pub proof fn roles_are_right(byte: u8, mode: Mode, trim_lines: Bool) {

@@ -85,3 +85,180 @@ pub fn plain_text_never_panics(cleaned: whitespace.Cleaned<Text>, separator: Str
   )
   cleaned.plain_text(separator, tag => tag)
 }
+
+// Whether the original has this position, and it's between characters.
+spec fn is_selectable(pieces: [Piece<Text>], position: Position) -> Bool {
+  piece = pieces.get(position.piece) else return false
+  if piece is :run(styled) {
+    styled.text.bytes.is_boundary(position.offset)
+  } else {
+    0 <= position.offset <= 1
+  }
+}
+
+// How many bytes of the plain text come from before an offset in a piece.
+spec fn count_before(
+  pieces: [Piece<Text>],
+  trim_lines: Bool,
+  separator: [u8],
+  index: Int,
+  offset: Int,
+) -> Int {
+  parts = plain_parts(pieces, trim_lines)
+  if pieces.get(index) is :run(_) {
+    given_before(parts, separator, index).size + left_before(pieces, trim_lines, index, offset).size
+  } else {
+    given_before(parts, separator, index + offset).size
+  }
+}
+
+// Each end of a selection maps to the count of bytes that came from before it, and the text can be
+// sliced there. It's refused just if an end doesn't exist or is inside a character, or the ends are
+// out of order.
+pub fn selection_in_plain_text(
+  pieces: List<Piece<Text>>,
+  trim_lines: Bool,
+  separator: Str,
+  start: Position,
+  end: Position,
+) -> (Text, TextRange?) {
+  spec is_in_order =
+    start.piece < end.piece or (start.piece == end.piece and start.offset <= end.offset)
+
+  claim (result.1 is not none)
+    == (is_in_order and is_selectable(pieces, start) and is_selectable(pieces, end))
+  claim if result.1 is some(range) {
+    range.start == count_before(pieces, trim_lines, separator.bytes, start.piece, start.offset)
+      and range.end == count_before(pieces, trim_lines, separator.bytes, end.piece, end.offset)
+  }
+
+  claim if result.1 is some(range) {
+    range.start <= range.end
+      and result.0.is_boundary(range.start)
+      and result.0.is_boundary(range.end)
+  }
+
+  plain_text = plain_text_of(pieces, trim_lines, separator)
+  proof position_is_counted(plain_text, pieces, trim_lines, separator.bytes, start)
+  proof position_is_counted(plain_text, pieces, trim_lines, separator.bytes, end)
+  (plain_text.text, plain_text.range_of(start, end))
+}
+
+// A range has one span for each piece that gave a byte of it, in order. An object's or a block
+// edge's is 0 to 1, and a run's is what `is_span_in_run` says.
+pub fn spans_of_hit(
+  pieces: List<Piece<Text>>,
+  trim_lines: Bool,
+  separator: Str,
+  start: Int,
+  end: Int,
+) -> (Text, List<Span>?) {
+  spec text = result.0.bytes
+  spec parts = plain_parts(pieces, trim_lines)
+
+  claim (result.1 is not none)
+    == (start <= end and text.is_boundary(start) and text.is_boundary(end))
+  claim if result.1 is some(spans) {
+    every i in 0..spans.size {
+      every j in 0..i { spans[j].piece < spans[i].piece }
+    }
+  }
+
+  claim if result.1 is some(spans) {
+    every index in 0..pieces.size {
+      (any span in spans { span.piece == index })
+        == (max(start, given_before(parts, separator.bytes, index).size)
+          < min(end, given_before(parts, separator.bytes, index + 1).size))
+    }
+  }
+
+  claim if result.1 is some(spans) {
+    every span in spans {
+      is_true_span(span, pieces, trim_lines, separator.bytes, text, start, end)
+    }
+  }
+
+  plain_text = plain_text_of(pieces, trim_lines, separator)
+  spans = plain_text.spans_of(start, end) else return (plain_text.text, none)
+  prove every index in 0..=pieces.size {
+    start_in(plain_text.ends, index) == given_before(parts, separator.bytes, index).size
+  }
+
+  prove every span in spans {
+    is_true_span(span, pieces, trim_lines, separator.bytes, plain_text.text.bytes, start, end)
+  } by {
+    span_is_true(plain_text, pieces, trim_lines, separator.bytes, span, start, end)
+  }
+
+  (plain_text.text, spans)
+}
+
+spec fn visible(bytes: [u8]) -> [u8] { bytes.filter(byte => is_visible(byte)) }
+
+// Whether this is the right span for the part of start..end that its piece gave.
+spec fn is_true_span(
+  span: Span,
+  pieces: [Piece<Text>],
+  trim_lines: Bool,
+  separator: [u8],
+  text: [u8],
+  start: Int,
+  end: Int,
+) -> Bool {
+  piece = pieces.get(span.piece) else return false
+  :run(styled) = piece else return span.start == 0 and span.end == 1
+  parts = plain_parts(pieces, trim_lines)
+  low = max(start, given_before(parts, separator, span.piece).size)
+  high = min(end, given_before(parts, separator, span.piece + 1).size)
+  original = styled.text.bytes
+
+  // The original can be sliced by it, and there has just the visible characters of that part.
+  can_slice =
+    span.start < span.end and original.is_boundary(span.start) and original.is_boundary(span.end)
+  can_slice
+    and 0 <= low < high <= text.size
+    and visible(original[span.start..span.end]) == visible(text[low..high])
+    // Its first byte became the part's first, and its last byte became the part's last.
+    and count_before(pieces, trim_lines, separator, span.piece, span.start) == low
+    and count_before(pieces, trim_lines, separator, span.piece, span.start + 1) == low + 1
+    and count_before(pieces, trim_lines, separator, span.piece, span.end - 1) == high - 1
+    and count_before(pieces, trim_lines, separator, span.piece, span.end) == high
+}
+
+// A range that isn't empty comes back from its spans. An end only moves if it was inside a stand-in
+// or a separator, and then it moves out to the end of that one.
+pub fn hit_comes_back(
+  pieces: List<Piece<Text>>,
+  trim_lines: Bool,
+  separator: Str,
+  start: Int,
+  end: Int,
+) -> ProofOnly<Bool> {
+  require start < end
+
+  claim result
+
+  plain_text = plain_text_of(pieces, trim_lines, separator)
+  spans = plain_text.spans_of(start, end) else return proof_only(true)
+  proof spans_reach_both_ends(plain_text, spans, start, end)
+  first = spans.first() else return proof_only(false)
+  last = spans.last() else return proof_only(false)
+  proof span_ends_are_counted(plain_text, first, start, end)
+  proof span_ends_are_counted(plain_text, last, start, end)
+  back = plain_text.range_of(
+    Position { piece: first.piece, offset: first.start },
+    Position { piece: last.piece, offset: last.end },
+  ) else return proof_only(false)
+
+  spec parts = plain_parts(pieces, trim_lines)
+  spec first_start = given_before(parts, separator.bytes, first.piece).size
+  spec first_end = given_before(parts, separator.bytes, first.piece + 1).size
+  spec last_start = given_before(parts, separator.bytes, last.piece).size
+  spec last_end = given_before(parts, separator.bytes, last.piece + 1).size
+  proof_only(
+    first_start <= start < first_end
+      and last_start < end <= last_end
+      and back.start == (if pieces[first.piece] is :run(_) { start } else { first_start })
+      and back.end == (if pieces[last.piece] is :run(_) { end } else { last_end })
+  )
+}

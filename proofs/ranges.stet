@@ -1,0 +1,267 @@
+// The lemmas behind the laws about the plain text's two lookups.
+part of proved
+
+// What `plain_text_of` claims.
+spec fn is_plain_text_of(
+  plain_text: PlainText,
+  pieces: [Piece<Text>],
+  trim_lines: Bool,
+  separator: [u8],
+) -> Bool {
+  plain_rule.is_laid_out(plain_text, plain_parts(pieces, trim_lines), separator)
+    and are_sources_of(plain_text.sources, pieces, trim_lines)
+}
+
+proof fn given_grows(parts: [Part], separator: [u8], count: Int, more: Int) {
+  require 0 <= count <= more
+
+  claim given_before(parts, separator, count).is_prefix_of(given_before(parts, separator, more))
+
+  if count < more { given_grows(parts, separator, count, more - 1) }
+}
+
+proof fn given_is_in_place(plain_text: PlainText, parts: [Part], separator: [u8], index: Int) {
+  require plain_rule.is_laid_out(plain_text, parts, separator), 0 <= index < parts.size
+
+  spec start = given_before(parts, separator, index).size
+  spec end = given_before(parts, separator, index + 1).size
+
+  claim start_in(plain_text.ends, index) == start and plain_text.ends[index] == end
+  claim start <= end <= plain_text.text.size
+  claim plain_text.text.bytes[start..end] == given(parts, separator, index)
+
+  given_grows(parts, separator, index + 1, parts.size)
+}
+
+// What's left of a run up to `end` is what's left up to `start`, and then what's left in between.
+proof fn left_grows(pieces: [Piece<Text>], trim_lines: Bool, index: Int, start: Int, end: Int) {
+  require 0 <= index < pieces.size, pieces[index] is :run(_)
+
+  spec bytes = bytes_of(pieces[index])
+
+  require 0 <= start <= end <= bytes.size
+
+  spec shorter = left_before(pieces, trim_lines, index, start)
+  spec longer = left_before(pieces, trim_lines, index, end)
+
+  claim shorter.is_prefix_of(longer)
+  claim visible(longer[shorter.size..]) == visible(bytes[start..end])
+  claim if start < end and is_visible(bytes[start]) {
+    shorter.size < longer.size and longer[shorter.size] == bytes[start]
+  }
+
+  claim if bytes.is_boundary(start) and end == bytes.size { is_utf8(longer[shorter.size..]) }
+
+  if pieces[index] is :run(styled) {
+    cells = text_cells(bytes, styled.mode, trim_lines)
+    head = cells[..start]
+    middle = text_cells(bytes[start..end], styled.mode, trim_lines)
+    before = plain_role_before(pieces, trim_lines, index)
+    plain_after = plain_role_from(pieces, trim_lines, index + 1)
+    after = solid_role(cells[end..], plain_after)
+    prove cells[..end] == head + middle and cells[start..] == middle + cells[end..]
+    rule.solid_role_joins(middle, cells[end..], plain_after)
+    rule.collapsed_joins(head, middle, before, after)
+    left = collapsed(middle, final_role(head, before), after)
+    prove longer == shorter + left
+    prove longer[shorter.size..] == left
+    keeps_visible(bytes[start..end], styled.mode, trim_lines, final_role(head, before), after)
+    if start < end {
+      prove middle == [middle[0]] + middle[1..]
+      rule.collapsed_joins([middle[0]], middle[1..], final_role(head, before), after)
+    }
+
+    if bytes.is_boundary(start) and end == bytes.size {
+      rule.stays_utf8(bytes[start..end], styled.mode, trim_lines, final_role(head, before), after)
+    }
+  }
+}
+
+// An offset in a run is between characters just if its place in the plain text is.
+proof fn boundaries_agree(
+  plain_text: PlainText,
+  pieces: [Piece<Text>],
+  trim_lines: Bool,
+  separator: [u8],
+  index: Int,
+  offset: Int,
+) {
+  require is_plain_text_of(plain_text, pieces, trim_lines, separator)
+  require 0 <= index < pieces.size, pieces[index] is :run(_)
+
+  spec bytes = bytes_of(pieces[index])
+
+  require 0 <= offset <= bytes.size
+
+  claim plain_text.text.bytes.is_boundary(
+    count_before(pieces, trim_lines, separator, index, offset)
+  ) == bytes.is_boundary(offset)
+
+  parts = plain_parts(pieces, trim_lines)
+  own = left_before(pieces, trim_lines, index, bytes.size)
+  count = left_before(pieces, trim_lines, index, offset).size
+  start = given_before(parts, separator, index).size
+  given_is_in_place(plain_text, parts, separator, index)
+  prove given(parts, separator, index) == own
+  left_grows(pieces, trim_lines, index, offset, bytes.size)
+  prove if count < own.size { plain_text.text.bytes[start + count] == own[count..][0] }
+  prove plain_text.text.bytes.is_boundary(start + own.size)
+}
+
+proof fn position_is_counted(
+  plain_text: PlainText,
+  pieces: [Piece<Text>],
+  trim_lines: Bool,
+  separator: [u8],
+  position: Position,
+) {
+  require is_plain_text_of(plain_text, pieces, trim_lines, separator)
+
+  claim (plain_text.count_before(position) is not none) == is_selectable(pieces, position)
+  claim if plain_text.count_before(position) is some(count) {
+    count == count_before(pieces, trim_lines, separator, position.piece, position.offset)
+  }
+
+  index = position.piece
+  if 0 <= index < pieces.size {
+    given_is_in_place(plain_text, plain_parts(pieces, trim_lines), separator, index)
+    if plain_text.sources[index] is :run(map) and 0 <= position.offset <= map.first.original_size {
+      count = left_before(pieces, trim_lines, index, position.offset).size
+      prove is_true_map(map, pieces, trim_lines, index)
+      count_is_unique(map, position.offset, count, map.count_before(position.offset))
+      boundaries_agree(plain_text, pieces, trim_lines, separator, index, position.offset)
+    }
+  }
+}
+
+proof fn count_is_unique(map: RunMap, offset: Int, a: Int, b: Int) {
+  require counts(map, offset, a), counts(map, offset, b)
+
+  claim a == b
+
+  prove if a < b { map.origin(a) < offset }
+  prove if b < a { map.origin(b) < offset }
+}
+
+// A byte's origin has just the earlier bytes before it.
+proof fn origin_is_counted(map: RunMap, at: Int) {
+  require 0 <= at < map.second.cleaned_size
+
+  claim 0 <= map.origin(at) < map.first.original_size
+  claim counts(map, map.origin(at), at) and counts(map, map.origin(at) + 1, at + 1)
+}
+
+proof fn origin_is_true(map: RunMap, pieces: [Piece<Text>], trim_lines: Bool, index: Int, at: Int) {
+  require is_true_map(map, pieces, trim_lines, index), 0 <= at < map.second.cleaned_size
+
+  spec origin = map.origin(at)
+
+  claim 0 <= origin < map.first.original_size
+  claim left_before(pieces, trim_lines, index, origin).size == at
+  claim left_before(pieces, trim_lines, index, origin + 1).size == at + 1
+
+  origin_is_counted(map, at)
+  count_is_unique(map, origin, at, left_before(pieces, trim_lines, index, origin).size)
+  count_is_unique(map, origin + 1, at + 1, left_before(pieces, trim_lines, index, origin + 1).size)
+}
+
+// Whether `spans_of` could give this span for start..end.
+spec fn is_found(plain_text: PlainText, span: Span, start: Int, end: Int) -> Bool {
+  plain_text.text.bytes.is_boundary(start)
+    and plain_text.text.bytes.is_boundary(end)
+    and plain_text.gave_any(span.piece, start, end)
+    and plain_text.is_span_of(
+      span,
+      max(start, start_in(plain_text.ends, span.piece)),
+      min(end, plain_text.ends[span.piece]),
+    )
+}
+
+proof fn span_is_true(
+  plain_text: PlainText,
+  pieces: [Piece<Text>],
+  trim_lines: Bool,
+  separator: [u8],
+  span: Span,
+  start: Int,
+  end: Int,
+) {
+  require is_plain_text_of(plain_text, pieces, trim_lines, separator)
+  require is_found(plain_text, span, start, end)
+
+  spec text = plain_text.text.bytes
+
+  claim is_true_span(span, pieces, trim_lines, separator, text, start, end)
+
+  index = span.piece
+  parts = plain_parts(pieces, trim_lines)
+  given_is_in_place(plain_text, parts, separator, index)
+  if plain_text.sources[index] is :run(map) {
+    base = given_before(parts, separator, index).size
+    low = max(start, base)
+    high = min(end, given_before(parts, separator, index + 1).size)
+    size = bytes_of(pieces[index]).size
+    own = left_before(pieces, trim_lines, index, size)
+    prove is_true_map(map, pieces, trim_lines, index)
+    prove given(parts, separator, index) == own
+    origin_is_true(map, pieces, trim_lines, index, low - base)
+    origin_is_true(map, pieces, trim_lines, index, high - 1 - base)
+    origin_is_counted(map, low - base)
+    prove span.start < span.end
+    prove text.is_boundary(low) and text.is_boundary(high)
+    boundaries_agree(plain_text, pieces, trim_lines, separator, index, span.start)
+    boundaries_agree(plain_text, pieces, trim_lines, separator, index, span.end)
+    left_grows(pieces, trim_lines, index, span.start, span.end)
+    left_grows(pieces, trim_lines, index, span.end, size)
+    prove text[low..high] == own[low - base..high - base]
+    prove text[low..high] == left_before(pieces, trim_lines, index, span.end)[low - base..]
+  }
+}
+
+proof fn span_ends_are_counted(plain_text: PlainText, span: Span, start: Int, end: Int) {
+  require is_found(plain_text, span, start, end)
+
+  spec base = start_in(plain_text.ends, span.piece)
+  spec limit = plain_text.ends[span.piece]
+  spec is_run = plain_text.sources[span.piece] is :run(_)
+
+  claim span.start < span.end
+  claim plain_text.count_before(Position { piece: span.piece, offset: span.start }) is some(count)
+    and count == if is_run { max(start, base) } else { base }
+  claim plain_text.count_before(Position { piece: span.piece, offset: span.end }) is some(count)
+    and count == if is_run { min(end, limit) } else { limit }
+
+  if plain_text.sources[span.piece] is :run(map) {
+    low = max(start, base) - base
+    high = min(end, limit) - base
+    origin_is_counted(map, low)
+    origin_is_counted(map, high - 1)
+    count_is_unique(map, span.start, low, map.count_before(span.start))
+    count_is_unique(map, span.end, high, map.count_before(span.end))
+  }
+}
+
+// Some piece among the first `count` gave each byte before their end.
+spec fn giver_of(ends: [Size], at: Int, count: Int) -> Int {
+  require 0 <= count <= ends.size, 0 <= at < start_in(ends, count)
+
+  claim 0 <= result < count and start_in(ends, result) <= at < ends[result]
+
+  if start_in(ends, count - 1) <= at { count - 1 } else { giver_of(ends, at, count - 1) }
+}
+
+// The first span's piece gave the range's first byte, and the last span's gave its last.
+proof fn spans_reach_both_ends(plain_text: PlainText, spans: [Span], start: Int, end: Int) {
+  require 0 <= start < end <= plain_text.text.size
+  require plain_text.are_spans_of(spans, start, end, end)
+
+  spec ends = plain_text.ends
+
+  claim spans.size > 0
+  claim start_in(ends, spans[0].piece) <= start and end <= ends[spans[spans.size - 1].piece]
+
+  prove plain_text.gave_any(giver_of(ends, start, ends.size), start, end)
+  prove plain_text.gave_any(giver_of(ends, end - 1, ends.size), start, end)
+  prove spans.size > 0 and spans[0].piece <= giver_of(ends, start, ends.size)
+  prove spans[spans.size - 1].piece >= giver_of(ends, end - 1, ends.size)
+}
