@@ -1,6 +1,6 @@
 // The rules of NOTES.md, as laws about the public calls. This file is only here for its proofs.
 // The package never looks at a tag, so Int stands for any type of tag.
-part proved_plain, proofs/lemmas, proofs/left_out, proofs/ranges
+part proved_plain, proofs/lemmas, proofs/left_out, proofs/ranges, proofs/blocks
 
 import ./plain { RunMap, start_in }
 import ./plain_rule { Part, given, given_before }

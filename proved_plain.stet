@@ -262,3 +262,80 @@ pub fn hit_comes_back(
       and back.end == (if pieces[last.piece] is :run(_) { end } else { last_end })
   )
 }
+
+// The plain text in the words of NOTES.md, with no runs in it. Each block is cleaned by itself, and
+// one separator goes between each two that give any text. Only a block edge has a cell with no
+// byte.
+spec fn blocks_joined(cells: [Cell], separator: [u8]) -> [u8] {
+  decreases cells.size
+
+  edge = cells.find_last_where(cell => cell.byte is none) else return collapsed(cells, :edge, :edge)
+  earlier = blocks_joined(cells[..edge], separator)
+  last = collapsed(cells[edge + 1..], :edge, :edge)
+  earlier + (if earlier.size > 0 and last.size > 0 { separator } else { [] }) + last
+}
+
+pub fn plain_text_by_blocks(pieces: List<Piece<Text>>, trim_lines: Bool, separator: Str) -> Text {
+  claim result.bytes == blocks_joined(all_plain_cells(pieces, trim_lines), separator.bytes)
+
+  proof all_blocks_are_given(pieces, trim_lines, separator.bytes)
+  plain_text_of(pieces, trim_lines, separator).text
+}
+
+// Splitting a run in two never changes the plain text.
+pub fn splitting_keeps_plain_text(
+  earlier: List<Piece<Text>>,
+  head: Text,
+  tail: Text,
+  tag: Text,
+  mode: Mode,
+  later: List<Piece<Text>>,
+  trim_lines: Bool,
+  separator: Str,
+) -> Bool {
+  claim result
+
+  whole = earlier + [run(head + tail, tag, mode)] + later
+  split = earlier + [run(head, tag, mode), run(tail, tag, mode)] + later
+  prove all_plain_cells(whole, trim_lines) == all_plain_cells(split, trim_lines)
+  plain_text_by_blocks(whole, trim_lines, separator)
+    == plain_text_by_blocks(split, trim_lines, separator)
+}
+
+// What the plain text never harms, stated for any one piece. The result is the whole text, and the
+// piece's own part comes right after those of the earlier pieces.
+pub fn piece_in_plain_text(
+  pieces: List<Piece<Text>>,
+  trim_lines: Bool,
+  separator: Str,
+  index: Size,
+) -> Text {
+  require index < pieces.size
+
+  spec parts = plain_parts(pieces, trim_lines)
+  spec earlier = given_before(parts, separator.bytes, index)
+  spec own = given(parts, separator.bytes, index)
+
+  claim (earlier + own).is_prefix_of(result.bytes)
+  claim match pieces[index] {
+    :run(styled) => visible(own) == visible(styled.text.bytes)
+      and (styled.mode != :preformatted or own == styled.text.bytes)
+    :object(stand_in) => own == stand_in.bytes
+    :block_edge => own.size == 0 or own == separator.bytes
+  }
+
+  spec before = plain_role_before(pieces, trim_lines, index)
+  spec after = plain_role_from(pieces, trim_lines, index + 1)
+  proof given_grows(parts, separator.bytes, index + 1, pieces.size)
+  prove parts[index].text == collapsed(plain_cells(pieces[index], trim_lines), before, after)
+  if pieces[index] is :run(styled) {
+    proof keeps_visible(styled.text.bytes, styled.mode, trim_lines, before, after)
+    proof keeps_preformatted(styled.text.bytes, trim_lines, before, after)
+  }
+
+  if pieces[index] is :object(stand_in) {
+    proof stand_in_is_kept(stand_in.bytes, before, after)
+  }
+
+  plain_text_of(pieces, trim_lines, separator).text
+}

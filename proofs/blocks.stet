@@ -1,0 +1,80 @@
+// The lemmas that show that what the pieces give, one after another, is the blocks' text joined.
+part of proved
+
+// The cells after the last block edge.
+spec fn open_block(cells: [Cell]) -> [Cell] {
+  edge = cells.find_last_where(cell => cell.byte is none) else return cells
+  cells[edge + 1..]
+}
+
+// The text of the blocks before that one.
+spec fn closed_text(cells: [Cell], separator: [u8]) -> [u8] {
+  edge = cells.find_last_where(cell => cell.byte is none) else return []
+  blocks_joined(cells[..edge], separator)
+}
+
+proof fn block_grows(cells: [Cell], more: [Cell], separator: [u8]) {
+  require every cell in more { cell.byte is not none }
+
+  claim open_block(cells + more) == open_block(cells) + more
+  claim closed_text(cells + more, separator) == closed_text(cells, separator)
+
+  prove (cells + more).find_last_where(cell => cell.byte is none)
+    == cells.find_last_where(cell => cell.byte is none)
+}
+
+proof fn block_closes(cells: [Cell], separator: [u8]) {
+  spec longer = cells + [Cell { role: :edge, byte: none }]
+
+  claim open_block(longer).size == 0
+  claim closed_text(longer, separator) == blocks_joined(cells, separator)
+
+  prove longer.find_last_where(cell => cell.byte is none) is some(edge) and edge == cells.size
+}
+
+// What the first `count` pieces give. The separator after the closed blocks is already there if any
+// text is still to come.
+proof fn blocks_are_given(pieces: [Piece<Text>], trim_lines: Bool, separator: [u8], count: Int) {
+  require 0 <= count <= pieces.size
+
+  spec parts = plain_parts(pieces, trim_lines)
+  spec cells = all_plain_cells(pieces[..count], trim_lines)
+  spec closed = closed_text(cells, separator)
+  spec open = collapsed(open_block(cells), :edge, plain_role_from(pieces, trim_lines, count))
+  spec is_separated = closed.size > 0 and (open.size > 0 or plain_rule.has_text_from(parts, count))
+
+  claim given_before(parts, separator, count)
+    == closed + (if is_separated { separator } else { [] }) + open
+  claim plain_rule.ends_with_text(parts[..count]) == (open.size > 0)
+  claim final_role(open_block(cells), :edge) == plain_role_before(pieces, trim_lines, count)
+
+  if count > 0 {
+    index = count - 1
+    earlier = all_plain_cells(pieces[..index], trim_lines)
+    own = plain_cells(pieces[index], trim_lines)
+    after = plain_role_from(pieces, trim_lines, count)
+    blocks_are_given(pieces, trim_lines, separator, index)
+    role_steps(pieces, trim_lines, index)
+    prove cells == earlier + own
+    prove parts[index].text == collapsed(own, plain_role_before(pieces, trim_lines, index), after)
+    prove plain_rule.has_text_from(parts, index)
+      == (parts[index].text.size > 0 or plain_rule.has_text_from(parts, count))
+    prove plain_rule.ends_with_text(parts[..count])
+      == (pieces[index] is not :block_edge
+        and (parts[index].text.size > 0 or plain_rule.ends_with_text(parts[..index])))
+    if pieces[index] is :block_edge {
+      block_closes(earlier, separator)
+      prove parts[index].text.size == 0 and plain_role_from(pieces, trim_lines, index) == :edge
+    } else {
+      block_grows(earlier, own, separator)
+      rule.collapsed_joins(open_block(earlier), own, :edge, after)
+    }
+  }
+}
+
+proof fn all_blocks_are_given(pieces: [Piece<Text>], trim_lines: Bool, separator: [u8]) {
+  claim given_before(plain_parts(pieces, trim_lines), separator, pieces.size)
+    == blocks_joined(all_plain_cells(pieces, trim_lines), separator)
+
+  blocks_are_given(pieces, trim_lines, separator, pieces.size)
+}
