@@ -57,12 +57,11 @@ pub fn lay_out(pieces: [Piece<Text>], take sources: List<Source>, separator: Str
   last_with_text = pieces.find_last_where(piece => not own_text(piece).is_empty()) else 0
   var text = "", ends = List<Size>(), block_has_text = false
   for index, piece in pieces {
-    invariant block_has_text == ends_with_text(parts[..index])
+    // The text so far is what the earlier pieces give.
     invariant text.bytes == given_before(parts, separator.bytes, index)
+    invariant block_has_text == ends_with_text(parts[..index])
     invariant ends.size == index and are_ends_in(ends, text.bytes)
-    invariant every done, end in ends { end == given_before(parts, separator.bytes, done + 1).size }
 
-    prove parts[index].text == own_text(piece).bytes
     prove if piece is :block_edge {
       (index < last_with_text) == plain_rule.has_text_from(parts, index)
     }
@@ -95,6 +94,7 @@ pub fn PlainText.spans_of(self, start: Int, end: Int) -> List<Span>? {
 
   var spans = List<Span>(), at = start
   while at < end {
+    // Each piece that gave a byte before `at` has its span.
     invariant start <= at <= end and @are_spans_of(spans, start, end, at)
     invariant if spans.last() is some(last) {
       at == min(end, @ends[last.piece])

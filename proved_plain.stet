@@ -180,9 +180,6 @@ pub fn spans_of_hit(
 
   plain_text = plain_text_of(pieces, trim_lines, separator)
   spans = plain_text.spans_of(start, end) else return (plain_text.text, none)
-  prove every index in 0..=pieces.size {
-    start_in(plain_text.ends, index) == given_before(parts, separator.bytes, index).size
-  }
 
   prove every span in spans {
     is_true_span(span, pieces, trim_lines, separator.bytes, plain_text.text.bytes, start, end)

@@ -268,7 +268,6 @@ fn clean_again(
     Source.run(RunMap { first, second })
   })
 
-  prove again.pieces.map(piece => plain_rule.part_of(piece)) == parts
   plain.lay_out(again.pieces, sources, separator)
 }
 

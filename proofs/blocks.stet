@@ -18,18 +18,6 @@ proof fn block_grows(cells: [Cell], more: [Cell], separator: [u8]) {
 
   claim open_block(cells + more) == open_block(cells) + more
   claim closed_text(cells + more, separator) == closed_text(cells, separator)
-
-  prove (cells + more).find_last_where(cell => cell.byte is none)
-    == cells.find_last_where(cell => cell.byte is none)
-}
-
-proof fn block_closes(cells: [Cell], separator: [u8]) {
-  spec longer = cells + [Cell { role: :edge, byte: none }]
-
-  claim open_block(longer).size == 0
-  claim closed_text(longer, separator) == blocks_joined(cells, separator)
-
-  prove longer.find_last_where(cell => cell.byte is none) is some(edge) and edge == cells.size
 }
 
 // What the first `count` pieces give. The separator after the closed blocks is already there if any
@@ -63,7 +51,6 @@ proof fn blocks_are_given(pieces: [Piece<Text>], trim_lines: Bool, separator: [u
       == (pieces[index] is not :block_edge
         and (parts[index].text.size > 0 or plain_rule.ends_with_text(parts[..index])))
     if pieces[index] is :block_edge {
-      block_closes(earlier, separator)
       prove parts[index].text.size == 0 and plain_role_from(pieces, trim_lines, index) == :edge
     } else {
       block_grows(earlier, own, separator)

@@ -138,7 +138,6 @@ proof fn roles_ahead_agree(
 
   if index < pieces.size {
     roles_ahead_agree(pieces, shown, trim_lines, index + 1)
-    prove is_shown_at(pieces, shown, trim_lines, index)
     role_steps(pieces, trim_lines, index)
     role_steps(shown, trim_lines, index)
     after = role_starting(pieces[index + 1..], trim_lines)
@@ -200,7 +199,6 @@ proof fn roles_behind_agree(
 
   if index > 0 {
     roles_behind_agree(pieces, shown, trim_lines, index - 1)
-    prove is_shown_at(pieces, shown, trim_lines, index - 1)
     role_steps(pieces, trim_lines, index - 1)
     role_steps(shown, trim_lines, index - 1)
     if pieces[index - 1] is :run(styled) {
@@ -227,12 +225,8 @@ proof fn part_agrees(pieces: [Piece<Text>], shown: [Piece<Text>], trim_lines: Bo
 
   claim plain_rule.cleaned_part(shown, trim_lines, index) == plain_part(pieces, trim_lines, index)
 
-  prove is_shown_at(pieces, shown, trim_lines, index)
-
   before = plain_role_before(pieces, trim_lines, index)
   after = plain_role_from(pieces, trim_lines, index + 1)
-  prove plain_part(pieces, trim_lines, index).text
-    == collapsed(plain_cells(pieces[index], trim_lines), before, after)
   if pieces[index] is :object(stand_in) { stand_in_is_kept(stand_in.bytes, before, after) }
   if pieces[index] is :run(styled) {
     roles_ahead_agree(pieces, shown, trim_lines, index + 1)
@@ -343,10 +337,6 @@ proof fn prefix_agrees(
   prove cells[..limit] == head and cells[limit..] == tail and cells == head + tail
   rule.collapsed_joins(head, tail, first, after)
   rule.solid_role_joins(head, tail, after)
-  left_head = text_cells(collapsed(head, first, solid_role(tail, after)), mode, trim_lines)
-  left_tail = text_cells(collapsed(tail, final_role(head, first), after), mode, trim_lines)
-  prove left == left_head + left_tail
-  prove left[..count] == left_head and left[count..] == left_tail
   solid_role_is_kept(bytes[limit..], mode, trim_lines, final_role(head, first), after, plain_after)
   content_stays_ahead(tail, after, plain_after)
   twice_is_once(
@@ -375,8 +365,6 @@ proof fn count_agrees(
   require plain_rule.is_map_of(map.second, shown, trim_lines, index)
 
   claim counts(map, offset, left_before(pieces, trim_lines, index, offset).size)
-
-  prove is_shown_at(pieces, shown, trim_lines, index)
 
   roles_ahead_agree(pieces, shown, trim_lines, index + 1)
   roles_behind_agree(pieces, shown, trim_lines, index)

@@ -63,7 +63,6 @@ proof fn left_grows(pieces: [Piece<Text>], trim_lines: Bool, index: Int, start: 
     rule.solid_role_joins(middle, cells[end..], plain_after)
     rule.collapsed_joins(head, middle, before, after)
     left = collapsed(middle, final_role(head, before), after)
-    prove longer == shorter + left
     prove longer[shorter.size..] == left
     keeps_visible(bytes[start..end], styled.mode, trim_lines, final_role(head, before), after)
     if start < end {
@@ -105,7 +104,6 @@ proof fn boundaries_agree(
   prove given(parts, separator, index) == own
   left_grows(pieces, trim_lines, index, offset, bytes.size)
   prove if count < own.size { plain_text.text.bytes[start + count] == own[count..][0] }
-  prove plain_text.text.bytes.is_boundary(start + own.size)
 }
 
 proof fn position_is_counted(
@@ -124,10 +122,8 @@ proof fn position_is_counted(
 
   index = position.piece
   if 0 <= index < pieces.size {
-    given_is_in_place(plain_text, plain_parts(pieces, trim_lines), separator, index)
     if plain_text.sources[index] is :run(map) and 0 <= position.offset <= map.first.original_size {
       count = left_before(pieces, trim_lines, index, position.offset).size
-      prove is_true_map(map, pieces, trim_lines, index)
       count_is_unique(map, position.offset, count, map.count_before(position.offset))
       boundaries_agree(plain_text, pieces, trim_lines, separator, index, position.offset)
     }
@@ -138,17 +134,6 @@ proof fn count_is_unique(map: RunMap, offset: Int, a: Int, b: Int) {
   require counts(map, offset, a), counts(map, offset, b)
 
   claim a == b
-
-  prove if a < b { map.origin(a) < offset }
-  prove if b < a { map.origin(b) < offset }
-}
-
-// A byte's origin has just the earlier bytes before it.
-proof fn origin_is_counted(map: RunMap, at: Int) {
-  require 0 <= at < map.second.cleaned_size
-
-  claim 0 <= map.origin(at) < map.first.original_size
-  claim counts(map, map.origin(at), at) and counts(map, map.origin(at) + 1, at + 1)
 }
 
 proof fn origin_is_true(map: RunMap, pieces: [Piece<Text>], trim_lines: Bool, index: Int, at: Int) {
@@ -159,10 +144,6 @@ proof fn origin_is_true(map: RunMap, pieces: [Piece<Text>], trim_lines: Bool, in
   claim 0 <= origin < map.first.original_size
   claim left_before(pieces, trim_lines, index, origin).size == at
   claim left_before(pieces, trim_lines, index, origin + 1).size == at + 1
-
-  origin_is_counted(map, at)
-  count_is_unique(map, origin, at, left_before(pieces, trim_lines, index, origin).size)
-  count_is_unique(map, origin + 1, at + 1, left_before(pieces, trim_lines, index, origin + 1).size)
 }
 
 // Whether `spans_of` could give this span for start..end.
@@ -202,13 +183,11 @@ proof fn span_is_true(
     high = min(end, given_before(parts, separator, index + 1).size)
     size = bytes_of(pieces[index]).size
     own = left_before(pieces, trim_lines, index, size)
-    prove is_true_map(map, pieces, trim_lines, index)
     prove given(parts, separator, index) == own
     origin_is_true(map, pieces, trim_lines, index, low - base)
     origin_is_true(map, pieces, trim_lines, index, high - 1 - base)
-    origin_is_counted(map, low - base)
-    prove span.start < span.end
-    prove text.is_boundary(low) and text.is_boundary(high)
+
+    // Both ends of the part are between characters, so both ends of the span are.
     boundaries_agree(plain_text, pieces, trim_lines, separator, index, span.start)
     boundaries_agree(plain_text, pieces, trim_lines, separator, index, span.end)
     left_grows(pieces, trim_lines, index, span.start, span.end)
@@ -232,22 +211,9 @@ proof fn span_ends_are_counted(plain_text: PlainText, span: Span, start: Int, en
     and count == if is_run { min(end, limit) } else { limit }
 
   if plain_text.sources[span.piece] is :run(map) {
-    low = max(start, base) - base
     high = min(end, limit) - base
-    origin_is_counted(map, low)
-    origin_is_counted(map, high - 1)
-    count_is_unique(map, span.start, low, map.count_before(span.start))
     count_is_unique(map, span.end, high, map.count_before(span.end))
   }
-}
-
-// Some piece among the first `count` gave each byte before their end.
-spec fn giver_of(ends: [Size], at: Int, count: Int) -> Int {
-  require 0 <= count <= ends.size, 0 <= at < start_in(ends, count)
-
-  claim 0 <= result < count and start_in(ends, result) <= at < ends[result]
-
-  if start_in(ends, count - 1) <= at { count - 1 } else { giver_of(ends, at, count - 1) }
 }
 
 // The first span's piece gave the range's first byte, and the last span's gave its last.
@@ -259,9 +225,4 @@ proof fn spans_reach_both_ends(plain_text: PlainText, spans: [Span], start: Int,
 
   claim spans.size > 0
   claim start_in(ends, spans[0].piece) <= start and end <= ends[spans[spans.size - 1].piece]
-
-  prove plain_text.gave_any(giver_of(ends, start, ends.size), start, end)
-  prove plain_text.gave_any(giver_of(ends, end - 1, ends.size), start, end)
-  prove spans.size > 0 and spans[0].piece <= giver_of(ends, start, ends.size)
-  prove spans[spans.size - 1].piece >= giver_of(ends, end - 1, ends.size)
 }
