@@ -112,16 +112,30 @@ These hold for every document, with or without `trim_lines`. Each is a law in pr
 | `origin_of` takes each byte of `text()` to the original byte that survived to become it. It gives none exactly when the text has no such byte. | `origin_of_hit` |
 | If a selection in one run starts and ends between characters, it still does after `to_cleaned` or `to_original`, and its ends stay in order. So you can always slice by it. | `moved_selection`, `traced_selection` |
 
-It's also proved that no index or sum in the package is out of range, and that no call panics, except `clean` on a document of over 2^56 bytes.
+These hold for the plain text too, with any separator and any stand-ins. Their laws are in proved_plain.stet.
 
-**Where the proofs stop.** They're checked with Int as the tag, since the package never looks at one. They say nothing about time, or about running out of memory. They take the meaning of a space, an object and an edge from rule.stet, which shares no code with the cleaning.
+| What holds | Its law |
+|-|-|
+| The text is each block cleaned by itself, with the stand-ins as visible text and without the objects that are left out. One separator goes between each two blocks that give any text. | `plain_text_by_blocks` |
+| It has each run's visible characters, each preformatted run and each stand-in, unchanged and in order. | `piece_in_plain_text` |
+| Splitting a run in two never changes it. | `splitting_keeps_plain_text` |
+| `spans_of` gives one span for each piece that gave a byte of the range, in order. A separator comes from the first block edge after the earlier block's text. A run's span goes from the origin of the range's first byte there to just past that of its last. It can always be sliced from the original, and holds exactly the visible characters that the run gave to the range. Any other span is 0 to 1. | `spans_of_hit` |
+| `range_of` takes each end to the count of bytes that came from before it, and you can always slice the text by the result. | `selection_in_plain_text` |
+| Each lookup gives none exactly when an end doesn't exist or is inside a character, or the end is before the start. | The same two |
+| If you trace a range that isn't empty, and select from the start of its first span to the end of its last, you get the same range, widened only to whole stand-ins and separators. | `hit_comes_back` |
 
-**Checked at run time.** `stet add` reports two calls of `panic`, and there are no other checks left to fail. One is for cleaned text that isn't UTF-8, and is proved never to happen. The other is for text over 2^56 bytes, which no machine can hold.
+It's also proved that no index or sum in the package is out of range, and that no call panics, except `clean` on a document of over 2^56 bytes. A panic in your own `stand_in` is passed on.
+
+**Where the proofs stop.** They're checked with Int as the tag, since the package never looks at one. For the plain text, each object's tag is a Text that's used as its stand-in. They say nothing about time, or about running out of memory. They take the meaning of a space, an object and an edge from rule.stet, and the place of a separator from plain_rule.stet, which share no code with the package's calls.
+
+**Checked at run time.** `stet add` reports three calls of `panic`, and there are no other checks left to fail. Two are proved never to happen: one is for cleaned text that isn't UTF-8, and one is for a plain text whose maps don't line up. The third is for text over 2^56 bytes, which no machine can hold.
 
 **Only tested.**
 - That cleaning takes linear time, and a lookup is a binary search. test/large.stet cleans runs of 20 MB and documents of a million runs, in every mode and with `trim_lines`, and makes all three lookups throughout them, under a time limit.
-- That a run is collapsible and `trim_lines` is off by default.
+- That making the plain text takes linear time, and its lookups are fast. test/large_plain.stet makes it for documents of a million pieces and a run of 20 MB, and traces 100,000 hits both ways in each, under a time limit. That includes hits across a million pieces that give nothing.
+- That by default a run is collapsible, `trim_lines` is off, the separator is a line feed and the stand-in is U+FFFC.
+- That `stand_in` is called once for each object, in order.
 - That cleaning twice changes nothing more.
 - That other types of tag give the same answers as Int. The compiler checks that every call accepts any type, and never copies or drops a tag.
 
-The tests also compare the text, and the maps at every position, with a plain model of the spec.
+The tests also compare the text, and the maps at every position, with a plain model of the spec. They do the same for the plain text, with every range and every selection.
