@@ -78,9 +78,8 @@ fn main() {
   }
 
   // Prints "otter" and "now", on two lines.
-  if plain.range_of(Position { piece: 1, offset: 0 }, Position { piece: 3, offset: 5 }) is some(range) {
-    Console.print(plain.text[range.start..range.end])
-  }
+  (from, to) = (Position { piece: 1, offset: 0 }, Position { piece: 3, offset: 5 })
+  if plain.range_of(from, to) is some(range) { Console.print(plain.text[range.start..range.end]) }
 }
 ```
 
