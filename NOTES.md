@@ -1,12 +1,12 @@
 # Notes
 
 ## Open questions about the spec
-None.
+- The ticket on Chinese and Japanese lines removes "a stretch of whitespace" whole. If the stretch has a kept line break or preformatted whitespace in it, that would break rule 2 or 5. Such a stretch is treated as if the choice were off, so a line-preserving `"日 \n 本"` keeps its spaces too, unless lines are trimmed. Should joining remove those spaces?
 
 ## Rules that must always hold
 1. Visible characters keep their order and their tags.
 2. A preformatted run never changes.
-3. Of several adjacent collapsible spaces, the first survives unless it touches a block edge, and the others never do.
+3. Of several adjacent collapsible spaces, the first survives unless it touches a block edge, and the others never do. Trimming lines and joining lines, if they're chosen, each add one exception.
 4. Splitting a run in two never changes the resulting text, or moves a space to another piece.
 5. A line-preserving run never loses a CR or an LF.
 6. The map takes each cleaned character back to the character that it came from, whether it's named by its position or by its offset in the joined text.
@@ -15,6 +15,8 @@ None.
 9. Take a range of plain text that isn't empty to the original, and select from the start of its first span to the end of its last. That maps back to the same range, widened only to whole stand-ins and separators.
 10. A run's span can always be sliced from its original text, and holds exactly the visible characters that the run gave to the range.
 11. The plain text has every visible character and every preformatted run, unchanged and in order, and splitting a run in two never changes it.
+12. With joining off, which is the default, no answer depends on a character's script.
+13. Turning joining on only ever takes away whitespace between two Chinese or Japanese characters, so words in other scripts never run together.
 
 ## Other rules
 - A line break isn't a block edge, so a space beside a kept one survives unless lines are trimmed.
@@ -25,8 +27,17 @@ None.
 - An empty run has no effect on its neighbors, even if it's preformatted.
 - Whitespace in a preformatted run isn't collapsible, so a collapsible space beside it survives.
 - Line endings aren't converted: a line-preserving run keeps each CR and each LF as it is.
-- A line break in a collapsible run counts as a space in every script, even between two Chinese characters.
+- Unless lines are joined, a line break in a collapsible run counts as a space in every script, even between two Chinese characters.
 - A cleaned document's own lookups don't refuse an offset inside a character. They take it to the same byte of that character.
+
+### Joining Chinese and Japanese lines
+- It's chosen when cleaning, with or without trimming lines.
+- A stretch of collapsible whitespace is removed whole if it holds a CR or an LF and has a Chinese or Japanese character directly on each side. A form feed isn't a line break.
+- Those characters are U+3000 to U+30FF, U+3400 to U+9FFF, U+F900 to U+FAFF, U+FF01 to U+FF9F and U+20000 to U+3FFFF, and no others. An object is never one, whatever stands in for it.
+- The stretch may be spread over several runs, and the characters beside it may be in runs of any mode.
+- The plain text follows the document's choice. A stretch reaches across an object that's left out, and a line break on either side of that object counts.
+- Every lookup treats what was removed like any other removed whitespace.
+- Cleaning takes linear time either way, and the choice costs nothing when it's off.
 
 ### The plain text
 - It's the cleaned runs' text in order, with a stand-in for each object and a separator between blocks. Both are copied exactly, and a stand-in of only spaces counts as visible.
