@@ -2,6 +2,7 @@
 // of this is compiled.
 import ./offsets { OffsetMap }
 import ./plain { PlainText }
+import ./roles { Options }
 import ./rule { bytes_of, collapsed, piece_cells, role_ending, role_starting, survivors }
 import ./whitespace { Piece, Run }
 
@@ -56,31 +57,31 @@ pub spec fn unless_left_out(piece: Piece<Text>) -> Piece<Text> {
 }
 
 // The parts of these pieces once they've been cleaned.
-pub spec fn cleaned_parts(pieces: [Piece<Text>], trim_lines: Bool) -> [Part] {
-  range_list(0, pieces.size).map(index => cleaned_part(pieces, trim_lines, index))
+pub spec fn cleaned_parts(pieces: [Piece<Text>], options: Options) -> [Part] {
+  range_list(0, pieces.size).map(index => cleaned_part(pieces, options, index))
 }
 
-pub spec fn cleaned_part(pieces: [Piece<Text>], trim_lines: Bool, index: Int) -> Part {
+pub spec fn cleaned_part(pieces: [Piece<Text>], options: Options, index: Int) -> Part {
   piece = pieces.get(index) else return Part { is_edge: true, text: [] }
   if piece is not :run(_) { return part_of(piece) }
   Part {
     is_edge: false,
     text: collapsed(
-      piece_cells(piece, trim_lines),
-      role_ending(pieces[..index], trim_lines),
-      role_starting(pieces[index + 1..], trim_lines),
+      piece_cells(piece, options),
+      role_ending(pieces[..index], options),
+      role_starting(pieces[index + 1..], options),
     ),
   }
 }
 
 // Whether `map` is the one that cleaning makes for the run at this index.
-pub spec fn is_map_of(map: OffsetMap, pieces: [Piece<Text>], trim_lines: Bool, index: Int) -> Bool {
+pub spec fn is_map_of(map: OffsetMap, pieces: [Piece<Text>], options: Options, index: Int) -> Bool {
   piece = pieces.get(index) else return false
   map.original_size == bytes_of(piece).size
     and map.origins == survivors(
-      piece_cells(piece, trim_lines),
-      role_ending(pieces[..index], trim_lines),
-      role_starting(pieces[index + 1..], trim_lines),
+      piece_cells(piece, options),
+      role_ending(pieces[..index], options),
+      role_starting(pieces[index + 1..], options),
     )
 }
 

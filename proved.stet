@@ -4,7 +4,7 @@ part proved_plain, proofs/lemmas, proofs/left_out, proofs/ranges, proofs/blocks
 
 import ./plain { RunMap, start_in }
 import ./plain_rule { Part, given, given_before }
-import ./roles { Mode, Role, role_of }
+import ./roles { Mode, Options, Role, role_of }
 import ./rule {
   Cell, bytes_of, collapsed, document_cells, final_role, is_line_break, is_visible, piece_cells,
   role_ending, role_starting, solid_role, text_cells,
@@ -64,28 +64,28 @@ spec fn left_between(cells: [Cell], start: Int, end: Int) -> [u8] {
 }
 
 // The index of a piece's first cell in the whole document.
-spec fn start_of(pieces: [Piece<Int>], trim_lines: Bool, index: Int) -> Int {
+spec fn start_of(pieces: [Piece<Int>], options: Options, index: Int) -> Int {
   require 0 <= index <= pieces.size
 
-  document_cells(pieces[..index], trim_lines).size
+  document_cells(pieces[..index], options).size
 }
 
 // Each run that `clean` returns has just what SPEC.md leaves of its own bytes. So a space that
 // survives stays in the run that had it.
-pub fn first_spaces_survive(pieces: List<Piece<Int>>, trim_lines: Bool, index: Size) -> Piece<Int> {
+pub fn first_spaces_survive(pieces: List<Piece<Int>>, options: Options, index: Size) -> Piece<Int> {
   require index < pieces.size
 
-  spec cells = document_cells(pieces, trim_lines)
-  spec start = start_of(pieces, trim_lines, index)
+  spec cells = document_cells(pieces, options)
+  spec start = start_of(pieces, options, index)
 
   claim bytes_of(result) == left_between(cells, start, start + bytes_of(pieces[index]).size)
 
-  proof piece_in_document(pieces, trim_lines, index, bytes_of(pieces[index]).size)
-  clean(pieces, trim_lines).pieces[index]
+  proof piece_in_document(pieces, options, index, bytes_of(pieces[index]).size)
+  clean(pieces, options.trim_lines).pieces[index]
 }
 
 // What cleaning never harms, stated for any one piece of any document.
-pub fn cleaned_piece(pieces: List<Piece<Int>>, trim_lines: Bool, index: Size) -> Piece<Int> {
+pub fn cleaned_piece(pieces: List<Piece<Int>>, options: Options, index: Size) -> Piece<Int> {
   require index < pieces.size
 
   spec piece = pieces[index]
@@ -104,23 +104,23 @@ pub fn cleaned_piece(pieces: List<Piece<Int>>, trim_lines: Bool, index: Size) ->
       == bytes.filter(byte => is_line_break(byte))
   }
 
-  spec before = role_ending(pieces[..index], trim_lines)
-  spec after = role_starting(pieces[index + 1..], trim_lines)
+  spec before = role_ending(pieces[..index], options)
+  spec after = role_starting(pieces[index + 1..], options)
   if pieces[index] is :run(styled) {
-    proof keeps_visible(bytes, styled.mode, trim_lines, before, after)
+    proof keeps_visible(bytes, styled.mode, options, before, after)
   }
 
-  proof keeps_preformatted(bytes, trim_lines, before, after)
-  proof keeps_line_breaks(bytes, trim_lines, before, after)
-  clean(pieces, trim_lines).pieces[index]
+  proof keeps_preformatted(bytes, options, before, after)
+  proof keeps_line_breaks(bytes, options, before, after)
+  clean(pieces, options.trim_lines).pieces[index]
 }
 
 // The text depends only on the row of characters, objects and edges, and is what the rule leaves.
-pub fn cleaned_text(pieces: List<Piece<Int>>, trim_lines: Bool) -> Text {
-  claim result.bytes == collapsed(document_cells(pieces, trim_lines), :edge, :edge)
+pub fn cleaned_text(pieces: List<Piece<Int>>, options: Options) -> Text {
+  claim result.bytes == collapsed(document_cells(pieces, options), :edge, :edge)
 
-  cleaned = clean(pieces, trim_lines)
-  proof joins_up(pieces, cleaned.pieces, trim_lines, pieces.size)
+  cleaned = clean(pieces, options.trim_lines)
+  proof joins_up(pieces, cleaned.pieces, options, pieces.size)
   cleaned.text()
 }
 
@@ -132,14 +132,14 @@ pub fn splitting_changes_nothing(
   tag: Int,
   mode: Mode,
   later: List<Piece<Int>>,
-  trim_lines: Bool,
+  options: Options,
 ) -> Bool {
   claim result
 
   whole = earlier + [run(head + tail, tag, mode)] + later
   split = earlier + [run(head, tag, mode), run(tail, tag, mode)] + later
-  prove document_cells(whole, trim_lines) == document_cells(split, trim_lines)
-  cleaned_text(whole, trim_lines) == cleaned_text(split, trim_lines)
+  prove document_cells(whole, options) == document_cells(split, options)
+  cleaned_text(whole, options) == cleaned_text(split, options)
 }
 
 // Nor does it move a space to another piece, or past an object or a block edge. The two halves
@@ -151,7 +151,7 @@ pub fn splitting_moves_nothing(
   tag: Int,
   mode: Mode,
   later: List<Piece<Int>>,
-  trim_lines: Bool,
+  options: Options,
 ) -> (List<Piece<Int>>, List<Piece<Int>>) {
   spec whole = result.0
   spec split = result.1
@@ -165,31 +165,34 @@ pub fn splitting_moves_nothing(
 
   one = [run(head + tail, tag, mode)]
   two = [run(head, tag, mode), run(tail, tag, mode)]
-  proof halves_share_text(earlier, one, two, later, trim_lines)
+  proof halves_share_text(earlier, one, two, later, options)
   prove every index in 0..at {
-    are_surrounded_alike(earlier + one + later, index, earlier + two + later, index, trim_lines)
+    are_surrounded_alike(earlier + one + later, index, earlier + two + later, index, options)
   } by {
-    earlier_is_unmoved(earlier, one, two, later, trim_lines, index)
+    earlier_is_unmoved(earlier, one, two, later, options, index)
   }
 
   prove every index in at + 1..at + 1 + later.size {
-    are_surrounded_alike(earlier + one + later, index, earlier + two + later, index + 1, trim_lines)
+    are_surrounded_alike(earlier + one + later, index, earlier + two + later, index + 1, options)
   } by {
-    later_is_unmoved(earlier, one, two, later, trim_lines, index - at - 1)
+    later_is_unmoved(earlier, one, two, later, options, index - at - 1)
   }
 
-  (clean(earlier + one + later, trim_lines).pieces, clean(earlier + two + later, trim_lines).pieces)
+  (
+    clean(earlier + one + later, options.trim_lines).pieces,
+    clean(earlier + two + later, options.trim_lines).pieces,
+  )
 }
 
 // Each cleaned byte maps to the byte that survived to become it, and that maps back again.
 pub fn map_is_true(
   pieces: List<Piece<Int>>,
-  trim_lines: Bool,
+  options: Options,
   position: Position,
 ) -> ProofOnly<Bool> {
   claim result
 
-  cleaned = clean(pieces, trim_lines)
+  cleaned = clean(pieces, options.trim_lines)
   :run(styled) = cleaned.pieces.get(position.piece) else return proof_only(true)
   byte = styled.text.bytes.get(position.offset) else return proof_only(true)
   origin = cleaned.to_original(position) else return proof_only(false)
@@ -197,9 +200,9 @@ pub fn map_is_true(
 
   spec piece = pieces[position.piece]
   spec survivors = rule.survivors(
-    piece_cells(piece, trim_lines),
-    role_ending(pieces[..position.piece], trim_lines),
-    role_starting(pieces[position.piece + 1..], trim_lines),
+    piece_cells(piece, options),
+    role_ending(pieces[..position.piece], options),
+    role_starting(pieces[position.piece + 1..], options),
   )
   spec source = bytes_of(piece)[origin.offset]
   proof_only(
@@ -218,19 +221,19 @@ spec fn has_position(pieces: [Piece<Int>], position: Position) -> Bool {
 
 // An original position moves to just after what's left of the text before it in its run. That
 // covers removed whitespace, and the end of the run.
-pub fn position_now(pieces: List<Piece<Int>>, trim_lines: Bool, position: Position) -> Position? {
-  spec cells = document_cells(pieces, trim_lines)
+pub fn position_now(pieces: List<Piece<Int>>, options: Options, position: Position) -> Position? {
+  spec cells = document_cells(pieces, options)
 
   claim (result is not none) == has_position(pieces, position)
   claim if result is some(now) {
-    start = start_of(pieces, trim_lines, position.piece)
+    start = start_of(pieces, options, position.piece)
     now.piece == position.piece
       and now.offset == left_between(cells, start, start + position.offset).size
   }
 
-  cleaned = clean(pieces, trim_lines)
+  cleaned = clean(pieces, options.trim_lines)
   now = try cleaned.to_cleaned(position)
-  proof counts_survivors(pieces, trim_lines, position, now.offset)
+  proof counts_survivors(pieces, options, position, now.offset)
   now
 }
 
@@ -238,15 +241,15 @@ pub fn position_now(pieces: List<Piece<Int>>, trim_lines: Bool, position: Positi
 // byte that's left, or to 0 if none is.
 pub fn position_before(
   pieces: List<Piece<Int>>,
-  trim_lines: Bool,
+  options: Options,
   position: Position,
 ) -> (List<Piece<Int>>, Position?) {
-  spec cells = document_cells(pieces, trim_lines)
+  spec cells = document_cells(pieces, options)
   spec cleaned = result.0
 
   claim (result.1 is not none) == has_position(cleaned, position)
   claim if result.1 is some(was) {
-    start = start_of(pieces, trim_lines, position.piece)
+    start = start_of(pieces, options, position.piece)
     bytes = bytes_of(cleaned[position.piece])
     was.piece == position.piece
       and has_position(pieces, was)
@@ -259,18 +262,18 @@ pub fn position_before(
       }
   }
 
-  document = clean(pieces, trim_lines)
+  document = clean(pieces, options.trim_lines)
   was = document.to_original(position) else return (document.pieces, none)
-  proof counts_survivors(pieces, trim_lines, was, position.offset)
-  proof left_in_piece(pieces, trim_lines, was.piece, was.offset)
-  proof left_in_piece(pieces, trim_lines, was.piece, was.offset - 1)
+  proof counts_survivors(pieces, options, was, position.offset)
+  proof left_in_piece(pieces, options, was.piece, was.offset)
+  proof left_in_piece(pieces, options, was.piece, was.offset - 1)
   (document.pieces, was)
 }
 
 // A byte of the joined text leads to a byte of an original run. That's left as this very byte, and
 // what's left of the document before it is all the text before it.
-pub fn origin_of_hit(pieces: List<Piece<Int>>, trim_lines: Bool, offset: Int) -> (Text, Position?) {
-  spec cells = document_cells(pieces, trim_lines)
+pub fn origin_of_hit(pieces: List<Piece<Int>>, options: Options, offset: Int) -> (Text, Position?) {
+  spec cells = document_cells(pieces, options)
   spec text = result.0.bytes
 
   claim (result.1 is not none) == (0 <= offset < text.size)
@@ -279,16 +282,16 @@ pub fn origin_of_hit(pieces: List<Piece<Int>>, trim_lines: Bool, offset: Int) ->
   }
 
   claim if result.1 is some(origin) {
-    at = start_of(pieces, trim_lines, origin.piece) + origin.offset
+    at = start_of(pieces, options, origin.piece) + origin.offset
     left_between(cells, 0, at) == text[..offset] and left_of(cells, at) == [text[offset]]
   }
 
-  cleaned = clean(pieces, trim_lines)
+  cleaned = clean(pieces, options.trim_lines)
   origin = cleaned.origin_of(offset) else return (cleaned.text(), none)
   spec count = offset - rule.joined(cleaned.pieces[..origin.piece]).size
-  proof counts_survivors(pieces, trim_lines, origin, count)
-  proof left_in_piece(pieces, trim_lines, origin.piece, origin.offset)
-  proof text_before(pieces, cleaned.pieces, trim_lines, origin, count)
+  proof counts_survivors(pieces, options, origin, count)
+  proof left_in_piece(pieces, options, origin.piece, origin.offset)
+  proof text_before(pieces, cleaned.pieces, options, origin, count)
   (cleaned.text(), origin)
 }
 
@@ -296,7 +299,7 @@ pub fn origin_of_hit(pieces: List<Piece<Int>>, trim_lines: Bool, offset: Int) ->
 // have swapped, left the text or landed inside a character.
 pub fn moved_selection(
   pieces: List<Piece<Int>>,
-  trim_lines: Bool,
+  options: Options,
   piece: Size,
   start: Size,
   end: Size,
@@ -314,15 +317,15 @@ pub fn moved_selection(
       and cleaned.is_boundary(last.offset)
   }
 
-  document = clean(pieces, trim_lines)
+  document = clean(pieces, options.trim_lines)
   first = document.to_cleaned(Position { piece, offset: start })
   last = document.to_cleaned(Position { piece, offset: end })
   if first is some(now) {
-    proof boundary_is_kept(pieces, trim_lines, Position { piece, offset: start }, now.offset)
+    proof boundary_is_kept(pieces, options, Position { piece, offset: start }, now.offset)
   }
 
   if last is some(now) {
-    proof boundary_is_kept(pieces, trim_lines, Position { piece, offset: end }, now.offset)
+    proof boundary_is_kept(pieces, options, Position { piece, offset: end }, now.offset)
   }
 
   (document.pieces[piece], first, last)
@@ -331,7 +334,7 @@ pub fn moved_selection(
 // The same for one who traces a selection back, and then slices the original run by it.
 pub fn traced_selection(
   pieces: List<Piece<Int>>,
-  trim_lines: Bool,
+  options: Options,
   piece: Size,
   start: Size,
   end: Size,
@@ -349,15 +352,15 @@ pub fn traced_selection(
       and original.is_boundary(last.offset)
   }
 
-  document = clean(pieces, trim_lines)
+  document = clean(pieces, options.trim_lines)
   first = document.to_original(Position { piece, offset: start })
   last = document.to_original(Position { piece, offset: end })
   if first is some(was) {
-    proof left_in_piece(pieces, trim_lines, piece, was.offset)
+    proof left_in_piece(pieces, options, piece, was.offset)
   }
 
   if last is some(was) {
-    proof left_in_piece(pieces, trim_lines, piece, was.offset)
+    proof left_in_piece(pieces, options, piece, was.offset)
   }
 
   (document.pieces[piece], first, last)

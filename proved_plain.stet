@@ -3,71 +3,71 @@ part of proved
 
 // A piece as the plain text sees it. Each byte of a stand-in is content, so an object whose
 // stand-in is empty has no cells, just as if it weren't there.
-spec fn plain_cells(piece: Piece<Text>, trim_lines: Bool) -> [Cell] {
-  :object(stand_in) = piece else return piece_cells(piece, trim_lines)
+spec fn plain_cells(piece: Piece<Text>, options: Options) -> [Cell] {
+  :object(stand_in) = piece else return piece_cells(piece, options)
   stand_in.bytes.map(byte => Cell { role: :content, byte })
 }
 
-spec fn all_plain_cells(pieces: [Piece<Text>], trim_lines: Bool) -> [Cell] {
-  pieces.flat_map(piece => plain_cells(piece, trim_lines))
+spec fn all_plain_cells(pieces: [Piece<Text>], options: Options) -> [Cell] {
+  pieces.flat_map(piece => plain_cells(piece, options))
 }
 
-spec fn plain_role_before(pieces: [Piece<Text>], trim_lines: Bool, index: Int) -> Role {
+spec fn plain_role_before(pieces: [Piece<Text>], options: Options, index: Int) -> Role {
   if not 0 <= index <= pieces.size { return :edge }
-  final_role(all_plain_cells(pieces[..index], trim_lines), :edge)
+  final_role(all_plain_cells(pieces[..index], options), :edge)
 }
 
-spec fn plain_role_from(pieces: [Piece<Text>], trim_lines: Bool, index: Int) -> Role {
+spec fn plain_role_from(pieces: [Piece<Text>], options: Options, index: Int) -> Role {
   if not 0 <= index <= pieces.size { return :edge }
-  solid_role(all_plain_cells(pieces[index..], trim_lines), :edge)
+  solid_role(all_plain_cells(pieces[index..], options), :edge)
 }
 
 // What one cleaning of the original leaves of the first `count` cells of a piece.
-spec fn left_before(pieces: [Piece<Text>], trim_lines: Bool, index: Int, count: Int) -> [u8] {
+spec fn left_before(pieces: [Piece<Text>], options: Options, index: Int, count: Int) -> [u8] {
   piece = pieces.get(index) else return []
-  cells = plain_cells(piece, trim_lines)
+  cells = plain_cells(piece, options)
   if not 0 <= count <= cells.size { return [] }
   collapsed(
     cells[..count],
-    plain_role_before(pieces, trim_lines, index),
-    solid_role(cells[count..], plain_role_from(pieces, trim_lines, index + 1)),
+    plain_role_before(pieces, options, index),
+    solid_role(cells[count..], plain_role_from(pieces, options, index + 1)),
   )
 }
 
-spec fn plain_part(pieces: [Piece<Text>], trim_lines: Bool, index: Int) -> Part {
+spec fn plain_part(pieces: [Piece<Text>], options: Options, index: Int) -> Part {
   piece = pieces.get(index) else return Part { is_edge: true, text: [] }
   Part {
     is_edge: piece is :block_edge,
-    text: left_before(pieces, trim_lines, index, plain_cells(piece, trim_lines).size),
+    text: left_before(pieces, options, index, plain_cells(piece, options).size),
   }
 }
 
-spec fn plain_parts(pieces: [Piece<Text>], trim_lines: Bool) -> [Part] {
-  range_list(0, pieces.size).map(index => plain_part(pieces, trim_lines, index))
+spec fn plain_parts(pieces: [Piece<Text>], options: Options) -> [Part] {
+  range_list(0, pieces.size).map(index => plain_part(pieces, options, index))
 }
 
 // Though it's made by cleaning twice, the plain text has what one cleaning of the original would
 // leave without the objects that are left out, and its maps are true to that. The other laws start
 // from this one.
-pub fn plain_text_of(pieces: List<Piece<Text>>, trim_lines: Bool, separator: Str) -> PlainText {
-  claim plain_rule.is_laid_out(result, plain_parts(pieces, trim_lines), separator.bytes)
-  claim are_sources_of(result.sources, pieces, trim_lines)
+pub fn plain_text_of(pieces: List<Piece<Text>>, options: Options, separator: Str) -> PlainText {
+  claim plain_rule.is_laid_out(result, plain_parts(pieces, options), separator.bytes)
+  claim are_sources_of(result.sources, pieces, options)
 
-  cleaned = clean(pieces, trim_lines)
+  cleaned = clean(pieces, options.trim_lines)
   plain_text = cleaned.plain_text(separator, tag => tag)
   spec shown = cleaned.pieces
     .map(piece => whitespace.with_stand_in(piece, tag => tag))
     .map(piece => plain_rule.unless_left_out(piece))
-  prove every index in 0..pieces.size { is_shown_at(pieces, shown, trim_lines, index) }
-  proof parts_agree(pieces, shown, trim_lines)
+  prove every index in 0..pieces.size { is_shown_at(pieces, shown, options, index) }
+  proof parts_agree(pieces, shown, options)
   prove every index, source in plain_text.sources {
-    if source is :run(map) { is_true_map(map, pieces, trim_lines, index) }
+    if source is :run(map) { is_true_map(map, pieces, options, index) }
   } by {
     if source is :run(map) {
       prove pieces[index] is :run(_)
-      prove plain_rule.is_map_of(map.first, pieces, trim_lines, index)
-      prove plain_rule.is_map_of(map.second, shown, trim_lines, index)
-      map_agrees(map, pieces, shown, trim_lines, index)
+      prove plain_rule.is_map_of(map.first, pieces, options, index)
+      prove plain_rule.is_map_of(map.second, shown, options, index)
+      map_agrees(map, pieces, shown, options, index)
     }
   }
 
@@ -99,14 +99,14 @@ spec fn is_selectable(pieces: [Piece<Text>], position: Position) -> Bool {
 // How many bytes of the plain text come from before an offset in a piece.
 spec fn count_before(
   pieces: [Piece<Text>],
-  trim_lines: Bool,
+  options: Options,
   separator: [u8],
   index: Int,
   offset: Int,
 ) -> Int {
-  parts = plain_parts(pieces, trim_lines)
+  parts = plain_parts(pieces, options)
   if pieces.get(index) is :run(_) {
-    given_before(parts, separator, index).size + left_before(pieces, trim_lines, index, offset).size
+    given_before(parts, separator, index).size + left_before(pieces, options, index, offset).size
   } else {
     given_before(parts, separator, index + offset).size
   }
@@ -117,7 +117,7 @@ spec fn count_before(
 // out of order.
 pub fn selection_in_plain_text(
   pieces: List<Piece<Text>>,
-  trim_lines: Bool,
+  options: Options,
   separator: Str,
   start: Position,
   end: Position,
@@ -128,8 +128,8 @@ pub fn selection_in_plain_text(
   claim (result.1 is not none)
     == (is_in_order and is_selectable(pieces, start) and is_selectable(pieces, end))
   claim if result.1 is some(range) {
-    range.start == count_before(pieces, trim_lines, separator.bytes, start.piece, start.offset)
-      and range.end == count_before(pieces, trim_lines, separator.bytes, end.piece, end.offset)
+    range.start == count_before(pieces, options, separator.bytes, start.piece, start.offset)
+      and range.end == count_before(pieces, options, separator.bytes, end.piece, end.offset)
   }
 
   claim if result.1 is some(range) {
@@ -138,9 +138,9 @@ pub fn selection_in_plain_text(
       and result.0.is_boundary(range.end)
   }
 
-  plain_text = plain_text_of(pieces, trim_lines, separator)
-  proof position_is_counted(plain_text, pieces, trim_lines, separator.bytes, start)
-  proof position_is_counted(plain_text, pieces, trim_lines, separator.bytes, end)
+  plain_text = plain_text_of(pieces, options, separator)
+  proof position_is_counted(plain_text, pieces, options, separator.bytes, start)
+  proof position_is_counted(plain_text, pieces, options, separator.bytes, end)
   (plain_text.text, plain_text.range_of(start, end))
 }
 
@@ -148,13 +148,13 @@ pub fn selection_in_plain_text(
 // edge's is 0 to 1, and a run's is what `is_span_in_run` says.
 pub fn spans_of_hit(
   pieces: List<Piece<Text>>,
-  trim_lines: Bool,
+  options: Options,
   separator: Str,
   start: Int,
   end: Int,
 ) -> (Text, List<Span>?) {
   spec text = result.0.bytes
-  spec parts = plain_parts(pieces, trim_lines)
+  spec parts = plain_parts(pieces, options)
 
   claim (result.1 is not none)
     == (start <= end and text.is_boundary(start) and text.is_boundary(end))
@@ -174,17 +174,17 @@ pub fn spans_of_hit(
 
   claim if result.1 is some(spans) {
     every span in spans {
-      is_true_span(span, pieces, trim_lines, separator.bytes, text, start, end)
+      is_true_span(span, pieces, options, separator.bytes, text, start, end)
     }
   }
 
-  plain_text = plain_text_of(pieces, trim_lines, separator)
+  plain_text = plain_text_of(pieces, options, separator)
   spans = plain_text.spans_of(start, end) else return (plain_text.text, none)
 
   prove every span in spans {
-    is_true_span(span, pieces, trim_lines, separator.bytes, plain_text.text.bytes, start, end)
+    is_true_span(span, pieces, options, separator.bytes, plain_text.text.bytes, start, end)
   } by {
-    span_is_true(plain_text, pieces, trim_lines, separator.bytes, span, start, end)
+    span_is_true(plain_text, pieces, options, separator.bytes, span, start, end)
   }
 
   (plain_text.text, spans)
@@ -196,7 +196,7 @@ spec fn visible(bytes: [u8]) -> [u8] { bytes.filter(byte => is_visible(byte)) }
 spec fn is_true_span(
   span: Span,
   pieces: [Piece<Text>],
-  trim_lines: Bool,
+  options: Options,
   separator: [u8],
   text: [u8],
   start: Int,
@@ -204,7 +204,7 @@ spec fn is_true_span(
 ) -> Bool {
   piece = pieces.get(span.piece) else return false
   :run(styled) = piece else return span.start == 0 and span.end == 1
-  parts = plain_parts(pieces, trim_lines)
+  parts = plain_parts(pieces, options)
   low = max(start, given_before(parts, separator, span.piece).size)
   high = min(end, given_before(parts, separator, span.piece + 1).size)
   original = styled.text.bytes
@@ -216,17 +216,17 @@ spec fn is_true_span(
     and 0 <= low < high <= text.size
     and visible(original[span.start..span.end]) == visible(text[low..high])
     // Its first byte became the part's first, and its last byte became the part's last.
-    and count_before(pieces, trim_lines, separator, span.piece, span.start) == low
-    and count_before(pieces, trim_lines, separator, span.piece, span.start + 1) == low + 1
-    and count_before(pieces, trim_lines, separator, span.piece, span.end - 1) == high - 1
-    and count_before(pieces, trim_lines, separator, span.piece, span.end) == high
+    and count_before(pieces, options, separator, span.piece, span.start) == low
+    and count_before(pieces, options, separator, span.piece, span.start + 1) == low + 1
+    and count_before(pieces, options, separator, span.piece, span.end - 1) == high - 1
+    and count_before(pieces, options, separator, span.piece, span.end) == high
 }
 
 // A range that isn't empty comes back from its spans. An end only moves if it was inside a stand-in
 // or a separator, and then it moves out to the end of that one.
 pub fn hit_comes_back(
   pieces: List<Piece<Text>>,
-  trim_lines: Bool,
+  options: Options,
   separator: Str,
   start: Int,
   end: Int,
@@ -235,7 +235,7 @@ pub fn hit_comes_back(
 
   claim result
 
-  plain_text = plain_text_of(pieces, trim_lines, separator)
+  plain_text = plain_text_of(pieces, options, separator)
   spans = plain_text.spans_of(start, end) else return proof_only(true)
   proof spans_reach_both_ends(plain_text, spans, start, end)
   first = spans.first() else return proof_only(false)
@@ -247,7 +247,7 @@ pub fn hit_comes_back(
     Position { piece: last.piece, offset: last.end },
   ) else return proof_only(false)
 
-  spec parts = plain_parts(pieces, trim_lines)
+  spec parts = plain_parts(pieces, options)
   spec first_start = given_before(parts, separator.bytes, first.piece).size
   spec first_end = given_before(parts, separator.bytes, first.piece + 1).size
   spec last_start = given_before(parts, separator.bytes, last.piece).size
@@ -272,11 +272,11 @@ spec fn blocks_joined(cells: [Cell], separator: [u8]) -> [u8] {
   earlier + (if earlier.size > 0 and last.size > 0 { separator } else { [] }) + last
 }
 
-pub fn plain_text_by_blocks(pieces: List<Piece<Text>>, trim_lines: Bool, separator: Str) -> Text {
-  claim result.bytes == blocks_joined(all_plain_cells(pieces, trim_lines), separator.bytes)
+pub fn plain_text_by_blocks(pieces: List<Piece<Text>>, options: Options, separator: Str) -> Text {
+  claim result.bytes == blocks_joined(all_plain_cells(pieces, options), separator.bytes)
 
-  proof all_blocks_are_given(pieces, trim_lines, separator.bytes)
-  plain_text_of(pieces, trim_lines, separator).text
+  proof all_blocks_are_given(pieces, options, separator.bytes)
+  plain_text_of(pieces, options, separator).text
 }
 
 // Splitting a run in two never changes the plain text.
@@ -287,29 +287,28 @@ pub fn splitting_keeps_plain_text(
   tag: Text,
   mode: Mode,
   later: List<Piece<Text>>,
-  trim_lines: Bool,
+  options: Options,
   separator: Str,
 ) -> Bool {
   claim result
 
   whole = earlier + [run(head + tail, tag, mode)] + later
   split = earlier + [run(head, tag, mode), run(tail, tag, mode)] + later
-  prove all_plain_cells(whole, trim_lines) == all_plain_cells(split, trim_lines)
-  plain_text_by_blocks(whole, trim_lines, separator)
-    == plain_text_by_blocks(split, trim_lines, separator)
+  prove all_plain_cells(whole, options) == all_plain_cells(split, options)
+  plain_text_by_blocks(whole, options, separator) == plain_text_by_blocks(split, options, separator)
 }
 
 // What the plain text never harms, stated for any one piece. The result is the whole text, and the
 // piece's own part comes right after those of the earlier pieces.
 pub fn piece_in_plain_text(
   pieces: List<Piece<Text>>,
-  trim_lines: Bool,
+  options: Options,
   separator: Str,
   index: Size,
 ) -> Text {
   require index < pieces.size
 
-  spec parts = plain_parts(pieces, trim_lines)
+  spec parts = plain_parts(pieces, options)
   spec earlier = given_before(parts, separator.bytes, index)
   spec own = given(parts, separator.bytes, index)
 
@@ -321,18 +320,18 @@ pub fn piece_in_plain_text(
     :block_edge => own.size == 0 or own == separator.bytes
   }
 
-  spec before = plain_role_before(pieces, trim_lines, index)
-  spec after = plain_role_from(pieces, trim_lines, index + 1)
+  spec before = plain_role_before(pieces, options, index)
+  spec after = plain_role_from(pieces, options, index + 1)
   proof given_grows(parts, separator.bytes, index + 1, pieces.size)
-  prove parts[index].text == collapsed(plain_cells(pieces[index], trim_lines), before, after)
+  prove parts[index].text == collapsed(plain_cells(pieces[index], options), before, after)
   if pieces[index] is :run(styled) {
-    proof keeps_visible(styled.text.bytes, styled.mode, trim_lines, before, after)
-    proof keeps_preformatted(styled.text.bytes, trim_lines, before, after)
+    proof keeps_visible(styled.text.bytes, styled.mode, options, before, after)
+    proof keeps_preformatted(styled.text.bytes, options, before, after)
   }
 
   if pieces[index] is :object(stand_in) {
     proof stand_in_is_kept(stand_in.bytes, before, after)
   }
 
-  plain_text_of(pieces, trim_lines, separator).text
+  plain_text_of(pieces, options, separator).text
 }

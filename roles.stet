@@ -3,6 +3,9 @@
 // How a run treats its own whitespace.
 pub type Mode = collapsible | line_preserving | preformatted
 
+// What the caller chose, for the whole document.
+pub data Options { trim_lines: Bool = false }
+
 // A space may be removed. Content is never removed, and a space can survive beside it. An edge is
 // never removed either, and no space survives beside it.
 pub type Role = space | content | edge

@@ -1,7 +1,7 @@
 // The rule for collapsing, as the claims state it. It sees a document as one row of cells, with no
 // runs in it. None of this is compiled.
 import ./offsets { OffsetMap }
-import ./roles { Mode, Role }
+import ./roles { Mode, Options, Role }
 import ./whitespace { Piece }
 
 // A byte of text, or an object or a block edge, which has no byte.
@@ -14,9 +14,9 @@ pub spec fn is_visible(byte: u8) -> Bool {
 }
 
 // This doesn't use the package's table of roles, so that a slip in the table can't hide.
-pub spec fn byte_role(byte: u8, mode: Mode, trim_lines: Bool) -> Role {
+pub spec fn byte_role(byte: u8, mode: Mode, options: Options) -> Role {
   if is_line_break(byte) and mode != :collapsible {
-    if trim_lines { :edge } else { :content }
+    if options.trim_lines { :edge } else { :content }
   } else if is_visible(byte) or mode == :preformatted {
     :content
   } else {
@@ -24,8 +24,8 @@ pub spec fn byte_role(byte: u8, mode: Mode, trim_lines: Bool) -> Role {
   }
 }
 
-pub spec fn text_cells(bytes: [u8], mode: Mode, trim_lines: Bool) -> [Cell] {
-  bytes.map(byte => Cell { role: byte_role(byte, mode, trim_lines), byte })
+pub spec fn text_cells(bytes: [u8], mode: Mode, options: Options) -> [Cell] {
+  bytes.map(byte => Cell { role: byte_role(byte, mode, options), byte })
 }
 
 // The role of the last cell, or `before` if there are none.
@@ -82,16 +82,16 @@ pub spec fn joined<Tag: Any>(pieces: [Piece<Tag>]) -> [u8] {
   pieces.flat_map(piece => bytes_of(piece))
 }
 
-pub spec fn piece_cells<Tag: Any>(piece: Piece<Tag>, trim_lines: Bool) -> [Cell] {
+pub spec fn piece_cells<Tag: Any>(piece: Piece<Tag>, options: Options) -> [Cell] {
   match piece {
-    :run(styled) => text_cells(styled.text.bytes, styled.mode, trim_lines)
+    :run(styled) => text_cells(styled.text.bytes, styled.mode, options)
     :object(_) => [Cell { role: :content, byte: none }]
     :block_edge => [Cell { role: :edge, byte: none }]
   }
 }
 
-pub spec fn document_cells<Tag: Any>(pieces: [Piece<Tag>], trim_lines: Bool) -> [Cell] {
-  pieces.flat_map(piece => piece_cells(piece, trim_lines))
+pub spec fn document_cells<Tag: Any>(pieces: [Piece<Tag>], options: Options) -> [Cell] {
+  pieces.flat_map(piece => piece_cells(piece, options))
 }
 
 // Whether two pieces are the same in everything but their text.
@@ -106,13 +106,13 @@ pub spec fn are_alike<Tag: Any>(a: Piece<Tag>, b: Piece<Tag>) -> Bool {
 // Whether `cleaned` and `map` are what the rule makes of `piece`, in those surroundings.
 pub spec fn follows_rule<Tag: Any>(
   piece: Piece<Tag>,
-  trim_lines: Bool,
+  options: Options,
   before: Role,
   after: Role,
   cleaned: Piece<Tag>,
   map: OffsetMap,
 ) -> Bool {
-  cells = piece_cells(piece, trim_lines)
+  cells = piece_cells(piece, options)
   are_alike(piece, cleaned)
     and bytes_of(cleaned) == collapsed(cells, before, after)
     and map.original_size == bytes_of(piece).size
@@ -125,13 +125,13 @@ pub spec fn follows_rule<Tag: Any>(
 }
 
 // The role of the last thing in these pieces. A document starts with an edge.
-pub spec fn role_ending<Tag: Any>(pieces: [Piece<Tag>], trim_lines: Bool) -> Role {
-  final_role(document_cells(pieces, trim_lines), :edge)
+pub spec fn role_ending<Tag: Any>(pieces: [Piece<Tag>], options: Options) -> Role {
+  final_role(document_cells(pieces, options), :edge)
 }
 
 // The role of the first thing in these pieces that isn't a space. A document ends with an edge.
-pub spec fn role_starting<Tag: Any>(pieces: [Piece<Tag>], trim_lines: Bool) -> Role {
-  solid_role(document_cells(pieces, trim_lines), :edge)
+pub spec fn role_starting<Tag: Any>(pieces: [Piece<Tag>], options: Options) -> Role {
+  solid_role(document_cells(pieces, options), :edge)
 }
 
 pub proof fn solid_role_joins(a: [Cell], b: [Cell], after: Role) {
@@ -157,30 +157,30 @@ pub proof fn collapsed_joins(a: [Cell], b: [Cell], before: Role, after: Role) {
 }
 
 // Only whole ASCII characters are removed or replaced, so the text is still UTF-8.
-pub proof fn stays_utf8(bytes: [u8], mode: Mode, trim_lines: Bool, before: Role, after: Role) {
+pub proof fn stays_utf8(bytes: [u8], mode: Mode, options: Options, before: Role, after: Role) {
   require is_utf8(bytes)
 
-  claim is_utf8(collapsed(text_cells(bytes, mode, trim_lines), before, after))
+  claim is_utf8(collapsed(text_cells(bytes, mode, options), before, after))
 
   decreases bytes.size
 
   // The text up to the first whitespace is kept as it is, and the rest follows by induction.
   if bytes.find_where(byte => not is_visible(byte)) is some(at) {
-    head = text_cells(bytes[..at], mode, trim_lines)
-    blank = text_cells([bytes[at]], mode, trim_lines)
-    tail = text_cells(bytes[at + 1..], mode, trim_lines)
-    prove text_cells(bytes, mode, trim_lines) == head + blank + tail
+    head = text_cells(bytes[..at], mode, options)
+    blank = text_cells([bytes[at]], mode, options)
+    tail = text_cells(bytes[at + 1..], mode, options)
+    prove text_cells(bytes, mode, options) == head + blank + tail
     collapsed_joins(head + blank, tail, before, after)
     collapsed_joins(head, blank, before, solid_role(tail, after))
     visible_text_is_kept(
       bytes[..at],
       mode,
-      trim_lines,
+      options,
       before,
       solid_role(blank, solid_role(tail, after)),
     )
     middle = collapsed(blank, final_role(head, before), solid_role(tail, after))
-    stays_utf8(bytes[at + 1..], mode, trim_lines, final_role(head + blank, before), after)
+    stays_utf8(bytes[at + 1..], mode, options, final_role(head + blank, before), after)
     utf8_join(bytes[..at], middle)
   }
 }
@@ -188,11 +188,11 @@ pub proof fn stays_utf8(bytes: [u8], mode: Mode, trim_lines: Bool, before: Role,
 proof fn visible_text_is_kept(
   bytes: [u8],
   mode: Mode,
-  trim_lines: Bool,
+  options: Options,
   before: Role,
   after: Role,
 ) {
   require every byte in bytes { is_visible(byte) }
 
-  claim collapsed(text_cells(bytes, mode, trim_lines), before, after) == bytes
+  claim collapsed(text_cells(bytes, mode, options), before, after) == bytes
 }

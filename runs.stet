@@ -1,6 +1,6 @@
 // Cleans the text of one run, given what lies on either side of it.
 import ./offsets { OffsetMap }
-import ./roles { Mode, Role, role_of }
+import ./roles { Mode, Options, Role, role_of }
 import ./rule { collapsed, final_role, solid_role, survives_at, survivors, text_cells }
 
 // `before` is the role of whatever comes just before the run, and `after` is that of the first
@@ -9,8 +9,8 @@ pub data Surroundings { before: Role, after: Role }
 
 pub data CleanedText { text: Text, map: OffsetMap }
 
-pub fn clean(text: Str, mode: Mode, trim_lines: Bool, around: Surroundings) -> CleanedText {
-  spec cells = text_cells(text.bytes, mode, trim_lines)
+pub fn clean(text: Str, mode: Mode, options: Options, around: Surroundings) -> CleanedText {
+  spec cells = text_cells(text.bytes, mode, options)
 
   claim never panics
   claim result.text.bytes == collapsed(cells, around.before, around.after)
@@ -33,14 +33,14 @@ pub fn clean(text: Str, mode: Mode, trim_lines: Bool, around: Surroundings) -> C
       kept[k] == if cells[origin].role == :space { ' ' } else { text.bytes[origin] }
     }
 
-    role = role_of(byte, mode, trim_lines)
+    role = role_of(byte, mode, options.trim_lines)
 
     // Only the first space of a gap looks ahead, so a long gap takes linear time.
     if role != :space {
       kept.push(byte)
       map.keep(at)
     } else if previous == :content
-        and role_past_spaces(text.bytes[at + 1..], mode, trim_lines, around.after) == :content {
+        and role_past_spaces(text.bytes[at + 1..], mode, options, around.after) == :content {
       kept.push(' ')
       map.keep(at)
     }
@@ -48,17 +48,17 @@ pub fn clean(text: Str, mode: Mode, trim_lines: Bool, around: Surroundings) -> C
     previous = role
   }
 
-  proof rule.stays_utf8(text.bytes, mode, trim_lines, around.before, around.after)
+  proof rule.stays_utf8(text.bytes, mode, options, around.before, around.after)
   cleaned = kept.into_text() else panic("only ASCII was changed, so the text is still UTF-8")
   CleanedText { text: cleaned, map }
 }
 
 // The role of the first byte that isn't a space, or `after` if there's none.
-pub fn role_past_spaces(bytes: [u8], mode: Mode, trim_lines: Bool, after: Role) -> Role {
-  claim result == solid_role(text_cells(bytes, mode, trim_lines), after)
+pub fn role_past_spaces(bytes: [u8], mode: Mode, options: Options, after: Role) -> Role {
+  claim result == solid_role(text_cells(bytes, mode, options), after)
 
   for byte in bytes {
-    role = role_of(byte, mode, trim_lines)
+    role = role_of(byte, mode, options.trim_lines)
     if role != :space { return role }
   }
 

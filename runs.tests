@@ -1,5 +1,5 @@
 fn alone(text: Str, mode: Mode) -> Text {
-  clean(text, mode, trim_lines: false, around: Surroundings { before: :edge, after: :edge }).text
+  clean(text, mode, Options {}, around: Surroundings { before: :edge, after: :edge }).text
 }
 
 test alone {
@@ -16,7 +16,7 @@ test alone {
 }
 
 fn between(before: Role, text: Str, after: Role) -> Text {
-  clean(text, :collapsible, trim_lines: false, around: Surroundings { before, after }).text
+  clean(text, :collapsible, Options {}, around: Surroundings { before, after }).text
 }
 
 test between {

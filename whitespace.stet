@@ -8,7 +8,7 @@ must only panic explicitly
 import ./offsets { OffsetMap }
 import ./plain { RunMap, Source }
 import ./plain_rule
-import ./roles { Role, role_of }
+import ./roles { Options, Role, role_of }
 import ./rule
 import ./runs { CleanedText, Surroundings }
 
@@ -42,7 +42,7 @@ pub type Cleaned<Tag: Any> {
   maps: List<OffsetMap>,
   // Where each piece ends in the joined text.
   ends: List<Size>,
-  trim_lines: Bool,
+  options: Options,
 } where maps.size == pieces.size and ends.size == pieces.size
   claim every index, map in @maps { map.cleaned_size == rule.bytes_of(@pieces[index]).size }
   claim every index, end in @ends { end == rule.joined(@pieces[..index + 1]).size }
@@ -72,22 +72,23 @@ pub fn clean<Tag: Any>(take pieces: List<Piece<Tag>>, trim_lines: Bool = false) 
 
   claim never panics except [text_is_too_large]
   claim if rule.joined(original).size <= 1 << 56 { text_is_too_large never called }
-  claim result.pieces.size == original.size and result.trim_lines == trim_lines
+  claim result.pieces.size == original.size and result.options == (Options { trim_lines })
   claim every index, piece in original {
     rule.follows_rule(
       piece,
-      trim_lines,
-      rule.role_ending(original[..index], trim_lines),
-      rule.role_starting(original[index + 1..], trim_lines),
+      result.options,
+      rule.role_ending(original[..index], result.options),
+      rule.role_starting(original[index + 1..], result.options),
       result.pieces[index],
       result.maps[index],
     )
   }
 
-  roles_after = roles_after_each(pieces, trim_lines)
+  options = Options { trim_lines }
+  roles_after = roles_after_each(pieces, options)
   var maps = List<OffsetMap>(), ends = List<Size>(), end: Size = 0, before = Role.edge
   for index, edit piece in pieces {
-    invariant before == rule.role_ending(original[..index], trim_lines)
+    invariant before == rule.role_ending(original[..index], options)
     invariant end == rule.joined(pieces[..index]).size
     invariant end <= rule.joined(original[..index]).size
 
@@ -96,8 +97,8 @@ pub fn clean<Tag: Any>(take pieces: List<Piece<Tag>>, trim_lines: Bool = false) 
       ends[done] == rule.joined(pieces[..done + 1]).size
         and rule.follows_rule(
           original[done],
-          trim_lines,
-          rule.role_ending(original[..done], trim_lines),
+          options,
+          rule.role_ending(original[..done], options),
           roles_after[done],
           pieces[done],
           maps[done],
@@ -105,15 +106,15 @@ pub fn clean<Tag: Any>(take pieces: List<Piece<Tag>>, trim_lines: Bool = false) 
     }
 
     around = Surroundings { before, after: roles_after[index] }
-    before = last_role(piece, trim_lines, before)
-    map = clean_piece(edit piece, trim_lines, around)
+    before = last_role(piece, options, before)
+    map = clean_piece(edit piece, options, around)
     proof rule.joined_splits(original, index)
     end = Size.of(end + map.cleaned_size) else text_is_too_large()
     ends.push(end)
     maps.push(map)
   }
 
-  Cleaned { pieces, maps, ends, trim_lines }
+  Cleaned { pieces, maps, ends, options }
 }
 
 // Hands the cleaned pieces over without copying them, and gives up the map. Tags that can't be
@@ -149,7 +150,7 @@ pub fn Cleaned.plain_text(
 ) -> PlainText {
   // This is compiled again for each caller's tag and closure, so it leaves all that needs a proof
   // to a function that isn't.
-  clean_again(@pieces.map(piece => with_stand_in(piece, stand_in)), @maps, @trim_lines, separator)
+  clean_again(@pieces.map(piece => with_stand_in(piece, stand_in)), @maps, @options, separator)
 }
 
 // Every object's stand-in, unless you choose another: the object replacement character.
@@ -228,14 +229,14 @@ internal fn with_stand_in<Tag: Any>(piece: Piece<Tag>, stand_in: fn(Tag) -> Text
 fn clean_again(
   take pieces: List<Piece<Text>>,
   maps: [OffsetMap],
-  trim_lines: Bool,
+  options: Options,
   separator: Str,
 ) -> PlainText {
   require maps.size == pieces.size
 
   spec cleaned = old pieces
   spec shown = cleaned.map(piece => plain_rule.unless_left_out(piece))
-  spec parts = plain_rule.cleaned_parts(shown, trim_lines)
+  spec parts = plain_rule.cleaned_parts(shown, options)
 
   claim never panics except [text_is_too_large, maps_disagree]
   claim if rule.joined(cleaned).size <= 1 << 56 { text_is_too_large never called }
@@ -248,7 +249,7 @@ fn clean_again(
     (source is :run(_)) == (cleaned[index] is :run(_))
       and if source is :run(map) {
         identical(map.first, maps[index])
-          and plain_rule.is_map_of(map.second, shown, trim_lines, index)
+          and plain_rule.is_map_of(map.second, shown, options, index)
       }
   }
 
@@ -260,7 +261,7 @@ fn clean_again(
 
   prove pieces == shown
   proof plain_rule.same_text_joins_alike(cleaned, shown)
-  again = clean(pieces, trim_lines)
+  again = clean(pieces, options.trim_lines)
   sources = List.filled_by(maps.size, index => {
     if not is_run[index] { return Source.unit }
     (first, second) = (maps[index], again.maps[index])
@@ -273,35 +274,35 @@ fn clean_again(
 
 fn clean_piece<Tag: Any>(
   edit piece: Piece<Tag>,
-  trim_lines: Bool,
+  options: Options,
   around: Surroundings,
 ) -> OffsetMap {
-  claim rule.follows_rule(old piece, trim_lines, around.before, around.after, piece, result)
+  claim rule.follows_rule(old piece, options, around.before, around.after, piece, result)
 
   :run(styled) = edit piece else return OffsetMap.new(0)
-  CleanedText { text, map } = runs.clean(styled.text, styled.mode, trim_lines, around)
+  CleanedText { text, map } = runs.clean(styled.text, styled.mode, options, around)
   styled.text = text
   map
 }
 
 // For each piece, the role of the first thing after it that isn't a space. Working backward keeps
 // this linear, however many blank runs are in a row.
-fn roles_after_each<Tag: Any>(pieces: [Piece<Tag>], trim_lines: Bool) -> List<Role> {
+fn roles_after_each<Tag: Any>(pieces: [Piece<Tag>], options: Options) -> List<Role> {
   claim result.size == pieces.size
-  claim every index, role in result { role == rule.role_starting(pieces[index + 1..], trim_lines) }
+  claim every index, role in result { role == rule.role_starting(pieces[index + 1..], options) }
 
   var found = List.filled(pieces.size, Role.edge), after = Role.edge
   for index, piece in reverse pieces {
-    invariant after == rule.role_starting(pieces[index..], trim_lines)
+    invariant after == rule.role_starting(pieces[index..], options)
 
     proof rule.solid_role_joins(
-      rule.piece_cells(piece, trim_lines),
-      rule.document_cells(pieces[index + 1..], trim_lines),
+      rule.piece_cells(piece, options),
+      rule.document_cells(pieces[index + 1..], options),
       :edge,
     )
     found[index] = after
     after = match piece {
-      :run(styled) => runs.role_past_spaces(styled.text.bytes, styled.mode, trim_lines, after)
+      :run(styled) => runs.role_past_spaces(styled.text.bytes, styled.mode, options, after)
       :object(_) => :content
       :block_edge => :edge
     }
@@ -311,12 +312,12 @@ fn roles_after_each<Tag: Any>(pieces: [Piece<Tag>], trim_lines: Bool) -> List<Ro
 }
 
 // The role of the piece's last character. An empty run has none, and passes `before` on.
-fn last_role<Tag: Any>(piece: Piece<Tag>, trim_lines: Bool, before: Role) -> Role {
-  claim result == rule.final_role(rule.piece_cells(piece, trim_lines), before)
+fn last_role<Tag: Any>(piece: Piece<Tag>, options: Options, before: Role) -> Role {
+  claim result == rule.final_role(rule.piece_cells(piece, options), before)
 
   match piece {
     :run(styled) => if styled.text.bytes.last() is some(byte) {
-      role_of(byte, styled.mode, trim_lines)
+      role_of(byte, styled.mode, options.trim_lines)
     } else {
       before
     }

@@ -22,36 +22,36 @@ proof fn block_grows(cells: [Cell], more: [Cell], separator: [u8]) {
 
 // What the first `count` pieces give. The separator after the closed blocks is already there if any
 // text is still to come.
-proof fn blocks_are_given(pieces: [Piece<Text>], trim_lines: Bool, separator: [u8], count: Int) {
+proof fn blocks_are_given(pieces: [Piece<Text>], options: Options, separator: [u8], count: Int) {
   require 0 <= count <= pieces.size
 
-  spec parts = plain_parts(pieces, trim_lines)
-  spec cells = all_plain_cells(pieces[..count], trim_lines)
+  spec parts = plain_parts(pieces, options)
+  spec cells = all_plain_cells(pieces[..count], options)
   spec closed = closed_text(cells, separator)
-  spec open = collapsed(open_block(cells), :edge, plain_role_from(pieces, trim_lines, count))
+  spec open = collapsed(open_block(cells), :edge, plain_role_from(pieces, options, count))
   spec is_separated = closed.size > 0 and (open.size > 0 or plain_rule.has_text_from(parts, count))
 
   claim given_before(parts, separator, count)
     == closed + (if is_separated { separator } else { [] }) + open
   claim plain_rule.ends_with_text(parts[..count]) == (open.size > 0)
-  claim final_role(open_block(cells), :edge) == plain_role_before(pieces, trim_lines, count)
+  claim final_role(open_block(cells), :edge) == plain_role_before(pieces, options, count)
 
   if count > 0 {
     index = count - 1
-    earlier = all_plain_cells(pieces[..index], trim_lines)
-    own = plain_cells(pieces[index], trim_lines)
-    after = plain_role_from(pieces, trim_lines, count)
-    blocks_are_given(pieces, trim_lines, separator, index)
-    role_steps(pieces, trim_lines, index)
+    earlier = all_plain_cells(pieces[..index], options)
+    own = plain_cells(pieces[index], options)
+    after = plain_role_from(pieces, options, count)
+    blocks_are_given(pieces, options, separator, index)
+    role_steps(pieces, options, index)
     prove cells == earlier + own
-    prove parts[index].text == collapsed(own, plain_role_before(pieces, trim_lines, index), after)
+    prove parts[index].text == collapsed(own, plain_role_before(pieces, options, index), after)
     prove plain_rule.has_text_from(parts, index)
       == (parts[index].text.size > 0 or plain_rule.has_text_from(parts, count))
     prove plain_rule.ends_with_text(parts[..count])
       == (pieces[index] is not :block_edge
         and (parts[index].text.size > 0 or plain_rule.ends_with_text(parts[..index])))
     if pieces[index] is :block_edge {
-      prove parts[index].text.size == 0 and plain_role_from(pieces, trim_lines, index) == :edge
+      prove parts[index].text.size == 0 and plain_role_from(pieces, options, index) == :edge
     } else {
       block_grows(earlier, own, separator)
       rule.collapsed_joins(open_block(earlier), own, :edge, after)
@@ -59,9 +59,9 @@ proof fn blocks_are_given(pieces: [Piece<Text>], trim_lines: Bool, separator: [u
   }
 }
 
-proof fn all_blocks_are_given(pieces: [Piece<Text>], trim_lines: Bool, separator: [u8]) {
-  claim given_before(plain_parts(pieces, trim_lines), separator, pieces.size)
-    == blocks_joined(all_plain_cells(pieces, trim_lines), separator)
+proof fn all_blocks_are_given(pieces: [Piece<Text>], options: Options, separator: [u8]) {
+  claim given_before(plain_parts(pieces, options), separator, pieces.size)
+    == blocks_joined(all_plain_cells(pieces, options), separator)
 
-  blocks_are_given(pieces, trim_lines, separator, pieces.size)
+  blocks_are_given(pieces, options, separator, pieces.size)
 }

@@ -7,14 +7,14 @@ part of proved
 spec fn is_shown_at(
   pieces: [Piece<Text>],
   shown: [Piece<Text>],
-  trim_lines: Bool,
+  options: Options,
   index: Int,
 ) -> Bool {
   if not (shown.size == pieces.size and 0 <= index < pieces.size) { return false }
   match pieces[index] {
     :run(styled) => shown[index] is :run(cleaned)
       and cleaned.mode == styled.mode
-      and cleaned.text.bytes == plain_rule.cleaned_part(pieces, trim_lines, index).text
+      and cleaned.text.bytes == plain_rule.cleaned_part(pieces, options, index).text
     :object(stand_in) => if stand_in.size == 0 {
       shown[index] is :run(empty) and empty.text.size == 0
     } else {
@@ -24,9 +24,9 @@ spec fn is_shown_at(
   }
 }
 
-spec fn is_shown(pieces: [Piece<Text>], shown: [Piece<Text>], trim_lines: Bool) -> Bool {
+spec fn is_shown(pieces: [Piece<Text>], shown: [Piece<Text>], options: Options) -> Bool {
   shown.size == pieces.size
-    and every index in 0..pieces.size { is_shown_at(pieces, shown, trim_lines, index) }
+    and every index in 0..pieces.size { is_shown_at(pieces, shown, options, index) }
 }
 
 // How the roles just before some place are related, in the first cleaning, the second and the
@@ -43,31 +43,31 @@ spec fn are_in_step(first: Role, second: Role, single: Role, next: Role) -> Bool
 proof fn solid_role_is_kept(
   bytes: [u8],
   mode: Mode,
-  trim_lines: Bool,
+  options: Options,
   before: Role,
   after: Role,
   next: Role,
 ) {
-  spec cells = text_cells(bytes, mode, trim_lines)
+  spec cells = text_cells(bytes, mode, options)
 
-  claim solid_role(text_cells(collapsed(cells, before, after), mode, trim_lines), next)
+  claim solid_role(text_cells(collapsed(cells, before, after), mode, options), next)
     == solid_role(cells, next)
 
   if bytes.last() is some(byte) {
-    earlier = text_cells(bytes[..bytes.size - 1], mode, trim_lines)
-    last = text_cells([byte], mode, trim_lines)
+    earlier = text_cells(bytes[..bytes.size - 1], mode, options)
+    last = text_cells([byte], mode, options)
     prove cells == earlier + last
-    left = text_cells(collapsed(earlier, before, solid_role(last, after)), mode, trim_lines)
-    tail = text_cells(collapsed(last, final_role(earlier, before), after), mode, trim_lines)
+    left = text_cells(collapsed(earlier, before, solid_role(last, after)), mode, options)
+    tail = text_cells(collapsed(last, final_role(earlier, before), after), mode, options)
     solid_role_is_kept(
       bytes[..bytes.size - 1],
       mode,
-      trim_lines,
+      options,
       before,
       solid_role(last, after),
       solid_role(last, next),
     )
-    prove text_cells(collapsed(cells, before, after), mode, trim_lines) == left + tail
+    prove text_cells(collapsed(cells, before, after), mode, options) == left + tail
     rule.solid_role_joins(earlier, last, next)
     rule.solid_role_joins(left, tail, next)
   }
@@ -78,15 +78,15 @@ proof fn solid_role_is_kept(
 proof fn twice_is_once(
   bytes: [u8],
   mode: Mode,
-  trim_lines: Bool,
+  options: Options,
   first: Role,
   second: Role,
   single: Role,
   after: Role,
   plain_after: Role,
 ) {
-  spec cells = text_cells(bytes, mode, trim_lines)
-  spec left = text_cells(collapsed(cells, first, after), mode, trim_lines)
+  spec cells = text_cells(bytes, mode, options)
+  spec left = text_cells(collapsed(cells, first, after), mode, options)
 
   require plain_after != :content or after == :content
   require are_in_step(first, second, single, solid_role(cells, after))
@@ -100,22 +100,22 @@ proof fn twice_is_once(
   )
 
   if bytes.last() is some(byte) {
-    earlier = text_cells(bytes[..bytes.size - 1], mode, trim_lines)
-    last = text_cells([byte], mode, trim_lines)
+    earlier = text_cells(bytes[..bytes.size - 1], mode, options)
+    last = text_cells([byte], mode, options)
     prove cells == earlier + last
     rule.solid_role_joins(earlier, last, after)
     twice_is_once(
       bytes[..bytes.size - 1],
       mode,
-      trim_lines,
+      options,
       first,
       second,
       single,
       solid_role(last, after),
       solid_role(last, plain_after),
     )
-    head = text_cells(collapsed(earlier, first, solid_role(last, after)), mode, trim_lines)
-    tail = text_cells(collapsed(last, final_role(earlier, first), after), mode, trim_lines)
+    head = text_cells(collapsed(earlier, first, solid_role(last, after)), mode, options)
+    tail = text_cells(collapsed(last, final_role(earlier, first), after), mode, options)
     prove left == head + tail
     rule.collapsed_joins(head, tail, second, plain_after)
   }
@@ -124,31 +124,31 @@ proof fn twice_is_once(
 proof fn roles_ahead_agree(
   pieces: [Piece<Text>],
   shown: [Piece<Text>],
-  trim_lines: Bool,
+  options: Options,
   index: Int,
 ) {
-  require is_shown(pieces, shown, trim_lines), 0 <= index <= pieces.size
+  require is_shown(pieces, shown, options), 0 <= index <= pieces.size
 
-  spec role = plain_role_from(pieces, trim_lines, index)
+  spec role = plain_role_from(pieces, options, index)
 
-  claim role_starting(shown[index..], trim_lines) == role
-  claim role != :content or role_starting(pieces[index..], trim_lines) == :content
+  claim role_starting(shown[index..], options) == role
+  claim role != :content or role_starting(pieces[index..], options) == :content
 
   decreases pieces.size - index
 
   if index < pieces.size {
-    roles_ahead_agree(pieces, shown, trim_lines, index + 1)
-    role_steps(pieces, trim_lines, index)
-    role_steps(shown, trim_lines, index)
-    after = role_starting(pieces[index + 1..], trim_lines)
-    plain_after = plain_role_from(pieces, trim_lines, index + 1)
-    content_stays_ahead(piece_cells(pieces[index], trim_lines), after, plain_after)
+    roles_ahead_agree(pieces, shown, options, index + 1)
+    role_steps(pieces, options, index)
+    role_steps(shown, options, index)
+    after = role_starting(pieces[index + 1..], options)
+    plain_after = plain_role_from(pieces, options, index + 1)
+    content_stays_ahead(piece_cells(pieces[index], options), after, plain_after)
     if pieces[index] is :run(styled) {
       solid_role_is_kept(
         styled.text.bytes,
         styled.mode,
-        trim_lines,
-        role_ending(pieces[..index], trim_lines),
+        options,
+        role_ending(pieces[..index], options),
         after,
         plain_after,
       )
@@ -163,53 +163,53 @@ proof fn content_stays_ahead(cells: [Cell], after: Role, plain_after: Role) {
 }
 
 // How the roles on one side of a piece follow from those on the other.
-proof fn role_steps(pieces: [Piece<Text>], trim_lines: Bool, index: Int) {
+proof fn role_steps(pieces: [Piece<Text>], options: Options, index: Int) {
   require 0 <= index < pieces.size
 
-  spec cells = piece_cells(pieces[index], trim_lines)
-  spec own = plain_cells(pieces[index], trim_lines)
+  spec cells = piece_cells(pieces[index], options)
+  spec own = plain_cells(pieces[index], options)
 
-  claim role_starting(pieces[index..], trim_lines)
-    == solid_role(cells, role_starting(pieces[index + 1..], trim_lines))
-  claim role_ending(pieces[..index + 1], trim_lines)
-    == final_role(cells, role_ending(pieces[..index], trim_lines))
-  claim plain_role_from(pieces, trim_lines, index)
-    == solid_role(own, plain_role_from(pieces, trim_lines, index + 1))
-  claim plain_role_before(pieces, trim_lines, index + 1)
-    == final_role(own, plain_role_before(pieces, trim_lines, index))
+  claim role_starting(pieces[index..], options)
+    == solid_role(cells, role_starting(pieces[index + 1..], options))
+  claim role_ending(pieces[..index + 1], options)
+    == final_role(cells, role_ending(pieces[..index], options))
+  claim plain_role_from(pieces, options, index)
+    == solid_role(own, plain_role_from(pieces, options, index + 1))
+  claim plain_role_before(pieces, options, index + 1)
+    == final_role(own, plain_role_before(pieces, options, index))
 
-  rule.solid_role_joins(cells, document_cells(pieces[index + 1..], trim_lines), :edge)
-  rule.solid_role_joins(own, all_plain_cells(pieces[index + 1..], trim_lines), :edge)
+  rule.solid_role_joins(cells, document_cells(pieces[index + 1..], options), :edge)
+  rule.solid_role_joins(own, all_plain_cells(pieces[index + 1..], options), :edge)
 }
 
 proof fn roles_behind_agree(
   pieces: [Piece<Text>],
   shown: [Piece<Text>],
-  trim_lines: Bool,
+  options: Options,
   index: Int,
 ) {
-  require is_shown(pieces, shown, trim_lines), 0 <= index <= pieces.size
+  require is_shown(pieces, shown, options), 0 <= index <= pieces.size
 
   claim are_in_step(
-    role_ending(pieces[..index], trim_lines),
-    role_ending(shown[..index], trim_lines),
-    plain_role_before(pieces, trim_lines, index),
-    role_starting(pieces[index..], trim_lines),
+    role_ending(pieces[..index], options),
+    role_ending(shown[..index], options),
+    plain_role_before(pieces, options, index),
+    role_starting(pieces[index..], options),
   )
 
   if index > 0 {
-    roles_behind_agree(pieces, shown, trim_lines, index - 1)
-    role_steps(pieces, trim_lines, index - 1)
-    role_steps(shown, trim_lines, index - 1)
+    roles_behind_agree(pieces, shown, options, index - 1)
+    role_steps(pieces, options, index - 1)
+    role_steps(shown, options, index - 1)
     if pieces[index - 1] is :run(styled) {
       twice_is_once(
         styled.text.bytes,
         styled.mode,
-        trim_lines,
-        role_ending(pieces[..index - 1], trim_lines),
-        role_ending(shown[..index - 1], trim_lines),
-        plain_role_before(pieces, trim_lines, index - 1),
-        role_starting(pieces[index..], trim_lines),
+        options,
+        role_ending(pieces[..index - 1], options),
+        role_ending(shown[..index - 1], options),
+        plain_role_before(pieces, options, index - 1),
+        role_starting(pieces[index..], options),
         :edge,
       )
     }
@@ -220,40 +220,40 @@ proof fn stand_in_is_kept(bytes: [u8], before: Role, after: Role) {
   claim collapsed(bytes.map(byte => Cell { role: :content, byte }), before, after) == bytes
 }
 
-proof fn part_agrees(pieces: [Piece<Text>], shown: [Piece<Text>], trim_lines: Bool, index: Int) {
-  require is_shown(pieces, shown, trim_lines), 0 <= index < pieces.size
+proof fn part_agrees(pieces: [Piece<Text>], shown: [Piece<Text>], options: Options, index: Int) {
+  require is_shown(pieces, shown, options), 0 <= index < pieces.size
 
-  claim plain_rule.cleaned_part(shown, trim_lines, index) == plain_part(pieces, trim_lines, index)
+  claim plain_rule.cleaned_part(shown, options, index) == plain_part(pieces, options, index)
 
-  before = plain_role_before(pieces, trim_lines, index)
-  after = plain_role_from(pieces, trim_lines, index + 1)
+  before = plain_role_before(pieces, options, index)
+  after = plain_role_from(pieces, options, index + 1)
   if pieces[index] is :object(stand_in) { stand_in_is_kept(stand_in.bytes, before, after) }
   if pieces[index] is :run(styled) {
-    roles_ahead_agree(pieces, shown, trim_lines, index + 1)
-    roles_behind_agree(pieces, shown, trim_lines, index)
-    role_steps(pieces, trim_lines, index)
+    roles_ahead_agree(pieces, shown, options, index + 1)
+    roles_behind_agree(pieces, shown, options, index)
+    role_steps(pieces, options, index)
     twice_is_once(
       styled.text.bytes,
       styled.mode,
-      trim_lines,
-      role_ending(pieces[..index], trim_lines),
-      role_ending(shown[..index], trim_lines),
+      options,
+      role_ending(pieces[..index], options),
+      role_ending(shown[..index], options),
       before,
-      role_starting(pieces[index + 1..], trim_lines),
+      role_starting(pieces[index + 1..], options),
       after,
     )
   }
 }
 
-proof fn parts_agree(pieces: [Piece<Text>], shown: [Piece<Text>], trim_lines: Bool) {
-  require is_shown(pieces, shown, trim_lines)
+proof fn parts_agree(pieces: [Piece<Text>], shown: [Piece<Text>], options: Options) {
+  require is_shown(pieces, shown, options)
 
-  claim plain_rule.cleaned_parts(shown, trim_lines) == plain_parts(pieces, trim_lines)
+  claim plain_rule.cleaned_parts(shown, options) == plain_parts(pieces, options)
 
   prove every index in 0..pieces.size {
-    plain_rule.cleaned_part(shown, trim_lines, index) == plain_part(pieces, trim_lines, index)
+    plain_rule.cleaned_part(shown, options, index) == plain_part(pieces, options, index)
   } by {
-    part_agrees(pieces, shown, trim_lines, index)
+    part_agrees(pieces, shown, options, index)
   }
 }
 
@@ -263,17 +263,17 @@ spec fn counts(map: RunMap, offset: Int, count: Int) -> Bool {
     and every at in 0..map.second.cleaned_size { (at < count) == (map.origin(at) < offset) }
 }
 
-spec fn is_true_map(map: RunMap, pieces: [Piece<Text>], trim_lines: Bool, index: Int) -> Bool {
+spec fn is_true_map(map: RunMap, pieces: [Piece<Text>], options: Options, index: Int) -> Bool {
   :run(styled) = pieces.get(index) else return false
   map.first.original_size == styled.text.size and every offset in 0..=styled.text.size {
-    counts(map, offset, left_before(pieces, trim_lines, index, offset).size)
+    counts(map, offset, left_before(pieces, options, index, offset).size)
   }
 }
 
-spec fn are_sources_of(sources: [plain.Source], pieces: [Piece<Text>], trim_lines: Bool) -> Bool {
+spec fn are_sources_of(sources: [plain.Source], pieces: [Piece<Text>], options: Options) -> Bool {
   sources.size == pieces.size and every index, source in sources {
     if source is :run(map) {
-      is_true_map(map, pieces, trim_lines, index)
+      is_true_map(map, pieces, options, index)
     } else {
       pieces[index] is not :run(_)
     }
@@ -285,12 +285,12 @@ proof fn survivors_split(
   origins: [Int],
   bytes: [u8],
   mode: Mode,
-  trim_lines: Bool,
+  options: Options,
   before: Role,
   after: Role,
   limit: Int,
 ) {
-  spec cells = text_cells(bytes, mode, trim_lines)
+  spec cells = text_cells(bytes, mode, options)
 
   require 0 <= limit <= bytes.size
   require origins == rule.survivors(cells, before, after)
@@ -300,7 +300,7 @@ proof fn survivors_split(
   claim count <= origins.size
   claim every at, origin in origins { (at < count) == (origin < limit) }
 
-  collapsed_size(bytes, mode, trim_lines, before, after, limit)
+  collapsed_size(bytes, mode, options, before, after, limit)
   first = range_list(0, limit).filter(at => rule.survives_at(cells, at, before, after))
   rest = range_list(limit, cells.size).filter(at => rule.survives_at(cells, at, before, after))
   prove range_list(0, cells.size) == range_list(0, limit) + range_list(limit, cells.size)
@@ -311,7 +311,7 @@ proof fn survivors_split(
 proof fn prefix_agrees(
   bytes: [u8],
   mode: Mode,
-  trim_lines: Bool,
+  options: Options,
   first: Role,
   second: Role,
   single: Role,
@@ -319,8 +319,8 @@ proof fn prefix_agrees(
   plain_after: Role,
   limit: Int,
 ) {
-  spec cells = text_cells(bytes, mode, trim_lines)
-  spec left = text_cells(collapsed(cells, first, after), mode, trim_lines)
+  spec cells = text_cells(bytes, mode, options)
+  spec left = text_cells(collapsed(cells, first, after), mode, options)
 
   require 0 <= limit <= bytes.size
   require plain_after != :content or after == :content
@@ -332,17 +332,17 @@ proof fn prefix_agrees(
   claim collapsed(left[..count], second, solid_role(left[count..], plain_after))
     == collapsed(cells[..limit], single, solid_role(cells[limit..], plain_after))
 
-  head = text_cells(bytes[..limit], mode, trim_lines)
-  tail = text_cells(bytes[limit..], mode, trim_lines)
+  head = text_cells(bytes[..limit], mode, options)
+  tail = text_cells(bytes[limit..], mode, options)
   prove cells[..limit] == head and cells[limit..] == tail and cells == head + tail
   rule.collapsed_joins(head, tail, first, after)
   rule.solid_role_joins(head, tail, after)
-  solid_role_is_kept(bytes[limit..], mode, trim_lines, final_role(head, first), after, plain_after)
+  solid_role_is_kept(bytes[limit..], mode, options, final_role(head, first), after, plain_after)
   content_stays_ahead(tail, after, plain_after)
   twice_is_once(
     bytes[..limit],
     mode,
-    trim_lines,
+    options,
     first,
     second,
     single,
@@ -355,45 +355,45 @@ proof fn count_agrees(
   map: RunMap,
   pieces: [Piece<Text>],
   shown: [Piece<Text>],
-  trim_lines: Bool,
+  options: Options,
   index: Int,
   offset: Int,
 ) {
-  require is_shown(pieces, shown, trim_lines), 0 <= index < pieces.size
+  require is_shown(pieces, shown, options), 0 <= index < pieces.size
   require pieces[index] is :run(_), 0 <= offset <= bytes_of(pieces[index]).size
-  require plain_rule.is_map_of(map.first, pieces, trim_lines, index)
-  require plain_rule.is_map_of(map.second, shown, trim_lines, index)
+  require plain_rule.is_map_of(map.first, pieces, options, index)
+  require plain_rule.is_map_of(map.second, shown, options, index)
 
-  claim counts(map, offset, left_before(pieces, trim_lines, index, offset).size)
+  claim counts(map, offset, left_before(pieces, options, index, offset).size)
 
-  roles_ahead_agree(pieces, shown, trim_lines, index + 1)
-  roles_behind_agree(pieces, shown, trim_lines, index)
-  role_steps(pieces, trim_lines, index)
+  roles_ahead_agree(pieces, shown, options, index + 1)
+  roles_behind_agree(pieces, shown, options, index)
+  role_steps(pieces, options, index)
   if pieces[index] is :run(styled) {
     bytes = styled.text.bytes
-    cells = text_cells(bytes, styled.mode, trim_lines)
-    first = role_ending(pieces[..index], trim_lines)
-    second = role_ending(shown[..index], trim_lines)
-    after = role_starting(pieces[index + 1..], trim_lines)
-    plain_after = plain_role_from(pieces, trim_lines, index + 1)
+    cells = text_cells(bytes, styled.mode, options)
+    first = role_ending(pieces[..index], options)
+    second = role_ending(shown[..index], options)
+    after = role_starting(pieces[index + 1..], options)
+    plain_after = plain_role_from(pieces, options, index + 1)
     count = collapsed(cells[..offset], first, solid_role(cells[offset..], after)).size
     prefix_agrees(
       bytes,
       styled.mode,
-      trim_lines,
+      options,
       first,
       second,
-      plain_role_before(pieces, trim_lines, index),
+      plain_role_before(pieces, options, index),
       after,
       plain_after,
       offset,
     )
-    survivors_split(map.first.origins, bytes, styled.mode, trim_lines, first, after, offset)
+    survivors_split(map.first.origins, bytes, styled.mode, options, first, after, offset)
     survivors_split(
       map.second.origins,
       collapsed(cells, first, after),
       styled.mode,
-      trim_lines,
+      options,
       second,
       plain_after,
       count,
@@ -405,18 +405,18 @@ proof fn map_agrees(
   map: RunMap,
   pieces: [Piece<Text>],
   shown: [Piece<Text>],
-  trim_lines: Bool,
+  options: Options,
   index: Int,
 ) {
-  require is_shown(pieces, shown, trim_lines), 0 <= index < pieces.size, pieces[index] is :run(_)
-  require plain_rule.is_map_of(map.first, pieces, trim_lines, index)
-  require plain_rule.is_map_of(map.second, shown, trim_lines, index)
+  require is_shown(pieces, shown, options), 0 <= index < pieces.size, pieces[index] is :run(_)
+  require plain_rule.is_map_of(map.first, pieces, options, index)
+  require plain_rule.is_map_of(map.second, shown, options, index)
 
-  claim is_true_map(map, pieces, trim_lines, index)
+  claim is_true_map(map, pieces, options, index)
 
   prove every offset in 0..=bytes_of(pieces[index]).size {
-    counts(map, offset, left_before(pieces, trim_lines, index, offset).size)
+    counts(map, offset, left_before(pieces, options, index, offset).size)
   } by {
-    count_agrees(map, pieces, shown, trim_lines, index, offset)
+    count_agrees(map, pieces, shown, options, index, offset)
   }
 }

@@ -2,47 +2,46 @@
 part of proved
 
 // Pieces that each follow the rule in their own surroundings also follow it when they're joined.
-proof fn joins_up(pieces: [Piece<Int>], cleaned: [Piece<Int>], trim_lines: Bool, count: Int) {
+proof fn joins_up(pieces: [Piece<Int>], cleaned: [Piece<Int>], options: Options, count: Int) {
   require cleaned.size == pieces.size, 0 <= count <= pieces.size
   require every index, piece in pieces {
     bytes_of(cleaned[index]) == collapsed(
-      piece_cells(piece, trim_lines),
-      role_ending(pieces[..index], trim_lines),
-      role_starting(pieces[index + 1..], trim_lines),
+      piece_cells(piece, options),
+      role_ending(pieces[..index], options),
+      role_starting(pieces[index + 1..], options),
     )
   }
 
   claim rule.joined(cleaned[..count]) == collapsed(
-    document_cells(pieces[..count], trim_lines),
+    document_cells(pieces[..count], options),
     :edge,
-    role_starting(pieces[count..], trim_lines),
+    role_starting(pieces[count..], options),
   )
 
   if count > 0 {
-    last = piece_cells(pieces[count - 1], trim_lines)
-    joins_up(pieces, cleaned, trim_lines, count - 1)
-    rule.solid_role_joins(last, document_cells(pieces[count..], trim_lines), :edge)
+    last = piece_cells(pieces[count - 1], options)
+    joins_up(pieces, cleaned, options, count - 1)
+    rule.solid_role_joins(last, document_cells(pieces[count..], options), :edge)
     rule.collapsed_joins(
-      document_cells(pieces[..count - 1], trim_lines),
+      document_cells(pieces[..count - 1], options),
       last,
       :edge,
-      role_starting(pieces[count..], trim_lines),
+      role_starting(pieces[count..], options),
     )
   }
 }
 
-proof fn keeps_visible(bytes: [u8], mode: Mode, trim_lines: Bool, before: Role, after: Role) {
-  claim collapsed(text_cells(bytes, mode, trim_lines), before, after)
-      .filter(byte => is_visible(byte))
+proof fn keeps_visible(bytes: [u8], mode: Mode, options: Options, before: Role, after: Role) {
+  claim collapsed(text_cells(bytes, mode, options), before, after).filter(byte => is_visible(byte))
     == bytes.filter(byte => is_visible(byte))
 }
 
-proof fn keeps_preformatted(bytes: [u8], trim_lines: Bool, before: Role, after: Role) {
-  claim collapsed(text_cells(bytes, :preformatted, trim_lines), before, after) == bytes
+proof fn keeps_preformatted(bytes: [u8], options: Options, before: Role, after: Role) {
+  claim collapsed(text_cells(bytes, :preformatted, options), before, after) == bytes
 }
 
-proof fn keeps_line_breaks(bytes: [u8], trim_lines: Bool, before: Role, after: Role) {
-  claim collapsed(text_cells(bytes, :line_preserving, trim_lines), before, after)
+proof fn keeps_line_breaks(bytes: [u8], options: Options, before: Role, after: Role) {
+  claim collapsed(text_cells(bytes, :line_preserving, options), before, after)
       .filter(byte => is_line_break(byte))
     == bytes.filter(byte => is_line_break(byte))
 }
@@ -72,21 +71,21 @@ proof fn left_between_follows_rule(earlier: [Cell], own: [Cell], later: [Cell], 
   }
 }
 
-proof fn piece_in_document(pieces: [Piece<Int>], trim_lines: Bool, index: Int, count: Int) {
+proof fn piece_in_document(pieces: [Piece<Int>], options: Options, index: Int, count: Int) {
   require 0 <= index < pieces.size, 0 <= count <= bytes_of(pieces[index]).size
 
-  spec own = piece_cells(pieces[index], trim_lines)
-  spec start = start_of(pieces, trim_lines, index)
+  spec own = piece_cells(pieces[index], options)
+  spec start = start_of(pieces, options, index)
 
-  claim left_between(document_cells(pieces, trim_lines), start, start + count) == collapsed(
+  claim left_between(document_cells(pieces, options), start, start + count) == collapsed(
     own[..count],
-    role_ending(pieces[..index], trim_lines),
-    solid_role(own[count..], role_starting(pieces[index + 1..], trim_lines)),
+    role_ending(pieces[..index], options),
+    solid_role(own[count..], role_starting(pieces[index + 1..], options)),
   )
 
-  earlier = document_cells(pieces[..index], trim_lines)
-  later = document_cells(pieces[index + 1..], trim_lines)
-  prove document_cells(pieces, trim_lines) == earlier + own + later
+  earlier = document_cells(pieces[..index], options)
+  later = document_cells(pieces[index + 1..], options)
+  prove document_cells(pieces, options) == earlier + own + later
   left_between_follows_rule(earlier, own, later, count)
 }
 
@@ -96,13 +95,13 @@ spec fn are_surrounded_alike(
   i: Int,
   b: [Piece<Int>],
   j: Int,
-  trim_lines: Bool,
+  options: Options,
 ) -> Bool {
   0 <= i < a.size
     and 0 <= j < b.size
     and a[i] == b[j]
-    and role_ending(a[..i], trim_lines) == role_ending(b[..j], trim_lines)
-    and role_starting(a[i + 1..], trim_lines) == role_starting(b[j + 1..], trim_lines)
+    and role_ending(a[..i], options) == role_ending(b[..j], options)
+    and role_starting(a[i + 1..], options) == role_starting(b[j + 1..], options)
 }
 
 // Pieces can be swapped for others with the same cells, and those around them won't notice.
@@ -111,13 +110,13 @@ proof fn earlier_is_unmoved(
   one: [Piece<Int>],
   two: [Piece<Int>],
   later: [Piece<Int>],
-  trim_lines: Bool,
+  options: Options,
   index: Int,
 ) {
-  require document_cells(one, trim_lines) == document_cells(two, trim_lines)
+  require document_cells(one, options) == document_cells(two, options)
   require 0 <= index < earlier.size
 
-  claim are_surrounded_alike(earlier + one + later, index, earlier + two + later, index, trim_lines)
+  claim are_surrounded_alike(earlier + one + later, index, earlier + two + later, index, options)
 
   prove (earlier + one + later)[index + 1..] == earlier[index + 1..] + one + later
   prove (earlier + two + later)[index + 1..] == earlier[index + 1..] + two + later
@@ -128,28 +127,28 @@ proof fn later_is_unmoved(
   one: [Piece<Int>],
   two: [Piece<Int>],
   later: [Piece<Int>],
-  trim_lines: Bool,
+  options: Options,
   index: Int,
 ) {
-  require document_cells(one, trim_lines) == document_cells(two, trim_lines)
+  require document_cells(one, options) == document_cells(two, options)
   require 0 <= index < later.size
 
   spec i = earlier.size + one.size + index
   spec j = earlier.size + two.size + index
 
-  claim are_surrounded_alike(earlier + one + later, i, earlier + two + later, j, trim_lines)
+  claim are_surrounded_alike(earlier + one + later, i, earlier + two + later, j, options)
 
   prove (earlier + one + later)[..i] == earlier + one + later[..index]
   prove (earlier + two + later)[..j] == earlier + two + later[..index]
 }
 
 // The text that `clean` claims for one piece of a document.
-spec fn collapsed_at(pieces: [Piece<Int>], index: Int, trim_lines: Bool) -> [u8] {
+spec fn collapsed_at(pieces: [Piece<Int>], index: Int, options: Options) -> [u8] {
   piece = pieces.get(index) else return []
   collapsed(
-    piece_cells(piece, trim_lines),
-    role_ending(pieces[..index], trim_lines),
-    role_starting(pieces[index + 1..], trim_lines),
+    piece_cells(piece, options),
+    role_ending(pieces[..index], options),
+    role_starting(pieces[index + 1..], options),
   )
 }
 
@@ -158,54 +157,48 @@ proof fn halves_share_text(
   one: [Piece<Int>],
   two: [Piece<Int>],
   later: [Piece<Int>],
-  trim_lines: Bool,
+  options: Options,
 ) {
   require one.size == 1, two.size == 2
-  require piece_cells(one[0], trim_lines)
-    == piece_cells(two[0], trim_lines) + piece_cells(two[1], trim_lines)
+  require piece_cells(one[0], options)
+    == piece_cells(two[0], options) + piece_cells(two[1], options)
 
   spec at = earlier.size
   spec whole = earlier + one + later
   spec split = earlier + two + later
 
-  claim collapsed_at(whole, at, trim_lines)
-    == collapsed_at(split, at, trim_lines) + collapsed_at(split, at + 1, trim_lines)
-  claim document_cells(one, trim_lines) == document_cells(two, trim_lines)
+  claim collapsed_at(whole, at, options)
+    == collapsed_at(split, at, options) + collapsed_at(split, at + 1, options)
+  claim document_cells(one, options) == document_cells(two, options)
 
-  head = piece_cells(two[0], trim_lines)
-  tail = piece_cells(two[1], trim_lines)
+  head = piece_cells(two[0], options)
+  tail = piece_cells(two[1], options)
   prove whole[at + 1..] == later and split[at + 2..] == later
-  prove document_cells(split[at + 1..], trim_lines) == tail + document_cells(later, trim_lines)
-  rule.solid_role_joins(tail, document_cells(later, trim_lines), :edge)
-  rule.collapsed_joins(
-    head,
-    tail,
-    role_ending(earlier, trim_lines),
-    role_starting(later, trim_lines),
-  )
+  prove document_cells(split[at + 1..], options) == tail + document_cells(later, options)
+  rule.solid_role_joins(tail, document_cells(later, options), :edge)
+  rule.collapsed_joins(head, tail, role_ending(earlier, options), role_starting(later, options))
 }
 
 // The offsets that `clean` claims for one piece's map. A piece with no text has none.
-spec fn survivors_in(pieces: [Piece<Int>], trim_lines: Bool, index: Int) -> [Int] {
+spec fn survivors_in(pieces: [Piece<Int>], options: Options, index: Int) -> [Int] {
   :run(styled) = pieces.get(index) else return []
   rule.survivors(
-    text_cells(styled.text.bytes, styled.mode, trim_lines),
-    role_ending(pieces[..index], trim_lines),
-    role_starting(pieces[index + 1..], trim_lines),
+    text_cells(styled.text.bytes, styled.mode, options),
+    role_ending(pieces[..index], options),
+    role_starting(pieces[index + 1..], options),
   )
 }
 
 // A byte of a run leaves something just when it's one of the run's survivors.
-proof fn left_in_piece(pieces: [Piece<Int>], trim_lines: Bool, index: Int, offset: Int) {
+proof fn left_in_piece(pieces: [Piece<Int>], options: Options, index: Int, offset: Int) {
   require 0 <= index < pieces.size
 
-  spec own = piece_cells(pieces[index], trim_lines)
-  spec left =
-    left_of(document_cells(pieces, trim_lines), start_of(pieces, trim_lines, index) + offset)
+  spec own = piece_cells(pieces[index], options)
+  spec left = left_of(document_cells(pieces, options), start_of(pieces, options, index) + offset)
 
   claim if 0 <= offset < bytes_of(pieces[index]).size {
     left
-      == if survivors_in(pieces, trim_lines, index).has(offset) {
+      == if survivors_in(pieces, options, index).has(offset) {
         rule.written(own[offset])
       } else {
         []
@@ -213,9 +206,9 @@ proof fn left_in_piece(pieces: [Piece<Int>], trim_lines: Bool, index: Int, offse
   }
 
   if 0 <= offset < bytes_of(pieces[index]).size {
-    earlier = document_cells(pieces[..index], trim_lines)
-    later = document_cells(pieces[index + 1..], trim_lines)
-    prove document_cells(pieces, trim_lines) == earlier + own + later
+    earlier = document_cells(pieces[..index], options)
+    later = document_cells(pieces[index + 1..], options)
+    prove document_cells(pieces, options) == earlier + own + later
     left_of_follows_rule(earlier + own + later, earlier.size + offset)
     joins_are_invisible(earlier, own, later, offset)
     survivors_survive(own, final_role(earlier, :edge), solid_role(later, :edge), offset)
@@ -227,26 +220,25 @@ proof fn survivors_survive(cells: [Cell], before: Role, after: Role, at: Int) {
 }
 
 // If just `count` of a run's survivors lie before a position, that's how much is left before it.
-proof fn counts_survivors(pieces: [Piece<Int>], trim_lines: Bool, position: Position, count: Int) {
-  spec survivors = survivors_in(pieces, trim_lines, position.piece)
+proof fn counts_survivors(pieces: [Piece<Int>], options: Options, position: Position, count: Int) {
+  spec survivors = survivors_in(pieces, options, position.piece)
 
   require has_position(pieces, position), 0 <= count <= survivors.size
   require every at, origin in survivors { (at < count) == (origin < position.offset) }
 
-  spec start = start_of(pieces, trim_lines, position.piece)
+  spec start = start_of(pieces, options, position.piece)
 
-  claim left_between(document_cells(pieces, trim_lines), start, start + position.offset).size
-    == count
+  claim left_between(document_cells(pieces, options), start, start + position.offset).size == count
 
-  piece_in_document(pieces, trim_lines, position.piece, position.offset)
+  piece_in_document(pieces, options, position.piece, position.offset)
   counts_first(survivors, position.offset, count)
   if pieces[position.piece] is :run(styled) {
     survivors_before(
       styled.text.bytes,
       styled.mode,
-      trim_lines,
-      role_ending(pieces[..position.piece], trim_lines),
-      role_starting(pieces[position.piece + 1..], trim_lines),
+      options,
+      role_ending(pieces[..position.piece], options),
+      role_starting(pieces[position.piece + 1..], options),
       position.offset,
     )
   }
@@ -262,19 +254,19 @@ proof fn counts_first(offsets: [Int], limit: Int, count: Int) {
 proof fn survivors_before(
   bytes: [u8],
   mode: Mode,
-  trim_lines: Bool,
+  options: Options,
   before: Role,
   after: Role,
   limit: Int,
 ) {
   require 0 <= limit <= bytes.size
 
-  spec cells = text_cells(bytes, mode, trim_lines)
+  spec cells = text_cells(bytes, mode, options)
 
   claim collapsed(cells[..limit], before, solid_role(cells[limit..], after)).size
     == rule.survivors(cells, before, after).count(offset => offset < limit)
 
-  collapsed_size(bytes, mode, trim_lines, before, after, limit)
+  collapsed_size(bytes, mode, options, before, after, limit)
   first = range_list(0, limit).filter(at => rule.survives_at(cells, at, before, after))
   rest = range_list(limit, cells.size).filter(at => rule.survives_at(cells, at, before, after))
   counts_first(first + rest, limit, first.size)
@@ -283,20 +275,20 @@ proof fn survivors_before(
 proof fn collapsed_size(
   bytes: [u8],
   mode: Mode,
-  trim_lines: Bool,
+  options: Options,
   before: Role,
   after: Role,
   limit: Int,
 ) {
   require 0 <= limit <= bytes.size
 
-  spec cells = text_cells(bytes, mode, trim_lines)
+  spec cells = text_cells(bytes, mode, options)
 
   claim collapsed(cells[..limit], before, solid_role(cells[limit..], after)).size
     == range_list(0, limit).filter(at => rule.survives_at(cells, at, before, after)).size
 
   if limit > 0 {
-    collapsed_size(bytes, mode, trim_lines, before, after, limit - 1)
+    collapsed_size(bytes, mode, options, before, after, limit - 1)
   }
 }
 
@@ -314,17 +306,17 @@ proof fn left_between_joins(cells: [Cell], start: Int, middle: Int, end: Int) {
 proof fn text_before(
   pieces: [Piece<Int>],
   cleaned: [Piece<Int>],
-  trim_lines: Bool,
+  options: Options,
   position: Position,
   count: Int,
 ) {
   require cleaned.size == pieces.size, has_position(pieces, position)
   require every index, _ in pieces {
-    bytes_of(cleaned[index]) == collapsed_at(pieces, index, trim_lines)
+    bytes_of(cleaned[index]) == collapsed_at(pieces, index, options)
   }
 
-  spec cells = document_cells(pieces, trim_lines)
-  spec start = start_of(pieces, trim_lines, position.piece)
+  spec cells = document_cells(pieces, options)
+  spec start = start_of(pieces, options, position.piece)
 
   require left_between(cells, start, start + position.offset).size == count
   require count < bytes_of(cleaned[position.piece]).size
@@ -337,11 +329,11 @@ proof fn text_before(
 
   index = position.piece
   own = bytes_of(cleaned[index])
-  earlier = document_cells(pieces[..index], trim_lines)
-  rest = document_cells(pieces[index..], trim_lines)
-  joins_up(pieces, cleaned, trim_lines, index)
+  earlier = document_cells(pieces[..index], options)
+  rest = document_cells(pieces[index..], options)
+  joins_up(pieces, cleaned, options, index)
   left_between_follows_rule([], earlier, rest, earlier.size)
-  piece_in_document(pieces, trim_lines, index, bytes_of(pieces[index]).size)
+  piece_in_document(pieces, options, index, bytes_of(pieces[index]).size)
   left_between_joins(cells, start, start + position.offset, start + bytes_of(pieces[index]).size)
   left_between_joins(cells, 0, start, start + position.offset)
   prove rule.joined(cleaned)
@@ -349,29 +341,29 @@ proof fn text_before(
 }
 
 // What's left of a run after a boundary is UTF-8 by itself, so it starts with a whole character.
-proof fn boundary_is_kept(pieces: [Piece<Int>], trim_lines: Bool, position: Position, count: Int) {
-  spec survivors = survivors_in(pieces, trim_lines, position.piece)
+proof fn boundary_is_kept(pieces: [Piece<Int>], options: Options, position: Position, count: Int) {
+  spec survivors = survivors_in(pieces, options, position.piece)
 
   require has_position(pieces, position), 0 <= count <= survivors.size
   require every at, origin in survivors { (at < count) == (origin < position.offset) }
 
   claim if bytes_of(pieces[position.piece]).is_boundary(position.offset) {
-    collapsed_at(pieces, position.piece, trim_lines).is_boundary(count)
+    collapsed_at(pieces, position.piece, options).is_boundary(count)
   }
 
   if pieces[position.piece] is :run(styled) and styled.text.bytes.is_boundary(position.offset) {
     bytes = styled.text.bytes
-    cells = text_cells(bytes, styled.mode, trim_lines)
-    before = role_ending(pieces[..position.piece], trim_lines)
-    after = role_starting(pieces[position.piece + 1..], trim_lines)
-    counts_survivors(pieces, trim_lines, position, count)
-    piece_in_document(pieces, trim_lines, position.piece, position.offset)
+    cells = text_cells(bytes, styled.mode, options)
+    before = role_ending(pieces[..position.piece], options)
+    after = role_starting(pieces[position.piece + 1..], options)
+    counts_survivors(pieces, options, position, count)
+    piece_in_document(pieces, options, position.piece, position.offset)
     rule.collapsed_joins(cells[..position.offset], cells[position.offset..], before, after)
-    prove cells[position.offset..] == text_cells(bytes[position.offset..], styled.mode, trim_lines)
+    prove cells[position.offset..] == text_cells(bytes[position.offset..], styled.mode, options)
     rule.stays_utf8(
       bytes[position.offset..],
       styled.mode,
-      trim_lines,
+      options,
       final_role(cells[..position.offset], before),
       after,
     )

@@ -5,11 +5,11 @@ part of proved
 spec fn is_plain_text_of(
   plain_text: PlainText,
   pieces: [Piece<Text>],
-  trim_lines: Bool,
+  options: Options,
   separator: [u8],
 ) -> Bool {
-  plain_rule.is_laid_out(plain_text, plain_parts(pieces, trim_lines), separator)
-    and are_sources_of(plain_text.sources, pieces, trim_lines)
+  plain_rule.is_laid_out(plain_text, plain_parts(pieces, options), separator)
+    and are_sources_of(plain_text.sources, pieces, options)
 }
 
 proof fn given_grows(parts: [Part], separator: [u8], count: Int, more: Int) {
@@ -34,15 +34,15 @@ proof fn given_is_in_place(plain_text: PlainText, parts: [Part], separator: [u8]
 }
 
 // What's left of a run up to `end` is what's left up to `start`, and then what's left in between.
-proof fn left_grows(pieces: [Piece<Text>], trim_lines: Bool, index: Int, start: Int, end: Int) {
+proof fn left_grows(pieces: [Piece<Text>], options: Options, index: Int, start: Int, end: Int) {
   require 0 <= index < pieces.size, pieces[index] is :run(_)
 
   spec bytes = bytes_of(pieces[index])
 
   require 0 <= start <= end <= bytes.size
 
-  spec shorter = left_before(pieces, trim_lines, index, start)
-  spec longer = left_before(pieces, trim_lines, index, end)
+  spec shorter = left_before(pieces, options, index, start)
+  spec longer = left_before(pieces, options, index, end)
 
   claim shorter.is_prefix_of(longer)
   claim visible(longer[shorter.size..]) == visible(bytes[start..end])
@@ -53,25 +53,25 @@ proof fn left_grows(pieces: [Piece<Text>], trim_lines: Bool, index: Int, start: 
   claim if bytes.is_boundary(start) and end == bytes.size { is_utf8(longer[shorter.size..]) }
 
   if pieces[index] is :run(styled) {
-    cells = text_cells(bytes, styled.mode, trim_lines)
+    cells = text_cells(bytes, styled.mode, options)
     head = cells[..start]
-    middle = text_cells(bytes[start..end], styled.mode, trim_lines)
-    before = plain_role_before(pieces, trim_lines, index)
-    plain_after = plain_role_from(pieces, trim_lines, index + 1)
+    middle = text_cells(bytes[start..end], styled.mode, options)
+    before = plain_role_before(pieces, options, index)
+    plain_after = plain_role_from(pieces, options, index + 1)
     after = solid_role(cells[end..], plain_after)
     prove cells[..end] == head + middle and cells[start..] == middle + cells[end..]
     rule.solid_role_joins(middle, cells[end..], plain_after)
     rule.collapsed_joins(head, middle, before, after)
     left = collapsed(middle, final_role(head, before), after)
     prove longer[shorter.size..] == left
-    keeps_visible(bytes[start..end], styled.mode, trim_lines, final_role(head, before), after)
+    keeps_visible(bytes[start..end], styled.mode, options, final_role(head, before), after)
     if start < end {
       prove middle == [middle[0]] + middle[1..]
       rule.collapsed_joins([middle[0]], middle[1..], final_role(head, before), after)
     }
 
     if bytes.is_boundary(start) and end == bytes.size {
-      rule.stays_utf8(bytes[start..end], styled.mode, trim_lines, final_role(head, before), after)
+      rule.stays_utf8(bytes[start..end], styled.mode, options, final_role(head, before), after)
     }
   }
 }
@@ -80,52 +80,51 @@ proof fn left_grows(pieces: [Piece<Text>], trim_lines: Bool, index: Int, start: 
 proof fn boundaries_agree(
   plain_text: PlainText,
   pieces: [Piece<Text>],
-  trim_lines: Bool,
+  options: Options,
   separator: [u8],
   index: Int,
   offset: Int,
 ) {
-  require is_plain_text_of(plain_text, pieces, trim_lines, separator)
+  require is_plain_text_of(plain_text, pieces, options, separator)
   require 0 <= index < pieces.size, pieces[index] is :run(_)
 
   spec bytes = bytes_of(pieces[index])
 
   require 0 <= offset <= bytes.size
 
-  claim plain_text.text.bytes.is_boundary(
-    count_before(pieces, trim_lines, separator, index, offset)
-  ) == bytes.is_boundary(offset)
+  claim plain_text.text.bytes.is_boundary(count_before(pieces, options, separator, index, offset))
+    == bytes.is_boundary(offset)
 
-  parts = plain_parts(pieces, trim_lines)
-  own = left_before(pieces, trim_lines, index, bytes.size)
-  count = left_before(pieces, trim_lines, index, offset).size
+  parts = plain_parts(pieces, options)
+  own = left_before(pieces, options, index, bytes.size)
+  count = left_before(pieces, options, index, offset).size
   start = given_before(parts, separator, index).size
   given_is_in_place(plain_text, parts, separator, index)
   prove given(parts, separator, index) == own
-  left_grows(pieces, trim_lines, index, offset, bytes.size)
+  left_grows(pieces, options, index, offset, bytes.size)
   prove if count < own.size { plain_text.text.bytes[start + count] == own[count..][0] }
 }
 
 proof fn position_is_counted(
   plain_text: PlainText,
   pieces: [Piece<Text>],
-  trim_lines: Bool,
+  options: Options,
   separator: [u8],
   position: Position,
 ) {
-  require is_plain_text_of(plain_text, pieces, trim_lines, separator)
+  require is_plain_text_of(plain_text, pieces, options, separator)
 
   claim (plain_text.count_before(position) is not none) == is_selectable(pieces, position)
   claim if plain_text.count_before(position) is some(count) {
-    count == count_before(pieces, trim_lines, separator, position.piece, position.offset)
+    count == count_before(pieces, options, separator, position.piece, position.offset)
   }
 
   index = position.piece
   if 0 <= index < pieces.size {
     if plain_text.sources[index] is :run(map) and 0 <= position.offset <= map.first.original_size {
-      count = left_before(pieces, trim_lines, index, position.offset).size
+      count = left_before(pieces, options, index, position.offset).size
       count_is_unique(map, position.offset, count, map.count_before(position.offset))
-      boundaries_agree(plain_text, pieces, trim_lines, separator, index, position.offset)
+      boundaries_agree(plain_text, pieces, options, separator, index, position.offset)
     }
   }
 }
@@ -136,14 +135,14 @@ proof fn count_is_unique(map: RunMap, offset: Int, a: Int, b: Int) {
   claim a == b
 }
 
-proof fn origin_is_true(map: RunMap, pieces: [Piece<Text>], trim_lines: Bool, index: Int, at: Int) {
-  require is_true_map(map, pieces, trim_lines, index), 0 <= at < map.second.cleaned_size
+proof fn origin_is_true(map: RunMap, pieces: [Piece<Text>], options: Options, index: Int, at: Int) {
+  require is_true_map(map, pieces, options, index), 0 <= at < map.second.cleaned_size
 
   spec origin = map.origin(at)
 
   claim 0 <= origin < map.first.original_size
-  claim left_before(pieces, trim_lines, index, origin).size == at
-  claim left_before(pieces, trim_lines, index, origin + 1).size == at + 1
+  claim left_before(pieces, options, index, origin).size == at
+  claim left_before(pieces, options, index, origin + 1).size == at + 1
 }
 
 // Whether `spans_of` could give this span for start..end.
@@ -161,39 +160,39 @@ spec fn is_found(plain_text: PlainText, span: Span, start: Int, end: Int) -> Boo
 proof fn span_is_true(
   plain_text: PlainText,
   pieces: [Piece<Text>],
-  trim_lines: Bool,
+  options: Options,
   separator: [u8],
   span: Span,
   start: Int,
   end: Int,
 ) {
-  require is_plain_text_of(plain_text, pieces, trim_lines, separator)
+  require is_plain_text_of(plain_text, pieces, options, separator)
   require is_found(plain_text, span, start, end)
 
   spec text = plain_text.text.bytes
 
-  claim is_true_span(span, pieces, trim_lines, separator, text, start, end)
+  claim is_true_span(span, pieces, options, separator, text, start, end)
 
   index = span.piece
-  parts = plain_parts(pieces, trim_lines)
+  parts = plain_parts(pieces, options)
   given_is_in_place(plain_text, parts, separator, index)
   if plain_text.sources[index] is :run(map) {
     base = given_before(parts, separator, index).size
     low = max(start, base)
     high = min(end, given_before(parts, separator, index + 1).size)
     size = bytes_of(pieces[index]).size
-    own = left_before(pieces, trim_lines, index, size)
+    own = left_before(pieces, options, index, size)
     prove given(parts, separator, index) == own
-    origin_is_true(map, pieces, trim_lines, index, low - base)
-    origin_is_true(map, pieces, trim_lines, index, high - 1 - base)
+    origin_is_true(map, pieces, options, index, low - base)
+    origin_is_true(map, pieces, options, index, high - 1 - base)
 
     // Both ends of the part are between characters, so both ends of the span are.
-    boundaries_agree(plain_text, pieces, trim_lines, separator, index, span.start)
-    boundaries_agree(plain_text, pieces, trim_lines, separator, index, span.end)
-    left_grows(pieces, trim_lines, index, span.start, span.end)
-    left_grows(pieces, trim_lines, index, span.end, size)
+    boundaries_agree(plain_text, pieces, options, separator, index, span.start)
+    boundaries_agree(plain_text, pieces, options, separator, index, span.end)
+    left_grows(pieces, options, index, span.start, span.end)
+    left_grows(pieces, options, index, span.end, size)
     prove text[low..high] == own[low - base..high - base]
-    prove text[low..high] == left_before(pieces, trim_lines, index, span.end)[low - base..]
+    prove text[low..high] == left_before(pieces, options, index, span.end)[low - base..]
   }
 }
 
