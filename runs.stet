@@ -1,6 +1,6 @@
 // Cleans the text of one run, given what lies on either side of it.
 import ./offsets { OffsetMap }
-import ./roles { Mode, Options, Role, role_of }
+import ./roles { Mode, Options, Role, role_at, role_of }
 import ./rule { collapsed, final_role, solid_role, survives_at, survivors, text_cells }
 
 // `before` is the role of whatever comes just before the run, and `after` is that of the first
@@ -20,10 +20,11 @@ pub fn clean(text: Str, mode: Mode, options: Options, around: Surroundings) -> C
     result.text.bytes[at] == if cells[origin].role == :space { ' ' } else { text.bytes[origin] }
   }
 
-  var kept = List<u8>(), map = OffsetMap.new(text.size), previous = around.before
+  var kept = List<u8>(), map = OffsetMap.new(text.size), previous = around.before.basic()
+  after = around.after.basic()
   kept.reserve(text.size)
   for at, byte in text.bytes {
-    invariant previous == final_role(cells[..at], around.before)
+    invariant previous == final_role(cells[..at], around.before).basic()
     invariant kept == collapsed(cells[..at], around.before, solid_role(cells[at..], around.after))
     invariant map.original_size == text.size and map.cleaned_size == kept.size
     invariant map.origins
@@ -40,7 +41,8 @@ pub fn clean(text: Str, mode: Mode, options: Options, around: Surroundings) -> C
       kept.push(byte)
       map.keep(at)
     } else if previous == :content
-        and role_past_spaces(text.bytes[at + 1..], mode, options, around.after) == :content {
+        and role_past_spaces(text.bytes[at + 1..], mode, options, after) == :content
+        and not (options.join_cjk_lines and is_wrap(text, at, mode, options, around)) {
       kept.push(' ')
       map.keep(at)
     }
@@ -53,8 +55,8 @@ pub fn clean(text: Str, mode: Mode, options: Options, around: Surroundings) -> C
   CleanedText { text: cleaned, map }
 }
 
-// The role of the first byte that isn't a space, or `after` if there's none.
-pub fn role_past_spaces(bytes: [u8], mode: Mode, options: Options, after: Role) -> Role {
+// The basic role of the first byte that isn't a space, or `after` if there's none.
+fn role_past_spaces(bytes: [u8], mode: Mode, options: Options, after: Role) -> Role {
   claim result == solid_role(text_cells(bytes, mode, options), after)
 
   for byte in bytes {
@@ -63,4 +65,29 @@ pub fn role_past_spaces(bytes: [u8], mode: Mode, options: Options, after: Role) 
   }
 
   after
+}
+
+// Whether the gap that starts at this offset is where a line of Chinese or Japanese was wrapped.
+fn is_wrap(text: Str, at: Size, mode: Mode, options: Options, around: Surroundings) -> Bool {
+  require at < text.size
+
+  role_ahead(text, at, mode, options, around.after) == :wrapped_cjk
+    and role_behind(text, at, mode, options, around.before) == :cjk
+}
+
+// The role of the character that ends at `end`, or `before` if there's none.
+pub fn role_behind(text: Str, end: Size, mode: Mode, options: Options, before: Role) -> Role {
+  require end <= text.size
+
+  if end == 0 { before } else { role_at(text.bytes, end - 1, mode, options) }
+}
+
+// The role of the first character from `start` on that isn't a space, or `after` if there's none.
+pub fn role_ahead(text: Str, start: Size, mode: Mode, options: Options, after: Role) -> Role {
+  require start <= text.size
+
+  rest = text.bytes[start..]
+  gap = rest.find_where(byte => role_of(byte, mode, options.trim_lines) != :space) else rest.size
+  role = if gap < rest.size { role_at(text.bytes, start + gap, mode, options) } else { after }
+  if role == :cjk and rest[..gap].any(byte => byte is '\n' | '\r') { :wrapped_cjk } else { role }
 }

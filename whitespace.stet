@@ -8,7 +8,7 @@ must only panic explicitly
 import ./offsets { OffsetMap }
 import ./plain { RunMap, Source }
 import ./plain_rule
-import ./roles { Options, Role, role_of }
+import ./roles { Options, Role }
 import ./rule
 import ./runs { CleanedText, Surroundings }
 
@@ -67,12 +67,20 @@ pub data Span { piece: Int, start: Int, end: Int }
 //
 // With `trim_lines`, no collapsible space survives beside a kept line break either, as in a
 // browser.
-pub fn clean<Tag: Any>(take pieces: List<Piece<Tag>>, trim_lines: Bool = false) -> Cleaned<Tag> {
+//
+// With `join_cjk_lines`, none survives between two Chinese or Japanese characters if the spaces
+// there include a CR or an LF. README.md lists those characters.
+pub fn clean<Tag: Any>(
+  take pieces: List<Piece<Tag>>,
+  trim_lines: Bool = false,
+  join_cjk_lines: Bool = false,
+) -> Cleaned<Tag> {
   spec original = old pieces
 
   claim never panics except [text_is_too_large]
   claim if rule.joined(original).size <= 1 << 56 { text_is_too_large never called }
-  claim result.pieces.size == original.size and result.options == (Options { trim_lines })
+  claim result.pieces.size == original.size
+    and result.options == (Options { trim_lines, join_cjk_lines })
   claim every index, piece in original {
     rule.follows_rule(
       piece,
@@ -84,7 +92,7 @@ pub fn clean<Tag: Any>(take pieces: List<Piece<Tag>>, trim_lines: Bool = false) 
     )
   }
 
-  options = Options { trim_lines }
+  options = Options { trim_lines, join_cjk_lines }
   roles_after = roles_after_each(pieces, options)
   var maps = List<OffsetMap>(), ends = List<Size>(), end: Size = 0, before = Role.edge
   for index, edit piece in pieces {
@@ -302,7 +310,7 @@ fn roles_after_each<Tag: Any>(pieces: [Piece<Tag>], options: Options) -> List<Ro
     )
     found[index] = after
     after = match piece {
-      :run(styled) => runs.role_past_spaces(styled.text.bytes, styled.mode, options, after)
+      :run(styled) => runs.role_ahead(styled.text, 0, styled.mode, options, after)
       :object(_) => :content
       :block_edge => :edge
     }
@@ -316,11 +324,7 @@ fn last_role<Tag: Any>(piece: Piece<Tag>, options: Options, before: Role) -> Rol
   claim result == rule.final_role(rule.piece_cells(piece, options), before)
 
   match piece {
-    :run(styled) => if styled.text.bytes.last() is some(byte) {
-      role_of(byte, styled.mode, options.trim_lines)
-    } else {
-      before
-    }
+    :run(styled) => runs.role_behind(styled.text, styled.text.size, styled.mode, options, before)
     :object(_) => :content
     :block_edge => :edge
   }

@@ -149,3 +149,67 @@ test "a search hit that spans runs is traced from its first byte to just past it
   expect result.origin_of(start) == at(0, 5)
   expect result.origin_of(start + "sea café".size - 1) == at(1, "\n  café".size - 1)
 }
+
+fn joined(document: Str, trim_lines: Bool = false) -> Text {
+  clean(parse(document), trim_lines, join_cjk_lines: true).pieces
+    .map(piece => show(piece))
+    .join("|")
+}
+
+test "wrapped Chinese is joined, but not by default" {
+  expect joined("我们在河边\n看到水獭") == "我们在河边看到水獭"
+  expect cleaned("我们在河边\n看到水獭") == "我们在河边 看到水獭"
+  expect clean([run("日\n本", 0)]).text() == "日 本"
+}
+
+test "a wrap goes whole, with or without trimming lines" {
+  trim_lines = each(false, true)
+  expect joined("です。 \r\n\t カワウソ", trim_lines) == "です。カワウソ"
+  expect joined("\n一\n二\r三\n\n四\n", trim_lines) == "一二三四"
+}
+
+test "whitespace with no line break in it isn't a wrap" {
+  expect joined("日 \t本") == "日 本"
+  expect joined("日\u{c}本") == "日 本"
+  expect joined("日\n本 語\n") == "日本 語"
+}
+
+test "a line break beside anything else is still a space" {
+  expect joined("日\nStet\n本") == "日 Stet 本"
+  expect joined("수달\n강") == "수달 강"
+  expect joined("日\n🙂") == "日 🙂"
+  expect joined("日\n|@|\n本") == "日 |@| 本"
+  expect joined("日\n|#|\n本") == "日|#|本"
+}
+
+test "each range of characters includes both its ends, and nothing beyond them" {
+  expect joined("𠮷\n野，\nｶ") == "𠮷野，ｶ"
+  for char in "\u{3000}\u{30ff}\u{3400}\u{9fff}\u{f900}\u{faff}\u{ff01}\u{ff9f}\u{20000}\u{3ffff}".chars {
+    expect joined("日\n{char}") == "日{char}"
+  }
+
+  for char in "\u{2fff}\u{3100}\u{33ff}\u{a000}\u{f8ff}\u{fb00}\u{ff00}\u{ffa0}\u{1ffff}\u{40000}".chars {
+    expect joined("日\n{char}") == "日 {char}"
+  }
+}
+
+test "a wrap may be spread over runs, between characters of any mode" {
+  expect joined("日 | |\n|pre:| 本") == "日||||本"
+  expect joined("pre:日|\n|line: 本") == "日||本"
+  expect joined("line:日 |\r|pre:本") == "日||本"
+}
+
+test "whitespace that must be kept stops a join" {
+  expect joined("line:日 \n 本") == "日 \n 本"
+  expect joined("line:日 \n 本", trim_lines: true) == "日\n本"
+  expect joined("pre:日\n本") == "日\n本"
+  expect joined("日\n|pre: |本") == "日 | |本"
+}
+
+test "a joined wrap maps like any other removed whitespace" {
+  result = clean(parse("日\n  本"), join_cjk_lines: true)
+  expect result.text() == "日本"
+  expect result.to_original(at(0, 3)) == at(0, 6)
+  expect result.origin_of(3) == at(0, 6)
+  expect result.to_cleaned(at(0, each(3, 4, 5, 6))) == at(0, 3)
+}

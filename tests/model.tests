@@ -31,7 +31,26 @@ fn cells_of(pieces: [Piece<Int>]) -> List<Cell> {
   cells
 }
 
-pub fn survivors(pieces: [Piece<Int>], trim_lines: Bool) -> List<Cell> {
+const cjk_ranges = [
+  ('\u{3000}', '\u{30ff}'),
+  ('\u{3400}', '\u{9fff}'),
+  ('\u{f900}', '\u{faff}'),
+  ('\u{20000}', '\u{3ffff}'),
+  ('\u{ff01}', '\u{ff9f}'),
+]
+
+pub fn is_cjk(text: Str) -> Bool {
+  text.char_list() is [char] and cjk_ranges.any(((first, last)) => first <= char <= last)
+}
+
+// Whether these spaces are where a line of Chinese or Japanese was wrapped.
+fn is_wrap(earlier: [Cell], spaces: [Cell], later: [Cell]) -> Bool {
+  spaces.any(cell => cell.text == "\r" or cell.text == "\n")
+    and is_cjk(earlier[earlier.size - 1].text)
+    and is_cjk(later[0].text)
+}
+
+pub fn survivors(pieces: [Piece<Int>], trim_lines: Bool, joins: Bool) -> List<Cell> {
   groups =
     cells_of(pieces).chunks_by(cell => cell.kind == :collapsible_space).map(group => copy group)
   var kept = List<Cell>()
@@ -41,16 +60,17 @@ pub fn survivors(pieces: [Piece<Int>], trim_lines: Bool) -> List<Cell> {
     } else if 0 < index < groups.size - 1 {
       neighbors = [groups[index - 1].last()?.kind, groups[index + 1].first()?.kind]
       is_trimmed = neighbors.has(:block_edge) or trim_lines and neighbors.has(:line_break)
-      if not is_trimmed { kept.push(Cell { ..group[0], text: " " }) }
+      is_joined = joins and is_wrap(groups[index - 1], group, groups[index + 1])
+      if not is_trimmed and not is_joined { kept.push(Cell { ..group[0], text: " " }) }
     }
   }
 
   kept
 }
 
-fn expect_like_model(pieces: [Piece<Int>], trim_lines: Bool) {
-  result = clean(copy pieces, trim_lines)
-  kept = survivors(pieces, trim_lines)
+fn expect_like_model(pieces: [Piece<Int>], trim_lines: Bool, joins: Bool) {
+  result = clean(copy pieces, trim_lines, joins)
+  kept = survivors(pieces, trim_lines, joins)
   var expected = copy pieces, text = ""
   for edit piece in expected {
     if edit piece is :run(styled) { styled.text = "" }
@@ -112,6 +132,10 @@ pub table Letter | text: Str {
   plain          | "a"
   no_break       | "\u{a0}"
   emoji          | "🙂"
+  ideograph      | "日"
+  rare_ideograph | "𠮷"
+  wide_space     | "\u{3000}"
+  korean         | "강"
 }
 
 pub type Sketch = text(List<Letter>, Mode) | object | block_edge
@@ -125,11 +149,11 @@ pub fn document_of(sketches: [Sketch]) -> List<Piece<Int>> {
 }
 
 test "it agrees with the model" (sketches: List<Sketch>, trim_lines: Bool) {
-  expect_like_model(document_of(sketches), trim_lines)
+  expect_like_model(document_of(sketches), trim_lines, each(false, true))
 }
 
 test "it agrees with the model on any text" (pieces: List<Piece<Int>>, trim_lines: Bool) {
-  expect_like_model(pieces, trim_lines)
+  expect_like_model(pieces, trim_lines, each(false, true))
 }
 
 test "it agrees with the model on every three short pieces" {
@@ -141,8 +165,33 @@ test "it agrees with the model on every three short pieces" {
   trim_lines = each(false, true)
   for first in choices {
     for second in choices {
-      for third in choices { expect_like_model([first, second, third], trim_lines) }
+      for third in choices { expect_like_model([first, second, third], trim_lines, false) }
     }
+  }
+}
+
+test "it agrees with the model on every three short pieces between two ideographs" {
+  var choices: List<Piece<Int>> = [:object(0), :block_edge]
+  for mode in Mode.all {
+    for text in ["", " ", "\n", "a", "𠮷", "\r日 "] { choices.push(run(text, 0, mode)) }
+  }
+
+  (trim_lines, joins) = (each(false, true), each(false, true))
+  for first in choices {
+    for second in choices {
+      for third in choices {
+        expect_like_model([run("日", 0), first, second, third, run("本", 0)], trim_lines, joins)
+      }
+    }
+  }
+}
+
+test "it agrees with the model on which characters are Chinese or Japanese" {
+  set_time_limit(120s)
+  for code in 0x80..=0x4_0100 {
+    char = Char.of(u32(code)) else continue
+    gap = if is_cjk("{char}") { "" } else { " " }
+    expect clean([run("日\n{char}\n本", 0)], join_cjk_lines: true).text() == "日{gap}{char}{gap}本"
   }
 }
 
@@ -151,7 +200,8 @@ test "splitting a run anywhere leaves the text the same" (
   trim_lines: Bool,
 ) {
   pieces = document_of(sketches)
-  text = clean(pieces, trim_lines).text()
+  joins = each(false, true)
+  text = clean(pieces, trim_lines, joins).text()
   for index, piece in pieces {
     :run(styled) = piece else continue
     for at in 0..=styled.text.size {
@@ -159,7 +209,7 @@ test "splitting a run anywhere leaves the text the same" (
       var split = copy pieces
       split[index] = run(styled.text[..at], styled.tag, styled.mode)
       split.insert(index + 1, run(styled.text[at..], styled.tag, styled.mode))
-      expect clean(split, trim_lines).text() == text
+      expect clean(split, trim_lines, joins).text() == text
     }
   }
 }
@@ -170,7 +220,7 @@ test "a position between characters maps to one between characters" (
   trim_lines: Bool,
 ) {
   pieces = document_of(sketches)
-  result = clean(pieces, trim_lines)
+  result = clean(pieces, trim_lines, each(false, true))
   for piece in 0..pieces.size {
     original = text_of(pieces, piece)
     cleaned = text_of(result.pieces, piece)
@@ -188,6 +238,7 @@ test "a position between characters maps to one between characters" (
 }
 
 test "cleaning twice changes nothing more" (sketches: List<Sketch>, trim_lines: Bool) {
-  once = clean(document_of(sketches), trim_lines)
-  expect clean(once.pieces, trim_lines).pieces == once.pieces
+  joins = each(false, true)
+  once = clean(document_of(sketches), trim_lines, joins)
+  expect clean(once.pieces, trim_lines, joins).pieces == once.pieces
 }

@@ -35,7 +35,7 @@ fn blocks_of(pieces: [Piece<Int>], choices: Choices) -> List<Block> {
     .filled_by(pieces.size, index => index)
     .filter(index => not (pieces[index] is :object(tag) and choices.stand_in(tag).is_empty()))
   var blocks = List<Block>(), block = Block {}
-  for cell in survivors(indexes.map(index => pieces[index]), choices.trim_lines) {
+  for cell in survivors(indexes.map(index => pieces[index]), choices.trim_lines, false) {
     piece = indexes[cell.origin.piece]
     match pieces[piece] {
       :run(_) => for at, value in cell.text.bytes {
