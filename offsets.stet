@@ -47,6 +47,19 @@ pub fn OffsetMap.new(original_size: Size) -> OffsetMap {
   OffsetMap { anchors: [], original_size, cleaned_size: 0, kept_end: 0, origins: proof_only([]) }
 }
 
+// A map for a text that lost nothing.
+pub fn OffsetMap.unchanged(size: Size) -> OffsetMap {
+  claim result.origins == range_list(0, size) and result.original_size == size
+
+  OffsetMap {
+    anchors: [],
+    original_size: size,
+    cleaned_size: size,
+    kept_end: size,
+    origins: proof_only(range_list(0, size)),
+  }
+}
+
 // Records that this byte of the original is the next one in the cleaned text.
 pub fn OffsetMap.keep(edit self, original: Size) {
   require @kept_end <= original < @original_size

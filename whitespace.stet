@@ -43,7 +43,12 @@ pub type Cleaned<Tag: Any> {
   // Where each piece ends in the joined text.
   ends: List<Size>,
   options: Options,
-} where maps.size == pieces.size and ends.size == pieces.size
+  // Each piece's text from before cleaning. It's only kept if lines were joined.
+  originals: List<Text>,
+}
+  where maps.size == pieces.size
+    and ends.size == pieces.size
+    and originals.size == if options.join_cjk_lines { pieces.size } else { 0 }
   claim every index, map in @maps { map.cleaned_size == rule.bytes_of(@pieces[index]).size }
   claim every index, end in @ends { end == rule.joined(@pieces[..index + 1]).size }
 
@@ -93,6 +98,7 @@ pub fn clean<Tag: Any>(
   }
 
   options = Options { trim_lines, join_cjk_lines }
+  originals: List<Text> = if join_cjk_lines { pieces.map(piece => text_of(piece)) } else { [] }
   roles_after = roles_after_each(pieces, options)
   var maps = List<OffsetMap>(), ends = List<Size>(), end: Size = 0, before = Role.edge
   for index, edit piece in pieces {
@@ -122,7 +128,7 @@ pub fn clean<Tag: Any>(
     maps.push(map)
   }
 
-  Cleaned { pieces, maps, ends, options }
+  Cleaned { pieces, maps, ends, options, originals }
 }
 
 // Hands the cleaned pieces over without copying them, and gives up the map. Tags that can't be
@@ -157,8 +163,13 @@ pub fn Cleaned.plain_text(
   stand_in: fn(Tag) -> Text = default_stand_in,
 ) -> PlainText {
   // This is compiled again for each caller's tag and closure, so it leaves all that needs a proof
-  // to a function that isn't.
-  clean_again(@pieces.map(piece => with_stand_in(piece, stand_in)), @maps, @options, separator)
+  // to functions that aren't.
+  pieces = @pieces.map(piece => with_stand_in(piece, stand_in))
+  if @options.join_cjk_lines {
+    clean_afresh(pieces, @originals, @options, separator)
+  } else {
+    clean_again(pieces, @maps, @options, separator)
+  }
 }
 
 // Every object's stand-in, unless you choose another: the object replacement character.
@@ -231,6 +242,28 @@ internal fn with_stand_in<Tag: Any>(piece: Piece<Tag>, stand_in: fn(Tag) -> Text
   }
 }
 
+fn text_of<Tag: Any>(piece: Piece<Tag>) -> Text {
+  if piece is :run(styled) { styled.text } else { "" }
+}
+
+// Makes the plain text when lines are joined. Leaving an object out can bring two gaps together,
+// and a line break in either then removes both. Cleaned text no longer shows where the breaks were,
+// so this starts from the original text.
+fn clean_afresh(
+  take pieces: List<Piece<Text>>,
+  originals: [Text],
+  options: Options,
+  separator: Str,
+) -> PlainText {
+  require originals.size == pieces.size
+
+  for index, edit piece in pieces {
+    if edit piece is :run(styled) { styled.text = originals[index] }
+  }
+
+  clean_again(pieces, originals.map(text => OffsetMap.unchanged(text.size)), options, separator)
+}
+
 // Makes the plain text of cleaned pieces, given their maps. Leaving an object out can bring a space
 // up against another space or an edge. It never brings back a space that was removed, so it's
 // enough to clean what's left once more.
@@ -269,7 +302,7 @@ fn clean_again(
 
   prove pieces == shown
   proof plain_rule.same_text_joins_alike(cleaned, shown)
-  again = clean(pieces, options.trim_lines)
+  again = clean(pieces, options.trim_lines, options.join_cjk_lines)
   sources = List.filled_by(maps.size, index => {
     if not is_run[index] { return Source.unit }
     (first, second) = (maps[index], again.maps[index])

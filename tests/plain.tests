@@ -163,6 +163,37 @@ test "a backward selection is refused, even if both ends map to the same place" 
   expect range(by_default("a|b"), (1, 0), (0, 1)) is none
 }
 
+fn joined(document: Str) -> PlainText {
+  clean(parse(document), join_cjk_lines: true).plain_text(stand_in: tag => tag)
+}
+
+test "the plain text joins lines just if the document did" {
+  expect joined("日\n  本").text == "日本"
+  expect described("日\n  本").text == "日 本"
+  expect described("日\n|@|\n本").text == "日 本"
+}
+
+test "both lookups treat a joined wrap like any other removed whitespace" {
+  expect spans(joined("日\n  本"), 0, 6) == [(0, 0, 9)]
+  expect range(joined("日\n  本"), (0, 3), (0, 6)) == (3, 3)
+  expect spans(joined("日\n|@|\n本"), 0, 6) == [(0, 0, 3), (2, 1, 4)]
+  expect range(joined("日\n|@|\n本"), (0, 3), (2, 1)) == (3, 3)
+}
+
+test "lines aren't joined across a block edge or an object, whatever stands in for it" {
+  expect joined("日\n|#|\n本").text == "日\n本"
+  expect joined("日\n|@猫|\n本").text == "日 猫 本"
+}
+
+test "lines are joined across an object that's left out, if either side has a line break" {
+  expect joined("日\n|@|\n本").text == "日本"
+  expect joined("日\n|@|本").text == "日本"
+  expect joined("日|@|\n本").text == "日本"
+  expect joined("line:日 |@| |\r|@|line: 本").text == "日本"
+  expect joined("日 |@| 本").text == "日 本"
+  expect joined("日\n|@|\na").text == "日 a"
+}
+
 port Captions {
   find(name: Str) -> Text
 }

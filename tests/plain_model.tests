@@ -9,15 +9,16 @@ table Filler | text: Str {
   space      | " "
   line_feed  | "\n"
   phrase     | " é  x"
+  ideograph  | "猫"
 }
 
 // `stand_ins` goes by an object's tag. Those past its end are left out.
-data Choices { trim_lines: Bool, separator: Filler, stand_ins: List<Filler> }
+data Choices { trim_lines: Bool, joins: Bool, separator: Filler, stand_ins: List<Filler> }
 
 fn Choices.stand_in(self, tag: Int) -> Text { @stand_ins.get(tag)?.text else "" }
 
 fn Choices.apply(self, pieces: [Piece<Int>]) -> PlainText {
-  clean(copy pieces, @trim_lines).plain_text(@separator.text, tag => @stand_in(tag))
+  clean(copy pieces, @trim_lines, @joins).plain_text(@separator.text, tag => @stand_in(tag))
 }
 
 // A byte of the plain text. One that came from an object or a block edge has the offset 0.
@@ -35,7 +36,7 @@ fn blocks_of(pieces: [Piece<Int>], choices: Choices) -> List<Block> {
     .filled_by(pieces.size, index => index)
     .filter(index => not (pieces[index] is :object(tag) and choices.stand_in(tag).is_empty()))
   var blocks = List<Block>(), block = Block {}
-  for cell in survivors(indexes.map(index => pieces[index]), choices.trim_lines, false) {
+  for cell in survivors(indexes.map(index => pieces[index]), choices.trim_lines, choices.joins) {
     piece = indexes[cell.origin.piece]
     match pieces[piece] {
       :run(_) => for at, value in cell.text.bytes {
@@ -162,6 +163,7 @@ test "it agrees with the model on every four short pieces" {
   ]
   choices = Choices {
     trim_lines: each(false, true),
+    joins: false,
     separator: each(Filler.nothing, Filler.line_feed),
     stand_ins: [:nothing, :space],
   }
@@ -170,6 +172,35 @@ test "it agrees with the model on every four short pieces" {
     for second in kinds {
       for third in kinds {
         for fourth in kinds { expect_like_model([first, second, third, fourth], choices) }
+      }
+    }
+  }
+}
+
+test "it agrees with the model on every three short pieces between two ideographs" {
+  // The first object is left out, and the second has an ideograph as its stand-in.
+  kinds: List<Piece<Int>> = [
+    :object(0),
+    :object(1),
+    :block_edge,
+    run(" ", 0),
+    run(" \n", 0),
+    run("\r日 ", 0),
+    run(" ", 0, :line_preserving),
+    run("\n", 0, :line_preserving),
+    run(" ", 0, :preformatted),
+  ]
+  choices = Choices {
+    trim_lines: each(false, true),
+    joins: each(false, true),
+    separator: :line_feed,
+    stand_ins: [:nothing, :ideograph],
+  }
+
+  for first in kinds {
+    for second in kinds {
+      for third in kinds {
+        expect_like_model([run("日", 0), first, second, third, run("本", 0)], choices)
       }
     }
   }

@@ -57,9 +57,10 @@ data Answers {
 fn use_every_call<Tag: Any>(
   take pieces: List<Piece<Tag>>,
   trim_lines: Bool,
+  joins: Bool,
   at: Position,
 ) -> (List<Piece<Tag>>, Answers) {
-  cleaned = clean(pieces, trim_lines)
+  cleaned = clean(pieces, trim_lines, joins)
   plain = cleaned.plain_text()
   answers = Answers {
     text: cleaned.text(),
@@ -88,9 +89,10 @@ fn lend_all(pieces: [Piece<Int>]) -> List<Piece<Loan>> {
 test "every tag comes back, and its type changes no answer" (
   pieces: List<Piece<Int>>,
   trim_lines: Bool,
+  joins: Bool,
   at: Position,
 ) {
-  (returned, answers) = use_every_call(lend_all(pieces), trim_lines, at)
-  expect settle_all(returned) == clean(pieces, trim_lines).pieces
-  expect answers == use_every_call(pieces, trim_lines, at).1
+  (returned, answers) = use_every_call(lend_all(pieces), trim_lines, joins, at)
+  expect settle_all(returned) == clean(pieces, trim_lines, joins).pieces
+  expect answers == use_every_call(pieces, trim_lines, joins, at).1
 }
