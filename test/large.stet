@@ -10,9 +10,10 @@ fn check(
   expected: Str,
   last_origin: Position,
   trim_lines: Bool = false,
+  joins: Bool = false,
 ) {
   started = Clock.monotonic()
-  cleaned = whitespace.clean(pieces, trim_lines)
+  cleaned = whitespace.clean(pieces, trim_lines, joins)
   Console.print("{name}: {(Clock.monotonic() - started).ms()} ms")
   if cleaned.text() != expected { panic("the text is wrong") }
   if cleaned.origin_of(expected.size - 1) != last_origin { panic("the map is wrong") }
@@ -37,6 +38,7 @@ fn main() {
   check_long_runs()
   check_kept_lines()
   check_many_runs()
+  check_joined_lines()
 }
 
 fn check_long_runs() {
@@ -103,4 +105,24 @@ fn check_many_runs() {
     piece: count - 1,
     offset: 4,
   })
+}
+
+fn check_joined_lines() {
+  count = 1_000_000
+  prose = "\n    河边的水獭".repeat(count)
+  last = Position { piece: 0, offset: prose.size - 1 }
+  check("20 MB of Chinese, joined", [run(prose, 0)], "河边的水獭".repeat(count), last, joins: true)
+
+  // The first space has to look past all the others to learn that a line break follows.
+  wrap = "日{" ".repeat(20_000_000)}\n本"
+  wrap_end = Position { piece: 0, offset: wrap.size - 1 }
+  check("a wrap of 20 MB, joined", [run(wrap, 0)], "日本", wrap_end, joins: true)
+
+  blanks = [run("日", 0)] + List.filled(count, run(" ", 0)) + [run("\n本", 0)]
+  blanks_end = Position { piece: count + 1, offset: 3 }
+  check("a wrap of a million runs, joined", blanks, "日本", blanks_end, joins: true)
+
+  lines = List.filled(count, run(" 水獭\n", 0))
+  lines_end = Position { piece: count - 1, offset: 6 }
+  check("a million lines, joined", lines, "水獭".repeat(count), lines_end, joins: true)
 }

@@ -10,16 +10,24 @@ const time_limit = 10s
 
 // Each object's tag is its stand-in. No stand-in or separator here is over a byte, so every range
 // comes back exactly.
-fn check(name: Str, take pieces: List<Piece<Text>>, expected: Str, trim_lines: Bool = false) {
-  cleaned = whitespace.clean(pieces, trim_lines)
+fn check(
+  name: Str,
+  take pieces: List<Piece<Text>>,
+  expected: Str,
+  trim_lines: Bool = false,
+  joins: Bool = false,
+) {
+  cleaned = whitespace.clean(pieces, trim_lines, joins)
   started = Clock.monotonic()
   plain = cleaned.plain_text(stand_in: tag => tag)
   made = Clock.monotonic()
   if plain.text != expected { panic("the text is wrong") }
 
-  size = min(8, expected.size)
+  // Within a document, all the characters are the same size.
+  width = if joins { "日".size } else { 1 }
+  size = min(8 * width, expected.size)
   for hit in 0..hits {
-    start = (hit * 7919) % (expected.size - size + 1)
+    start = (hit * 7919) % ((expected.size - size) / width + 1) * width
     check_round_trip(plain, start, start + size)
     if Clock.monotonic() - started > time_limit { panic("it's too slow") }
   }
@@ -68,4 +76,11 @@ fn main() {
 
   verse = repeating([run("a\n", "", :line_preserving), run(" ", ""), :object(""), run(" ", "")])
   check("trimmed lines", verse, "a\n".repeat(count / 4), trim_lines: true)
+
+  lines = repeating([run(" 水獭\n", ""), :object("")])
+  check("joined lines", lines, "水獭".repeat(count / 2), joins: true)
+  wrap = [run("日", "")] + repeating([run(" ", ""), :object("")]) + [run("\n本", "")]
+  check("a wrap of left-out objects", wrap, "日本", joins: true)
+  chinese: List<Piece<Text>> = [run("\n    河边的水獭".repeat(count), "")]
+  check("a joined run of 20 MB", chinese, "河边的水獭".repeat(count), joins: true)
 }
