@@ -56,6 +56,15 @@ pub spec fn unless_left_out(piece: Piece<Text>) -> Piece<Text> {
   }
 }
 
+// These pieces, with other texts in their runs.
+pub spec fn restored(pieces: [Piece<Text>], texts: [Text]) -> [Piece<Text>] {
+  range_list(0, pieces.size).map(index => with_text(pieces[index], texts.get(index) else ""))
+}
+
+pub spec fn with_text(piece: Piece<Text>, text: Text) -> Piece<Text> {
+  if piece is :run(styled) { :run(Run { ..styled, text }) } else { piece }
+}
+
 // The parts of these pieces once they've been cleaned.
 pub spec fn cleaned_parts(pieces: [Piece<Text>], options: Options) -> [Part] {
   range_list(0, pieces.size).map(index => cleaned_part(pieces, options, index))

@@ -1,6 +1,12 @@
 // The rules of NOTES.md, as laws about the public calls. This file is only here for its proofs.
 // The package never looks at a tag, so Int stands for any type of tag.
-part proved_plain, proofs/lemmas, proofs/left_out, proofs/ranges, proofs/blocks
+part proved_plain
+part proofs/lemmas
+part proofs/joining
+part proofs/left_out
+part proofs/afresh
+part proofs/ranges
+part proofs/blocks
 
 import ./plain { RunMap, start_in }
 import ./plain_rule { Part, given, given_before }
@@ -20,8 +26,17 @@ pub proof fn roles_are_right(byte: u8, mode: Mode, trim_lines: Bool) {
   claim (role == :edge) == (is_kept_break and trim_lines)
 }
 
+// Whether the spaces in start..end hold a CR or an LF, and have a Chinese or Japanese character
+// directly on each side. Cells only have that role if lines are joined.
+spec fn is_wrap(cells: [Cell], start: Int, end: Int) -> Bool {
+  0 < start <= end < cells.size
+    and cells[start - 1].role == :cjk
+    and cells[end].role == :cjk
+    and any at in start..end { rule.is_break(cells[at]) }
+}
+
 // The rule in the words of SPEC.md: of the adjacent spaces in start..end, the first survives unless
-// they touch an edge, and no other does.
+// they touch an edge or are a wrap, and no other does.
 pub proof fn only_the_first_space_survives(cells: [Cell], start: Int, end: Int, at: Int) {
   require 0 <= start <= at < end <= cells.size
   require every each in start..end { cells[each].role == :space }
@@ -31,7 +46,10 @@ pub proof fn only_the_first_space_survives(cells: [Cell], start: Int, end: Int, 
   spec touches_edge =
     start == 0 or end == cells.size or cells[start - 1].role == :edge or cells[end].role == :edge
 
-  claim rule.survives_at(cells, at, :edge, :edge) == (at == start and not touches_edge)
+  claim rule.survives_at(cells, at, :edge, :edge)
+    == (at == start and not touches_edge and not is_wrap(cells, start, end))
+
+  rule.role_across_gap(cells, at + 1, end, :edge)
 }
 
 // `clean` claims that rule of each piece in its surroundings, which is the same as claiming it of
@@ -46,7 +64,8 @@ pub proof fn joins_are_invisible(earlier: [Cell], own: [Cell], later: [Cell], at
 }
 
 // What's left of one cell of a whole document, in the words of SPEC.md. Of several adjacent
-// collapsible spaces, the first survives unless they touch an edge. All other text is kept.
+// collapsible spaces, the first survives unless they touch an edge or are a wrap. All other text is
+// kept.
 spec fn left_of(cells: [Cell], at: Int) -> [u8] {
   cell = cells.get(at) else return []
   byte = cell.byte else return []
@@ -56,7 +75,7 @@ spec fn left_of(cells: [Cell], at: Int) -> [u8] {
   end = at + (cells[at..].find_where(each => each.role != :space) else cells.size - at)
   touches_edge =
     at == 0 or end == cells.size or cells[at - 1].role == :edge or cells[end].role == :edge
-  if is_first and not touches_edge { [' '] } else { [] }
+  if is_first and not touches_edge and not is_wrap(cells, at, end) { [' '] } else { [] }
 }
 
 spec fn left_between(cells: [Cell], start: Int, end: Int) -> [u8] {
@@ -81,7 +100,66 @@ pub fn first_spaces_survive(pieces: List<Piece<Int>>, options: Options, index: S
   claim bytes_of(result) == left_between(cells, start, start + bytes_of(pieces[index]).size)
 
   proof piece_in_document(pieces, options, index, bytes_of(pieces[index]).size)
-  clean(pieces, options.trim_lines).pieces[index]
+  clean(pieces, options.trim_lines, options.join_cjk_lines).pieces[index]
+}
+
+// With joining off, nothing is a wrap, so the other laws say just what they would without it.
+pub proof fn only_joining_has_wraps(pieces: [Piece<Int>], options: Options, start: Int, end: Int) {
+  claim options.join_cjk_lines or not is_wrap(document_cells(pieces, options), start, end)
+
+  if 0 <= end < document_cells(pieces, options).size {
+    cells_differ_by_script(pieces, options, options, end)
+  }
+}
+
+// What would harm a caller who turns joining on: losing anything but a space between two Chinese or
+// Japanese characters. The result says whether a byte is kept with it off, and with it on.
+pub fn joining_spares_other_scripts(
+  pieces: List<Piece<Int>>,
+  trim_lines: Bool,
+  piece: Size,
+  offset: Size,
+) -> (Bool, Bool) {
+  require piece < pieces.size
+  proved require offset < bytes_of(pieces[piece]).size
+
+  spec joining = Options { trim_lines, join_cjk_lines: true }
+  spec cells = document_cells(pieces, joining)
+  spec at = start_of(pieces, joining, piece) + offset
+
+  claim if result.1 { result.0 }
+  claim if result.0 and not result.1 { is_between_cjk(cells, at) }
+
+  proof joining_only_removes(pieces, Options { trim_lines }, joining, piece, offset)
+  position = Position { piece, offset }
+  (
+    is_kept(pieces, Options { trim_lines }, position),
+    is_kept(pieces, Options { trim_lines, join_cjk_lines: true }, position),
+  )
+}
+
+// Whether there's only whitespace from this cell up to a Chinese or Japanese character, and another
+// comes just before it.
+spec fn is_between_cjk(cells: [Cell], at: Int) -> Bool {
+  0 < at < cells.size and cells[at - 1].role == :cjk and any end in at + 1..cells.size {
+    cells[end].role == :cjk
+      and every each in at..end { cells[each].byte is some(byte) and not is_visible(byte) }
+  }
+}
+
+// Whether anything is left of an original byte.
+fn is_kept(pieces: List<Piece<Int>>, options: Options, position: Position) -> Bool {
+  proved require has_position(pieces, position)
+    and position.offset < bytes_of(pieces[position.piece]).size
+
+  spec cells = document_cells(pieces, options)
+  spec start = start_of(pieces, options, position.piece)
+
+  claim result == (left_of(cells, start + position.offset).size > 0)
+
+  proof left_between_joins(cells, start, start + position.offset, start + position.offset + 1)
+  next = Position { ..position, offset: position.offset + 1 }
+  position_now(pieces, options, position) != position_now(pieces, options, next)
 }
 
 // What cleaning never harms, stated for any one piece of any document.
@@ -107,19 +185,32 @@ pub fn cleaned_piece(pieces: List<Piece<Int>>, options: Options, index: Size) ->
   spec before = role_ending(pieces[..index], options)
   spec after = role_starting(pieces[index + 1..], options)
   if pieces[index] is :run(styled) {
-    proof keeps_visible(bytes, styled.mode, options, before, after)
+    proof keeps_visible(
+      text_cells(bytes, styled.mode, options),
+      bytes,
+      styled.mode,
+      options,
+      before,
+      after,
+    )
   }
 
   proof keeps_preformatted(bytes, options, before, after)
-  proof keeps_line_breaks(bytes, options, before, after)
-  clean(pieces, options.trim_lines).pieces[index]
+  proof keeps_line_breaks(
+    text_cells(bytes, :line_preserving, options),
+    bytes,
+    options,
+    before,
+    after,
+  )
+  clean(pieces, options.trim_lines, options.join_cjk_lines).pieces[index]
 }
 
 // The text depends only on the row of characters, objects and edges, and is what the rule leaves.
 pub fn cleaned_text(pieces: List<Piece<Int>>, options: Options) -> Text {
   claim result.bytes == collapsed(document_cells(pieces, options), :edge, :edge)
 
-  cleaned = clean(pieces, options.trim_lines)
+  cleaned = clean(pieces, options.trim_lines, options.join_cjk_lines)
   proof joins_up(pieces, cleaned.pieces, options, pieces.size)
   cleaned.text()
 }
@@ -138,6 +229,7 @@ pub fn splitting_changes_nothing(
 
   whole = earlier + [run(head + tail, tag, mode)] + later
   split = earlier + [run(head, tag, mode), run(tail, tag, mode)] + later
+  proof cells_join(head, tail, mode, options)
   prove document_cells(whole, options) == document_cells(split, options)
   cleaned_text(whole, options) == cleaned_text(split, options)
 }
@@ -165,6 +257,7 @@ pub fn splitting_moves_nothing(
 
   one = [run(head + tail, tag, mode)]
   two = [run(head, tag, mode), run(tail, tag, mode)]
+  proof cells_join(head, tail, mode, options)
   proof halves_share_text(earlier, one, two, later, options)
   prove every index in 0..at {
     are_surrounded_alike(earlier + one + later, index, earlier + two + later, index, options)
@@ -179,8 +272,8 @@ pub fn splitting_moves_nothing(
   }
 
   (
-    clean(earlier + one + later, options.trim_lines).pieces,
-    clean(earlier + two + later, options.trim_lines).pieces,
+    clean(earlier + one + later, options.trim_lines, options.join_cjk_lines).pieces,
+    clean(earlier + two + later, options.trim_lines, options.join_cjk_lines).pieces,
   )
 }
 
@@ -192,7 +285,7 @@ pub fn map_is_true(
 ) -> ProofOnly<Bool> {
   claim result
 
-  cleaned = clean(pieces, options.trim_lines)
+  cleaned = clean(pieces, options.trim_lines, options.join_cjk_lines)
   :run(styled) = cleaned.pieces.get(position.piece) else return proof_only(true)
   byte = styled.text.bytes.get(position.offset) else return proof_only(true)
   origin = cleaned.to_original(position) else return proof_only(false)
@@ -231,7 +324,7 @@ pub fn position_now(pieces: List<Piece<Int>>, options: Options, position: Positi
       and now.offset == left_between(cells, start, start + position.offset).size
   }
 
-  cleaned = clean(pieces, options.trim_lines)
+  cleaned = clean(pieces, options.trim_lines, options.join_cjk_lines)
   now = try cleaned.to_cleaned(position)
   proof counts_survivors(pieces, options, position, now.offset)
   now
@@ -262,7 +355,7 @@ pub fn position_before(
       }
   }
 
-  document = clean(pieces, options.trim_lines)
+  document = clean(pieces, options.trim_lines, options.join_cjk_lines)
   was = document.to_original(position) else return (document.pieces, none)
   proof counts_survivors(pieces, options, was, position.offset)
   proof left_in_piece(pieces, options, was.piece, was.offset)
@@ -286,7 +379,7 @@ pub fn origin_of_hit(pieces: List<Piece<Int>>, options: Options, offset: Int) ->
     left_between(cells, 0, at) == text[..offset] and left_of(cells, at) == [text[offset]]
   }
 
-  cleaned = clean(pieces, options.trim_lines)
+  cleaned = clean(pieces, options.trim_lines, options.join_cjk_lines)
   origin = cleaned.origin_of(offset) else return (cleaned.text(), none)
   spec count = offset - rule.joined(cleaned.pieces[..origin.piece]).size
   proof counts_survivors(pieces, options, origin, count)
@@ -317,7 +410,7 @@ pub fn moved_selection(
       and cleaned.is_boundary(last.offset)
   }
 
-  document = clean(pieces, options.trim_lines)
+  document = clean(pieces, options.trim_lines, options.join_cjk_lines)
   first = document.to_cleaned(Position { piece, offset: start })
   last = document.to_cleaned(Position { piece, offset: end })
   if first is some(now) {
@@ -352,7 +445,7 @@ pub fn traced_selection(
       and original.is_boundary(last.offset)
   }
 
-  document = clean(pieces, options.trim_lines)
+  document = clean(pieces, options.trim_lines, options.join_cjk_lines)
   first = document.to_original(Position { piece, offset: start })
   last = document.to_original(Position { piece, offset: end })
   if first is some(was) {

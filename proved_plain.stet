@@ -46,43 +46,33 @@ spec fn plain_parts(pieces: [Piece<Text>], options: Options) -> [Part] {
   range_list(0, pieces.size).map(index => plain_part(pieces, options, index))
 }
 
-// Though it's made by cleaning twice, the plain text has what one cleaning of the original would
-// leave without the objects that are left out, and its maps are true to that. The other laws start
-// from this one.
+// However it's made, the plain text has what one cleaning of the original would leave without the
+// objects that are left out, and its maps are true to that. The other laws start from this one.
 pub fn plain_text_of(pieces: List<Piece<Text>>, options: Options, separator: Str) -> PlainText {
   claim plain_rule.is_laid_out(result, plain_parts(pieces, options), separator.bytes)
   claim are_sources_of(result.sources, pieces, options)
 
-  cleaned = clean(pieces, options.trim_lines)
-  plain_text = cleaned.plain_text(separator, tag => tag)
-  spec shown = cleaned.pieces
-    .map(piece => whitespace.with_stand_in(piece, tag => tag))
-    .map(piece => plain_rule.unless_left_out(piece))
-  prove every index in 0..pieces.size { is_shown_at(pieces, shown, options, index) }
-  proof parts_agree(pieces, shown, options)
-  prove every index, source in plain_text.sources {
-    if source is :run(map) { is_true_map(map, pieces, options, index) }
-  } by {
-    if source is :run(map) {
-      prove pieces[index] is :run(_)
-      prove plain_rule.is_map_of(map.first, pieces, options, index)
-      prove plain_rule.is_map_of(map.second, shown, options, index)
-      map_agrees(map, pieces, shown, options, index)
-    }
+  if options.join_cjk_lines {
+    made_afresh(pieces, options, separator)
+  } else {
+    made_again(pieces, options, separator)
   }
-
-  plain_text
 }
 
-// Any cleaned document has a plain text, however large it is.
+// Any cleaned document has a plain text, so long as the original text that it kept fits in memory.
+// It keeps none unless lines were joined.
 pub fn plain_text_never_panics(cleaned: whitespace.Cleaned<Text>, separator: Str) -> PlainText {
+  proved require cleaned.originals.flat_map(text => text.bytes).size <= 1 << 56
+
   claim never panics
 
+  spec pieces = cleaned.pieces.map(piece => whitespace.with_stand_in(piece, tag => tag))
   proof whitespace.text_fits(cleaned)
-  proof plain_rule.same_text_joins_alike(
-    cleaned.pieces,
-    cleaned.pieces.map(piece => whitespace.with_stand_in(piece, tag => tag)),
-  )
+  proof plain_rule.same_text_joins_alike(cleaned.pieces, pieces)
+  if cleaned.options.join_cjk_lines {
+    proof texts_join_alike(plain_rule.restored(pieces, cleaned.originals), cleaned.originals)
+  }
+
   cleaned.plain_text(separator, tag => tag)
 }
 
@@ -294,6 +284,7 @@ pub fn splitting_keeps_plain_text(
 
   whole = earlier + [run(head + tail, tag, mode)] + later
   split = earlier + [run(head, tag, mode), run(tail, tag, mode)] + later
+  proof cells_join(head, tail, mode, options)
   prove all_plain_cells(whole, options) == all_plain_cells(split, options)
   plain_text_by_blocks(whole, options, separator) == plain_text_by_blocks(split, options, separator)
 }
@@ -325,7 +316,14 @@ pub fn piece_in_plain_text(
   proof given_grows(parts, separator.bytes, index + 1, pieces.size)
   prove parts[index].text == collapsed(plain_cells(pieces[index], options), before, after)
   if pieces[index] is :run(styled) {
-    proof keeps_visible(styled.text.bytes, styled.mode, options, before, after)
+    proof keeps_visible(
+      piece_cells(pieces[index], options),
+      styled.text.bytes,
+      styled.mode,
+      options,
+      before,
+      after,
+    )
     proof keeps_preformatted(styled.text.bytes, options, before, after)
   }
 

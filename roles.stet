@@ -1,4 +1,5 @@
 // Says what each character means to the whitespace around it.
+import ./rule
 
 // How a run treats its own whitespace.
 pub type Mode = collapsible | line_preserving | preformatted
@@ -19,11 +20,13 @@ pub fn Role.basic(self) -> Role {
 }
 
 // The role of the character that this byte is part of.
-pub inline fn role_at(bytes: [u8], at: Size, mode: Mode, options: Options) -> Role {
-  require at < bytes.size
+pub inline fn role_at(text: Str, at: Size, mode: Mode, options: Options) -> Role {
+  require at < text.size
 
-  if options.join_cjk_lines and is_in_cjk(bytes, at) { return :cjk }
-  role_of(bytes[at], mode, options.trim_lines)
+  claim result == rule.cell_at(text.bytes, at, mode, options).role
+
+  if options.join_cjk_lines and is_in_cjk(text, at) { return :cjk }
+  role_of(text.bytes[at], mode, options.trim_lines)
 }
 
 // Whitespace is all ASCII, so UTF-8 can be judged a byte at a time: each byte of a longer character
@@ -35,10 +38,22 @@ pub table role_of(byte: u8, mode: Mode, trim_lines: Bool) -> Role {
   _                     | _                                | _    => :content
 }
 
-fn is_in_cjk(bytes: [u8], at: Size) -> Bool {
+fn is_in_cjk(text: Str, at: Size) -> Bool {
+  require at < text.size
+
+  claim result == rule.is_in_cjk(text.bytes, at)
+
   // A character is at most four bytes long, and can only be decoded from the first.
   for start in reverse max(at - 3, 0)..at + 1 {
-    if bytes.decode_char(start) is some((char, _)) { return is_cjk(Int(char)) }
+    invariant every later in start..at + 1 { not utf8_whole(text.bytes, later) }
+
+    if text.bytes.decode_char(start) is some((char, _)) {
+      prove Int(char) == utf8_point(text.bytes, start)
+      prove is_utf8(text.bytes)
+      prove text.bytes.is_boundary(start + utf8_width(text.bytes[start]))
+      prove at < start + utf8_width(text.bytes[start])
+      return is_cjk(Int(char))
+    }
   }
 
   false

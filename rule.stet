@@ -5,7 +5,9 @@ import ./roles { Mode, Options, Role }
 import ./whitespace { Piece }
 
 // A byte of text, or an object or a block edge, which has no byte.
-pub data Cell { role: Role, byte: u8? }
+pub data Cell { role: Role, byte: u8? } where role != :wrapped_cjk
+
+pub spec fn is_content(role: Role) -> Bool { role != :space and role != :edge }
 
 pub spec fn is_line_break(byte: u8) -> Bool { byte == 10 or byte == 13 }
 
@@ -24,8 +26,54 @@ pub spec fn byte_role(byte: u8, mode: Mode, options: Options) -> Role {
   }
 }
 
+// Nor does this use the package's table of characters.
+pub spec fn is_cjk(code_point: Int) -> Bool {
+  0x3000 <= code_point <= 0x30ff
+    or 0x3400 <= code_point <= 0x9fff
+    or 0xf900 <= code_point <= 0xfaff
+    or 0x2_0000 <= code_point <= 0x3_ffff
+    or 0xff01 <= code_point <= 0xff9f
+}
+
+// Whether a Chinese or Japanese character starts at `start`, and takes in the byte at `at`.
+spec fn has_cjk_from(bytes: [u8], start: Int, at: Int) -> Bool {
+  0 <= start < bytes.size
+    and utf8_whole(bytes, start)
+    and at < start + utf8_width(bytes[start])
+    and is_cjk(utf8_point(bytes, start))
+}
+
+pub spec fn is_in_cjk(bytes: [u8], at: Int) -> Bool {
+  opaque
+
+  claim if result { 0 <= at < bytes.size and bytes[at] >= 128 }
+
+  has_cjk_from(bytes, at, at)
+    or has_cjk_from(bytes, at - 1, at)
+    or has_cjk_from(bytes, at - 2, at)
+    or has_cjk_from(bytes, at - 3, at)
+}
+
 pub spec fn text_cells(bytes: [u8], mode: Mode, options: Options) -> [Cell] {
-  bytes.map(byte => Cell { role: byte_role(byte, mode, options), byte })
+  claim are_cells_of(result, bytes, mode, options)
+
+  cells = bytes.map(byte => Cell { role: byte_role(byte, mode, options), byte })
+  if not options.join_cjk_lines { return cells }
+  range_list(0, bytes.size).map(at => cell_at(bytes, at, mode, options))
+}
+
+pub spec fn cell_at(bytes: [u8], at: Int, mode: Mode, options: Options) -> Cell {
+  byte = bytes.get(at) else return Cell { role: :edge, byte: none }
+  is_joinable = options.join_cjk_lines and is_in_cjk(bytes, at)
+  Cell { role: if is_joinable { :cjk } else { byte_role(byte, mode, options) }, byte }
+}
+
+// Whether these are the cells of some text, leaving aside their script. That's still so if both are
+// cut, even inside a character.
+pub spec fn are_cells_of(cells: [Cell], bytes: [u8], mode: Mode, options: Options) -> Bool {
+  cells.size == bytes.size and every at, cell in cells {
+    cell.byte == bytes[at] and cell.role.basic() == byte_role(bytes[at], mode, options)
+  }
 }
 
 // The role of the last cell, or `before` if there are none.
@@ -35,18 +83,22 @@ pub spec fn final_role(cells: [Cell], before: Role) -> Role {
 
 // The role of the first cell that isn't a space, or `after` if there's none.
 pub spec fn solid_role(cells: [Cell], after: Role) -> Role {
-  if cells.size == 0 {
-    after
-  } else if cells[0].role != :space {
-    cells[0].role
-  } else {
-    solid_role(cells[1..], after)
-  }
+  if cells.size == 0 { after } else { role_from(cells[0], solid_role(cells[1..], after)) }
 }
 
-// A space survives if it's the first of its gap, and the gap has no edge at either end.
+// The same for one cell. A Chinese or Japanese character that's past a line break is wrapped.
+pub spec fn role_from(cell: Cell, after: Role) -> Role {
+  if cell.role != :space { return cell.role }
+  if after == :cjk and is_break(cell) { :wrapped_cjk } else { after }
+}
+
+pub spec fn is_break(cell: Cell) -> Bool { cell.byte is some(byte) and is_line_break(byte) }
+
+// A space survives if it's the first of its gap, and the gap has no edge at either end and isn't
+// a wrap between two Chinese or Japanese characters.
 pub spec fn survives(cell: Cell, before: Role, after: Role) -> Bool {
-  cell.role != :space or (before == :content and after == :content)
+  is_wrap = before == :cjk and role_from(cell, after) == :wrapped_cjk
+  cell.role != :space or (is_content(before) and is_content(after) and not is_wrap)
 }
 
 // The text that's left of some cells. `before` is the role of what comes just before them, and
@@ -54,7 +106,7 @@ pub spec fn survives(cell: Cell, before: Role, after: Role) -> Bool {
 pub spec fn collapsed(cells: [Cell], before: Role, after: Role) -> [u8] {
   last = cells.last() else return []
   earlier = cells[..cells.size - 1]
-  collapsed(earlier, before, if last.role == :space { after } else { last.role })
+  collapsed(earlier, before, role_from(last, after))
     + if survives(last, final_role(earlier, before), after) { written(last) } else { [] }
 }
 
@@ -156,43 +208,80 @@ pub proof fn collapsed_joins(a: [Cell], b: [Cell], before: Role, after: Role) {
   }
 }
 
-// Only whole ASCII characters are removed or replaced, so the text is still UTF-8.
-pub proof fn stays_utf8(bytes: [u8], mode: Mode, options: Options, before: Role, after: Role) {
-  require is_utf8(bytes)
+// What's seen from the start of the spaces in start..end.
+pub proof fn role_across_gap(cells: [Cell], start: Int, end: Int, after: Role) {
+  require 0 <= start <= end <= cells.size
+  require every at in start..end { cells[at].role == :space }
+  require end == cells.size or cells[end].role != :space
 
-  claim is_utf8(collapsed(text_cells(bytes, mode, options), before, after))
+  spec next = if end < cells.size { cells[end].role } else { after }
+  spec has_break = any at in start..end { is_break(cells[at]) }
 
-  decreases bytes.size
+  claim solid_role(cells[start..], after)
+    == if next == :cjk and has_break { :wrapped_cjk } else { next }
 
-  // The text up to the first whitespace is kept as it is, and the rest follows by induction.
-  if bytes.find_where(byte => not is_visible(byte)) is some(at) {
-    head = text_cells(bytes[..at], mode, options)
-    blank = text_cells([bytes[at]], mode, options)
-    tail = text_cells(bytes[at + 1..], mode, options)
-    prove text_cells(bytes, mode, options) == head + blank + tail
-    collapsed_joins(head + blank, tail, before, after)
-    collapsed_joins(head, blank, before, solid_role(tail, after))
-    visible_text_is_kept(
-      bytes[..at],
-      mode,
-      options,
-      before,
-      solid_role(blank, solid_role(tail, after)),
-    )
-    middle = collapsed(blank, final_role(head, before), solid_role(tail, after))
-    stays_utf8(bytes[at + 1..], mode, options, final_role(head + blank, before), after)
-    utf8_join(bytes[..at], middle)
-  }
+  decreases end - start
+
+  if start < end { role_across_gap(cells, start + 1, end, after) }
 }
 
-proof fn visible_text_is_kept(
+// Script aside, what's ahead depends only on the first byte that isn't a space.
+pub proof fn basic_role_ahead(
+  cells: [Cell],
+  bytes: [u8],
+  mode: Mode,
+  options: Options,
+  after: Role,
+) {
+  require are_cells_of(cells, bytes, mode, options)
+
+  spec first = bytes.find_where(byte => byte_role(byte, mode, options) != :space)
+
+  claim solid_role(cells, after).basic()
+    == if first is some(at) { byte_role(bytes[at], mode, options) } else { after.basic() }
+
+  role_across_gap(cells, 0, first else bytes.size, after)
+}
+
+// Only whole ASCII characters are removed or replaced, so the text is still UTF-8.
+pub proof fn stays_utf8(
+  cells: [Cell],
   bytes: [u8],
   mode: Mode,
   options: Options,
   before: Role,
   after: Role,
 ) {
-  require every byte in bytes { is_visible(byte) }
+  require is_utf8(bytes), are_cells_of(cells, bytes, mode, options)
 
-  claim collapsed(text_cells(bytes, mode, options), before, after) == bytes
+  claim is_utf8(collapsed(cells, before, after))
+
+  decreases bytes.size
+
+  // The text up to the first whitespace is kept as it is, and the rest follows by induction.
+  if bytes.find_where(byte => not is_visible(byte)) is some(at) {
+    head = cells[..at]
+    blank = [cells[at]]
+    tail = cells[at + 1..]
+    prove cells == head + blank + tail
+    collapsed_joins(head + blank, tail, before, after)
+    collapsed_joins(head, blank, before, solid_role(tail, after))
+    solid_text_is_kept(head, bytes[..at], before, solid_role(blank, solid_role(tail, after)))
+    middle = collapsed(blank, final_role(head, before), solid_role(tail, after))
+    stays_utf8(tail, bytes[at + 1..], mode, options, final_role(head + blank, before), after)
+    utf8_join(bytes[..at], middle)
+  } else {
+    solid_text_is_kept(cells, bytes, before, after)
+  }
+}
+
+pub proof fn solid_text_is_kept(cells: [Cell], bytes: [u8], before: Role, after: Role) {
+  require cells.size == bytes.size
+  require every at, cell in cells { cell.byte == bytes[at] and cell.role != :space }
+
+  claim collapsed(cells, before, after) == bytes
+
+  if cells.last() is some(last) {
+    solid_text_is_kept(cells[..cells.size - 1], bytes[..bytes.size - 1], before, last.role)
+  }
 }

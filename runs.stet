@@ -10,6 +10,8 @@ pub data Surroundings { before: Role, after: Role }
 pub data CleanedText { text: Text, map: OffsetMap }
 
 pub fn clean(text: Str, mode: Mode, options: Options, around: Surroundings) -> CleanedText {
+  proved require options.join_cjk_lines or around.before != :cjk
+
   spec cells = text_cells(text.bytes, mode, options)
 
   claim never panics
@@ -36,6 +38,8 @@ pub fn clean(text: Str, mode: Mode, options: Options, around: Surroundings) -> C
 
     role = role_of(byte, mode, options.trim_lines)
 
+    proof rule.basic_role_ahead(cells[at + 1..], text.bytes[at + 1..], mode, options, around.after)
+
     // Only the first space of a gap looks ahead, so a long gap takes linear time.
     if role != :space {
       kept.push(byte)
@@ -50,14 +54,16 @@ pub fn clean(text: Str, mode: Mode, options: Options, around: Surroundings) -> C
     previous = role
   }
 
-  proof rule.stays_utf8(text.bytes, mode, options, around.before, around.after)
+  proof rule.stays_utf8(cells, text.bytes, mode, options, around.before, around.after)
   cleaned = kept.into_text() else panic("only ASCII was changed, so the text is still UTF-8")
   CleanedText { text: cleaned, map }
 }
 
 // The basic role of the first byte that isn't a space, or `after` if there's none.
 fn role_past_spaces(bytes: [u8], mode: Mode, options: Options, after: Role) -> Role {
-  claim result == solid_role(text_cells(bytes, mode, options), after)
+  spec first = bytes.find_where(byte => rule.byte_role(byte, mode, options) != :space)
+
+  claim result == if first is some(at) { rule.byte_role(bytes[at], mode, options) } else { after }
 
   for byte in bytes {
     role = role_of(byte, mode, options.trim_lines)
@@ -71,6 +77,12 @@ fn role_past_spaces(bytes: [u8], mode: Mode, options: Options, after: Role) -> R
 fn is_wrap(text: Str, at: Size, mode: Mode, options: Options, around: Surroundings) -> Bool {
   require at < text.size
 
+  spec cells = text_cells(text.bytes, mode, options)
+
+  claim result
+    == (final_role(cells[..at], around.before) == :cjk
+      and solid_role(cells[at..], around.after) == :wrapped_cjk)
+
   role_ahead(text, at, mode, options, around.after) == :wrapped_cjk
     and role_behind(text, at, mode, options, around.before) == :cjk
 }
@@ -79,15 +91,22 @@ fn is_wrap(text: Str, at: Size, mode: Mode, options: Options, around: Surroundin
 pub fn role_behind(text: Str, end: Size, mode: Mode, options: Options, before: Role) -> Role {
   require end <= text.size
 
-  if end == 0 { before } else { role_at(text.bytes, end - 1, mode, options) }
+  claim result == final_role(text_cells(text.bytes, mode, options)[..end], before)
+
+  if end == 0 { before } else { role_at(text, end - 1, mode, options) }
 }
 
 // The role of the first character from `start` on that isn't a space, or `after` if there's none.
 pub fn role_ahead(text: Str, start: Size, mode: Mode, options: Options, after: Role) -> Role {
   require start <= text.size
 
+  spec cells = text_cells(text.bytes, mode, options)
+
+  claim result == solid_role(cells[start..], after)
+
   rest = text.bytes[start..]
   gap = rest.find_where(byte => role_of(byte, mode, options.trim_lines) != :space) else rest.size
-  role = if gap < rest.size { role_at(text.bytes, start + gap, mode, options) } else { after }
+  proof rule.role_across_gap(cells, start, start + gap, after)
+  role = if gap < rest.size { role_at(text, start + gap, mode, options) } else { after }
   if role == :cjk and rest[..gap].any(byte => byte is '\n' | '\r') { :wrapped_cjk } else { role }
 }

@@ -42,14 +42,15 @@ pub type Cleaned<Tag: Any> {
   maps: List<OffsetMap>,
   // Where each piece ends in the joined text.
   ends: List<Size>,
-  options: Options,
+  internal readonly options: Options,
   // Each piece's text from before cleaning. It's only kept if lines were joined.
-  originals: List<Text>,
+  internal readonly originals: List<Text>,
 }
   where maps.size == pieces.size
     and ends.size == pieces.size
     and originals.size == if options.join_cjk_lines { pieces.size } else { 0 }
   claim every index, map in @maps { map.cleaned_size == rule.bytes_of(@pieces[index]).size }
+  claim every index, text in @originals { text.size == 0 or @pieces.get(index) is :run(_) }
   claim every index, end in @ends { end == rule.joined(@pieces[..index + 1]).size }
 
 // A place in a document: the index of a piece, and an offset in bytes into its text. The offset may
@@ -86,6 +87,7 @@ pub fn clean<Tag: Any>(
   claim if rule.joined(original).size <= 1 << 56 { text_is_too_large never called }
   claim result.pieces.size == original.size
     and result.options == (Options { trim_lines, join_cjk_lines })
+  claim every index, text in result.originals { text.bytes == rule.bytes_of(original[index]) }
   claim every index, piece in original {
     rule.follows_rule(
       piece,
@@ -103,6 +105,7 @@ pub fn clean<Tag: Any>(
   var maps = List<OffsetMap>(), ends = List<Size>(), end: Size = 0, before = Role.edge
   for index, edit piece in pieces {
     invariant before == rule.role_ending(original[..index], options)
+    invariant options.join_cjk_lines or before != :cjk
     invariant end == rule.joined(pieces[..index]).size
     invariant end <= rule.joined(original[..index]).size
 
@@ -257,10 +260,31 @@ fn clean_afresh(
 ) -> PlainText {
   require originals.size == pieces.size
 
+  spec cleaned = old pieces
+  spec restored = plain_rule.restored(cleaned, originals)
+  spec shown = restored.map(piece => plain_rule.unless_left_out(piece))
+
+  claim never panics except [text_is_too_large, maps_disagree]
+  claim if rule.joined(restored).size <= 1 << 56 { text_is_too_large never called }
+  claim if (every index, text in originals { text.size == rule.bytes_of(restored[index]).size }) {
+    maps_disagree never called
+  }
+
+  claim plain_rule.is_laid_out(result, plain_rule.cleaned_parts(shown, options), separator.bytes)
+  claim every index, source in result.sources {
+    (source is :run(_)) == (cleaned[index] is :run(_))
+      and if source is :run(map) {
+        map.first.origins == range_list(0, originals[index].size)
+          and map.first.original_size == originals[index].size
+          and plain_rule.is_map_of(map.second, shown, options, index)
+      }
+  }
+
   for index, edit piece in pieces {
     if edit piece is :run(styled) { styled.text = originals[index] }
   }
 
+  prove pieces == restored
   clean_again(pieces, originals.map(text => OffsetMap.unchanged(text.size)), options, separator)
 }
 
@@ -318,6 +342,8 @@ fn clean_piece<Tag: Any>(
   options: Options,
   around: Surroundings,
 ) -> OffsetMap {
+  proved require options.join_cjk_lines or around.before != :cjk
+
   claim rule.follows_rule(old piece, options, around.before, around.after, piece, result)
 
   :run(styled) = edit piece else return OffsetMap.new(0)
@@ -355,6 +381,7 @@ fn roles_after_each<Tag: Any>(pieces: [Piece<Tag>], options: Options) -> List<Ro
 // The role of the piece's last character. An empty run has none, and passes `before` on.
 fn last_role<Tag: Any>(piece: Piece<Tag>, options: Options, before: Role) -> Role {
   claim result == rule.final_role(rule.piece_cells(piece, options), before)
+  claim options.join_cjk_lines or before == :cjk or result != :cjk
 
   match piece {
     :run(styled) => runs.role_behind(styled.text, styled.text.size, styled.mode, options, before)

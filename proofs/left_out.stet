@@ -1,5 +1,5 @@
 // The lemmas that show that cleaning again, without the objects that are left out, gives what one
-// cleaning without them would.
+// cleaning without them would, as long as lines aren't joined.
 part of proved
 
 // Whether `shown` has the cleaned piece at this index, or an empty run for an object that's left
@@ -25,7 +25,8 @@ spec fn is_shown_at(
 }
 
 spec fn is_shown(pieces: [Piece<Text>], shown: [Piece<Text>], options: Options) -> Bool {
-  shown.size == pieces.size
+  not options.join_cjk_lines
+    and shown.size == pieces.size
     and every index in 0..pieces.size { is_shown_at(pieces, shown, options, index) }
 }
 
@@ -33,11 +34,22 @@ spec fn is_shown(pieces: [Piece<Text>], shown: [Piece<Text>], options: Options) 
 // single one. The second may see content where the single one sees a space, but only if the first
 // removed that space because of an edge ahead. `next` is the first role ahead that isn't a space.
 spec fn are_in_step(first: Role, second: Role, single: Role, next: Role) -> Bool {
-  if single == :content {
-    first == :content and second == :content
-  } else {
-    second != :content or next != :content
-  }
+  is_basic(first)
+    and is_basic(second)
+    and is_basic(single)
+    and if single == :content {
+      first == :content and second == :content
+    } else {
+      second != :content or next != :content
+    }
+}
+
+spec fn is_basic(role: Role) -> Bool { role == role.basic() }
+
+// The same for the roles ahead, in the first cleaning and the single one. Leaving an object out
+// never brings content where there was an edge.
+spec fn are_in_step_ahead(first: Role, single: Role) -> Bool {
+  is_basic(first) and is_basic(single) and (single != :content or first == :content)
 }
 
 proof fn solid_role_is_kept(
@@ -48,6 +60,8 @@ proof fn solid_role_is_kept(
   after: Role,
   next: Role,
 ) {
+  require not options.join_cjk_lines, is_basic(next)
+
   spec cells = text_cells(bytes, mode, options)
 
   claim solid_role(text_cells(collapsed(cells, before, after), mode, options), next)
@@ -88,7 +102,7 @@ proof fn twice_is_once(
   spec cells = text_cells(bytes, mode, options)
   spec left = text_cells(collapsed(cells, first, after), mode, options)
 
-  require plain_after != :content or after == :content
+  require not options.join_cjk_lines, are_in_step_ahead(after, plain_after)
   require are_in_step(first, second, single, solid_role(cells, after))
 
   claim collapsed(left, second, plain_after) == collapsed(cells, single, plain_after)
@@ -132,7 +146,7 @@ proof fn roles_ahead_agree(
   spec role = plain_role_from(pieces, options, index)
 
   claim role_starting(shown[index..], options) == role
-  claim role != :content or role_starting(pieces[index..], options) == :content
+  claim are_in_step_ahead(role_starting(pieces[index..], options), role)
 
   decreases pieces.size - index
 
@@ -157,9 +171,10 @@ proof fn roles_ahead_agree(
 }
 
 proof fn content_stays_ahead(cells: [Cell], after: Role, plain_after: Role) {
-  require plain_after != :content or after == :content
+  require are_in_step_ahead(after, plain_after)
+  require every cell in cells { is_basic(cell.role) }
 
-  claim solid_role(cells, plain_after) != :content or solid_role(cells, after) == :content
+  claim are_in_step_ahead(solid_role(cells, after), solid_role(cells, plain_after))
 }
 
 // How the roles on one side of a piece follow from those on the other.
@@ -199,6 +214,7 @@ proof fn roles_behind_agree(
 
   if index > 0 {
     roles_behind_agree(pieces, shown, options, index - 1)
+    roles_ahead_agree(pieces, shown, options, index)
     role_steps(pieces, options, index - 1)
     role_steps(shown, options, index - 1)
     if pieces[index - 1] is :run(styled) {
@@ -323,7 +339,7 @@ proof fn prefix_agrees(
   spec left = text_cells(collapsed(cells, first, after), mode, options)
 
   require 0 <= limit <= bytes.size
-  require plain_after != :content or after == :content
+  require not options.join_cjk_lines, are_in_step_ahead(after, plain_after)
   require are_in_step(first, second, single, solid_role(cells, after))
 
   spec count = collapsed(cells[..limit], first, solid_role(cells[limit..], after)).size
@@ -419,4 +435,42 @@ proof fn map_agrees(
   } by {
     count_agrees(map, pieces, shown, options, index, offset)
   }
+}
+
+// The half of `plain_text_of` in which lines aren't joined.
+fn made_again(pieces: List<Piece<Text>>, options: Options, separator: Str) -> PlainText {
+  proved require not options.join_cjk_lines
+
+  claim is_plain_text_of(result, pieces, options, separator.bytes)
+
+  cleaned = clean(pieces, options.trim_lines, options.join_cjk_lines)
+  plain_text = cleaned.plain_text(separator, tag => tag)
+  spec shown = cleaned.pieces
+    .map(piece => whitespace.with_stand_in(piece, tag => tag))
+    .map(piece => plain_rule.unless_left_out(piece))
+  prove plain_text.sources.size == pieces.size
+  prove plain_rule.is_laid_out(
+    plain_text,
+    plain_rule.cleaned_parts(shown, cleaned.options),
+    separator.bytes,
+  )
+  prove plain_rule.is_laid_out(
+    plain_text,
+    plain_rule.cleaned_parts(shown, options),
+    separator.bytes,
+  )
+  prove every index in 0..pieces.size { is_shown_at(pieces, shown, options, index) }
+  proof parts_agree(pieces, shown, options)
+  prove every index, source in plain_text.sources {
+    if source is :run(map) { is_true_map(map, pieces, options, index) }
+  } by {
+    if source is :run(map) {
+      prove pieces[index] is :run(_)
+      prove plain_rule.is_map_of(map.first, pieces, options, index)
+      prove plain_rule.is_map_of(map.second, shown, options, index)
+      map_agrees(map, pieces, shown, options, index)
+    }
+  }
+
+  plain_text
 }

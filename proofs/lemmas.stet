@@ -31,19 +31,80 @@ proof fn joins_up(pieces: [Piece<Int>], cleaned: [Piece<Int>], options: Options,
   }
 }
 
-proof fn keeps_visible(bytes: [u8], mode: Mode, options: Options, before: Role, after: Role) {
-  claim collapsed(text_cells(bytes, mode, options), before, after).filter(byte => is_visible(byte))
+// A character is never split between two texts, so each has the same cells alone as when joined.
+proof fn cells_join(head: Text, tail: Text, mode: Mode, options: Options) {
+  spec bytes = head.bytes + tail.bytes
+
+  claim text_cells(bytes, mode, options)
+    == text_cells(head.bytes, mode, options) + text_cells(tail.bytes, mode, options)
+
+  prove every at in 0..bytes.size {
+    rule.is_in_cjk(bytes, at)
+      == if at < head.size {
+        rule.is_in_cjk(head.bytes, at)
+      } else {
+        rule.is_in_cjk(tail.bytes, at - head.size)
+      }
+  } by {
+    script_is_local(head.bytes, tail.bytes, at)
+  }
+}
+
+proof fn script_is_local(head: [u8], tail: [u8], at: Int) {
+  require tail.is_boundary(0), 0 <= at < head.size + tail.size
+
+  claim rule.is_in_cjk(head + tail, at)
+    == if at < head.size { rule.is_in_cjk(head, at) } else { rule.is_in_cjk(tail, at - head.size) }
+}
+
+proof fn keeps_visible(
+  cells: [Cell],
+  bytes: [u8],
+  mode: Mode,
+  options: Options,
+  before: Role,
+  after: Role,
+) {
+  require rule.are_cells_of(cells, bytes, mode, options)
+
+  claim collapsed(cells, before, after).filter(byte => is_visible(byte))
     == bytes.filter(byte => is_visible(byte))
+
+  if cells.last() is some(last) {
+    count = cells.size - 1
+    keeps_visible(
+      cells[..count],
+      bytes[..count],
+      mode,
+      options,
+      before,
+      rule.role_from(last, after),
+    )
+  }
 }
 
 proof fn keeps_preformatted(bytes: [u8], options: Options, before: Role, after: Role) {
   claim collapsed(text_cells(bytes, :preformatted, options), before, after) == bytes
+
+  rule.solid_text_is_kept(text_cells(bytes, :preformatted, options), bytes, before, after)
 }
 
-proof fn keeps_line_breaks(bytes: [u8], options: Options, before: Role, after: Role) {
-  claim collapsed(text_cells(bytes, :line_preserving, options), before, after)
-      .filter(byte => is_line_break(byte))
+proof fn keeps_line_breaks(
+  cells: [Cell],
+  bytes: [u8],
+  options: Options,
+  before: Role,
+  after: Role,
+) {
+  require rule.are_cells_of(cells, bytes, :line_preserving, options)
+
+  claim collapsed(cells, before, after).filter(byte => is_line_break(byte))
     == bytes.filter(byte => is_line_break(byte))
+
+  if cells.last() is some(last) {
+    count = cells.size - 1
+    keeps_line_breaks(cells[..count], bytes[..count], options, before, rule.role_from(last, after))
+  }
 }
 
 // SPEC.md's words and the rule that `clean` claims agree on each cell.
@@ -52,6 +113,11 @@ proof fn left_of_follows_rule(cells: [Cell], at: Int) {
 
   claim left_of(cells, at)
     == if rule.survives_at(cells, at, :edge, :edge) { rule.written(cells[at]) } else { [] }
+
+  if cells[at].role == :space {
+    end = at + (cells[at..].find_where(each => each.role != :space) else cells.size - at)
+    rule.role_across_gap(cells, at + 1, end, :edge)
+  }
 }
 
 // The same for the first `count` cells of some part of a document.
@@ -359,8 +425,8 @@ proof fn boundary_is_kept(pieces: [Piece<Int>], options: Options, position: Posi
     counts_survivors(pieces, options, position, count)
     piece_in_document(pieces, options, position.piece, position.offset)
     rule.collapsed_joins(cells[..position.offset], cells[position.offset..], before, after)
-    prove cells[position.offset..] == text_cells(bytes[position.offset..], styled.mode, options)
     rule.stays_utf8(
+      cells[position.offset..],
       bytes[position.offset..],
       styled.mode,
       options,

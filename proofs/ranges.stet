@@ -55,7 +55,7 @@ proof fn left_grows(pieces: [Piece<Text>], options: Options, index: Int, start: 
   if pieces[index] is :run(styled) {
     cells = text_cells(bytes, styled.mode, options)
     head = cells[..start]
-    middle = text_cells(bytes[start..end], styled.mode, options)
+    middle = cells[start..end]
     before = plain_role_before(pieces, options, index)
     plain_after = plain_role_from(pieces, options, index + 1)
     after = solid_role(cells[end..], plain_after)
@@ -64,14 +64,21 @@ proof fn left_grows(pieces: [Piece<Text>], options: Options, index: Int, start: 
     rule.collapsed_joins(head, middle, before, after)
     left = collapsed(middle, final_role(head, before), after)
     prove longer[shorter.size..] == left
-    keeps_visible(bytes[start..end], styled.mode, options, final_role(head, before), after)
+    keeps_visible(middle, bytes[start..end], styled.mode, options, final_role(head, before), after)
     if start < end {
       prove middle == [middle[0]] + middle[1..]
       rule.collapsed_joins([middle[0]], middle[1..], final_role(head, before), after)
     }
 
     if bytes.is_boundary(start) and end == bytes.size {
-      rule.stays_utf8(bytes[start..end], styled.mode, options, final_role(head, before), after)
+      rule.stays_utf8(
+        middle,
+        bytes[start..end],
+        styled.mode,
+        options,
+        final_role(head, before),
+        after,
+      )
     }
   }
 }

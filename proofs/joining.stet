@@ -1,0 +1,71 @@
+// The lemmas that compare a document's cells with joining off and on.
+part of proved
+
+// Whether a cell is the same in `off` and `on`, script aside.
+spec fn differs_by_script(off: [Cell], on: [Cell], at: Int) -> Bool {
+  0 <= at < on.size
+    and off.size == on.size
+    and off[at].byte == on[at].byte
+    and off[at].role == on[at].role.basic()
+    and if on[at].role == :space { on[at].byte is some(byte) and not is_visible(byte) }
+}
+
+proof fn cells_differ_by_script(pieces: [Piece<Int>], off: Options, on: Options, at: Int) {
+  spec cells = document_cells(pieces, on)
+  spec is_same_but_joining = not off.join_cjk_lines and off.trim_lines == on.trim_lines
+
+  claim document_cells(pieces, off).size == cells.size
+  claim if is_same_but_joining and 0 <= at < cells.size {
+    differs_by_script(document_cells(pieces, off), cells, at)
+  }
+
+  if pieces.last() is some(last) {
+    earlier = pieces[..pieces.size - 1]
+    cells_differ_by_script(earlier, off, on, at)
+    prove document_cells(pieces, off) == document_cells(earlier, off) + piece_cells(last, off)
+    prove cells == document_cells(earlier, on) + piece_cells(last, on)
+  }
+}
+
+proof fn cell_is_left_or_joined(off: [Cell], on: [Cell], at: Int) {
+  require 0 <= at < on.size, off.size == on.size
+  require every each in 0..on.size { differs_by_script(off, on, each) }
+
+  claim left_of(on, at) == left_of(off, at)
+    or (left_of(on, at).size == 0 and is_between_cjk(on, at))
+
+  gap = on[at..].find_where(each => each.role != :space) else on.size - at
+  prove gap == (off[at..].find_where(each => each.role != :space) else off.size - at)
+  prove not is_wrap(off, at, at + gap)
+  prove every each in at..at + gap { on[each].byte is some(byte) and not is_visible(byte) }
+}
+
+proof fn joining_only_removes(
+  pieces: [Piece<Int>],
+  off: Options,
+  on: Options,
+  piece: Int,
+  offset: Int,
+) {
+  require not off.join_cjk_lines, off.trim_lines == on.trim_lines
+  require 0 <= piece < pieces.size, 0 <= offset < bytes_of(pieces[piece]).size
+
+  spec cells = document_cells(pieces, on)
+  spec at = start_of(pieces, on, piece) + offset
+
+  claim start_of(pieces, off, piece) == start_of(pieces, on, piece)
+  claim left_of(cells, at) == left_of(document_cells(pieces, off), at)
+    or (left_of(cells, at).size == 0 and is_between_cjk(cells, at))
+
+  cells_differ_by_script(pieces[..piece], off, on, 0)
+  cells_differ_by_script(pieces, off, on, 0)
+  prove every each in 0..cells.size {
+    differs_by_script(document_cells(pieces, off), cells, each)
+  } by {
+    cells_differ_by_script(pieces, off, on, each)
+  }
+
+  if at < cells.size {
+    cell_is_left_or_joined(document_cells(pieces, off), cells, at)
+  }
+}
