@@ -1,7 +1,7 @@
 // Compares the plain text with a slow model, which is written from the words of NOTES.md. The model
 // really takes the left-out objects away, and then cleans the original document once.
 import whitespace { Mode, Piece, PlainText, Position, Span, TextRange, clean, run }
-import ./model { Letter, Sketch, document_of, survivors, text_of }
+import ./model { Letter, Sketch, document_of, is_cjk, survivors, text_of }
 
 // The texts that are tried as stand-ins and separators.
 table Filler | text: Str {
@@ -244,6 +244,26 @@ fn select(plain: PlainText, first: Span, last: Span) -> TextRange {
 
 fn visible(text: Str) -> List<Char> {
   text.char_list().filter(char => char is not ' ' | '\t' | '\n' | '\r' | '\u{c}')
+}
+
+// This doesn't use the model's rule either.
+test "joining only takes spaces from between two Chinese or Japanese characters" (
+  sketches: List<Sketch>,
+  choices: Choices,
+) {
+  pieces = document_of(sketches)
+  apart = Choices { ..choices, joins: false }.apply(pieces).text.char_list()
+  joined = Choices { ..choices, joins: true }.apply(pieces).text.char_list()
+  var matched = 0
+  for at, char in apart {
+    if joined.get(matched) == char {
+      matched += 1
+    } else {
+      expect char == ' ' and is_cjk("{apart[at - 1]}") and is_cjk("{apart[at + 1]}")
+    }
+  }
+
+  expect matched == joined.size
 }
 
 test "splitting a run anywhere leaves the plain text the same" (
