@@ -106,10 +106,6 @@ pub fn first_spaces_survive(pieces: List<Piece<Int>>, options: Options, index: S
 // With joining off, nothing is a wrap, so the other laws say just what they would without it.
 pub proof fn only_joining_has_wraps(pieces: [Piece<Int>], options: Options, start: Int, end: Int) {
   claim options.join_cjk_lines or not is_wrap(document_cells(pieces, options), start, end)
-
-  if 0 <= end < document_cells(pieces, options).size {
-    cells_differ_by_script(pieces, options, options, end)
-  }
 }
 
 // What would harm a caller who turns joining on: losing anything but a space between two Chinese or
@@ -157,7 +153,6 @@ fn is_kept(pieces: List<Piece<Int>>, options: Options, position: Position) -> Bo
 
   claim result == (left_of(cells, start + position.offset).size > 0)
 
-  proof left_between_joins(cells, start, start + position.offset, start + position.offset + 1)
   next = Position { ..position, offset: position.offset + 1 }
   position_now(pieces, options, position) != position_now(pieces, options, next)
 }

@@ -40,7 +40,6 @@ proof fn restored_roles_ahead(
     restored_roles_ahead(pieces, shown, options, index + 1)
     role_steps(pieces, options, index)
     role_steps(shown, options, index)
-    prove is_restored_at(pieces, shown, index)
   }
 }
 
@@ -54,12 +53,7 @@ proof fn restored_roles_behind(
 
   claim role_ending(shown[..index], options) == plain_role_before(pieces, options, index)
 
-  if index > 0 {
-    restored_roles_behind(pieces, shown, options, index - 1)
-    role_steps(pieces, options, index - 1)
-    role_steps(shown, options, index - 1)
-    prove is_restored_at(pieces, shown, index - 1)
-  }
+  if index > 0 { restored_roles_behind(pieces, shown, options, index - 1) }
 }
 
 proof fn restored_part_agrees(
@@ -74,7 +68,6 @@ proof fn restored_part_agrees(
 
   before = plain_role_before(pieces, options, index)
   after = plain_role_from(pieces, options, index + 1)
-  prove is_restored_at(pieces, shown, index)
   if pieces[index] is :object(stand_in) { stand_in_is_kept(stand_in.bytes, before, after) }
   restored_roles_ahead(pieces, shown, options, index + 1)
   restored_roles_behind(pieces, shown, options, index)
@@ -110,10 +103,8 @@ proof fn restored_map_agrees(
 
   before = plain_role_before(pieces, options, index)
   after = plain_role_from(pieces, options, index + 1)
-  prove is_restored_at(pieces, shown, index)
   restored_roles_ahead(pieces, shown, options, index + 1)
   restored_roles_behind(pieces, shown, options, index)
-  prove every at in 0..map.second.cleaned_size { map.origin(at) == map.second.origins[at] }
   if pieces[index] is :run(styled) {
     prove every offset in 0..=bytes.size {
       counts(map, offset, left_before(pieces, options, index, offset).size)

@@ -50,9 +50,7 @@ proof fn blocks_are_given(pieces: [Piece<Text>], options: Options, separator: [u
     prove plain_rule.ends_with_text(parts[..count])
       == (pieces[index] is not :block_edge
         and (parts[index].text.size > 0 or plain_rule.ends_with_text(parts[..index])))
-    if pieces[index] is :block_edge {
-      prove parts[index].text.size == 0 and plain_role_from(pieces, options, index) == :edge
-    } else {
+    if pieces[index] is not :block_edge {
       block_grows(earlier, own, separator)
       rule.collapsed_joins(open_block(earlier), own, :edge, after)
     }

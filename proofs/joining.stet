@@ -23,7 +23,6 @@ proof fn cells_differ_by_script(pieces: [Piece<Int>], off: Options, on: Options,
     earlier = pieces[..pieces.size - 1]
     cells_differ_by_script(earlier, off, on, at)
     prove document_cells(pieces, off) == document_cells(earlier, off) + piece_cells(last, off)
-    prove cells == document_cells(earlier, on) + piece_cells(last, on)
   }
 }
 
@@ -34,10 +33,9 @@ proof fn cell_is_left_or_joined(off: [Cell], on: [Cell], at: Int) {
   claim left_of(on, at) == left_of(off, at)
     or (left_of(on, at).size == 0 and is_between_cjk(on, at))
 
+  // The gap ends at the same place in both, so they can only differ on whether it's a wrap.
   gap = on[at..].find_where(each => each.role != :space) else on.size - at
   prove gap == (off[at..].find_where(each => each.role != :space) else off.size - at)
-  prove not is_wrap(off, at, at + gap)
-  prove every each in at..at + gap { on[each].byte is some(byte) and not is_visible(byte) }
 }
 
 proof fn joining_only_removes(
@@ -58,7 +56,6 @@ proof fn joining_only_removes(
     or (left_of(cells, at).size == 0 and is_between_cjk(cells, at))
 
   cells_differ_by_script(pieces[..piece], off, on, 0)
-  cells_differ_by_script(pieces, off, on, 0)
   prove every each in 0..cells.size {
     differs_by_script(document_cells(pieces, off), cells, each)
   } by {

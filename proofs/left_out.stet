@@ -216,7 +216,6 @@ proof fn roles_behind_agree(
     roles_behind_agree(pieces, shown, options, index - 1)
     roles_ahead_agree(pieces, shown, options, index)
     role_steps(pieces, options, index - 1)
-    role_steps(shown, options, index - 1)
     if pieces[index - 1] is :run(styled) {
       twice_is_once(
         styled.text.bytes,

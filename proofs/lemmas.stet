@@ -45,16 +45,7 @@ proof fn cells_join(head: Text, tail: Text, mode: Mode, options: Options) {
       } else {
         rule.is_in_cjk(tail.bytes, at - head.size)
       }
-  } by {
-    script_is_local(head.bytes, tail.bytes, at)
   }
-}
-
-proof fn script_is_local(head: [u8], tail: [u8], at: Int) {
-  require tail.is_boundary(0), 0 <= at < head.size + tail.size
-
-  claim rule.is_in_cjk(head + tail, at)
-    == if at < head.size { rule.is_in_cjk(head, at) } else { rule.is_in_cjk(tail, at - head.size) }
 }
 
 proof fn keeps_visible(
@@ -274,7 +265,6 @@ proof fn left_in_piece(pieces: [Piece<Int>], options: Options, index: Int, offse
   if 0 <= offset < bytes_of(pieces[index]).size {
     earlier = document_cells(pieces[..index], options)
     later = document_cells(pieces[index + 1..], options)
-    prove document_cells(pieces, options) == earlier + own + later
     left_of_follows_rule(earlier + own + later, earlier.size + offset)
     joins_are_invisible(earlier, own, later, offset)
     survivors_survive(own, final_role(earlier, :edge), solid_role(later, :edge), offset)

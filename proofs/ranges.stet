@@ -59,7 +59,6 @@ proof fn left_grows(pieces: [Piece<Text>], options: Options, index: Int, start: 
     before = plain_role_before(pieces, options, index)
     plain_after = plain_role_from(pieces, options, index + 1)
     after = solid_role(cells[end..], plain_after)
-    prove cells[..end] == head + middle and cells[start..] == middle + cells[end..]
     rule.solid_role_joins(middle, cells[end..], plain_after)
     rule.collapsed_joins(head, middle, before, after)
     left = collapsed(middle, final_role(head, before), after)
@@ -103,13 +102,8 @@ proof fn boundaries_agree(
     == bytes.is_boundary(offset)
 
   parts = plain_parts(pieces, options)
-  own = left_before(pieces, options, index, bytes.size)
-  count = left_before(pieces, options, index, offset).size
-  start = given_before(parts, separator, index).size
   given_is_in_place(plain_text, parts, separator, index)
-  prove given(parts, separator, index) == own
   left_grows(pieces, options, index, offset, bytes.size)
-  prove if count < own.size { plain_text.text.bytes[start + count] == own[count..][0] }
 }
 
 proof fn position_is_counted(
