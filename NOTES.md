@@ -15,7 +15,7 @@
 9. Take a range of plain text that isn't empty to the original, and select from the start of its first span to the end of its last. That maps back to the same range, widened only to whole stand-ins and separators.
 10. A run's span can always be sliced from its original text, and holds exactly the visible characters that the run gave to the range.
 11. The plain text has every visible character and every preformatted run, unchanged and in order, and splitting a run in two never changes it.
-12. With joining off, which is the default, no answer depends on a character's script.
+12. With joining off, which is the default, every answer is what it would be if there were no such choice.
 13. Turning joining on only ever takes away whitespace between two Chinese or Japanese characters, so words in other scripts never run together.
 
 ## Other rules

@@ -44,6 +44,32 @@ Of several adjacent collapsible spaces, even in different runs, the first surviv
 
 A space beside a kept line break survives like any other. To remove it, as a browser does, call `clean(pieces, trim_lines: true)`. If that leaves a CR just before an LF, the two then read as one line break. For HTML's `<br>`, pass a line-preserving `"\n"`.
 
+### Wrapped Chinese and Japanese
+These are written without spaces, so a wrapped line shouldn't leave one. To join such lines, pass `join_cjk_lines: true`, with or without `trim_lines`. It's off by default.
+
+```stet
+import text/whitespace { run }
+
+fn main() {
+  cleaned = whitespace.clean([run("我们在河边\n  看到水獭\n  and otters", 0)], join_cjk_lines: true)
+
+  // Prints "我们在河边看到水獭 and otters".
+  Console.print(cleaned.plain_text().text)
+}
+```
+
+A stretch of collapsible whitespace is then removed whole if it holds a CR or an LF, and has one of these characters directly on each side. Both ends of each range are included.
+
+| Range | What it is |
+|-|-|
+| U+3000 to U+30FF | Punctuation and kana |
+| U+3400 to U+9FFF, U+F900 to U+FAFF and U+20000 to U+3FFFF | Ideographs |
+| U+FF01 to U+FF9F | Full-width forms and half-width kana |
+
+All other whitespace is treated as usual. That includes whitespace with no line break in it, and whitespace beside Latin, Korean, an emoji, a block edge or an object, whatever stands in for it. A kept line break or preformatted whitespace is never removed, and nothing is joined across it.
+
+The plain text follows the document's choice, and joins across an object that's left out. For that, a document whose lines are joined keeps a copy of its original text.
+
 ## What comes out
 | Call | What it gives |
 |-|-|
@@ -98,12 +124,14 @@ fn main() {
 Making the plain text takes linear time. A lookup takes a few binary searches for each end or span.
 
 ## What's proved
-These hold for every document, with or without `trim_lines`. Each is a law in proved.stet about what the public calls return.
+These hold for every document, with or without `trim_lines` and `join_cjk_lines`. Each is a law in proved.stet about what the public calls return.
 
 | What holds | Its law |
 |-|-|
 | Every piece keeps its place, its tag and its visible characters, in order. A preformatted run never changes, and a line-preserving run keeps every CR and LF. | `cleaned_piece` |
-| Of several adjacent collapsible spaces, the first survives, as a plain space in the run that had it, unless they touch a block edge (or, with `trim_lines`, a kept line break). The others never do. | `first_spaces_survive` |
+| Of several adjacent collapsible spaces, the first survives, as a plain space in the run that had it, unless they touch a block edge (or, with `trim_lines`, a kept line break), or are a wrap that `join_cjk_lines` removes. The others never do. | `first_spaces_survive` |
+| With `join_cjk_lines` off, nothing counts as a wrap, so the other laws give just the answers that they would without it. | `only_joining_has_wraps` |
+| Turning `join_cjk_lines` on adds nothing to the cleaned runs, and only takes away whitespace that's between two Chinese or Japanese characters. | `joining_spares_other_scripts` |
 | Splitting a run in two never changes the resulting text. The two halves share what the whole run would have kept, and every other piece comes out the same, so no space crosses an object or a block edge. | `splitting_changes_nothing`, `splitting_moves_nothing` |
 | `to_original` takes each cleaned byte to the byte that survived to become it, and `to_cleaned` takes that back again. | `map_is_true` |
 | `to_original` takes the end of a run to just past the last byte that it kept, or to 0 if it kept none. It gives none exactly when the cleaned pieces have no such position. | `position_before` |
@@ -123,18 +151,21 @@ These hold for the plain text too, with any separator and any stand-ins. Their l
 | Each lookup gives none exactly when an end doesn't exist or is inside a character, or the end is before the start. | The same two |
 | If you trace a range that isn't empty, and select from the start of its first span to the end of its last, you get the same range, widened only to whole stand-ins and separators. | `hit_comes_back` |
 
-It's also proved that no index or sum in the package is out of range, and that no call panics, except `clean` on a document of over 2^56 bytes. A panic in your own `stand_in` is passed on.
+It's also proved that no index or sum in the package is out of range, and that no call panics, except on a document of over 2^56 bytes. A panic in your own `stand_in` is passed on.
 
-**Where the proofs stop.** They're checked with Int as the tag, since the package never looks at one. For the plain text, each object's tag is a Text that's used as its stand-in. They say nothing about time, or about running out of memory. They take the meaning of a space, an object and an edge from rule.stet, and the place of a separator from plain_rule.stet, which share no code with the package's calls.
+**Where the proofs stop.** They're checked with Int as the tag, since the package never looks at one. For the plain text, each object's tag is a Text that's used as its stand-in. They say nothing about time, or about running out of memory. They take the meaning of a space, an object, an edge and a Chinese or Japanese character from rule.stet, and the place of a separator from plain_rule.stet, which share no code with the package's calls.
 
 **Checked at run time.** `stet add` reports three calls of `panic`, and there are no other checks left to fail. Two are proved never to happen: one is for cleaned text that isn't UTF-8, and one is for a plain text whose maps don't line up. The third is for text over 2^56 bytes, which no machine can hold.
 
 **Only tested.**
-- That cleaning takes linear time, and a lookup is a binary search. test/large.stet cleans runs of 20 MB and documents of a million runs, in every mode and with `trim_lines`, and makes all three lookups throughout them, under a time limit.
+- That cleaning takes linear time, and a lookup is a binary search. test/large.stet cleans runs of 20 MB and documents of a million runs, in every mode and with `trim_lines` and `join_cjk_lines`, and makes all three lookups throughout them, under a time limit.
 - That making the plain text takes linear time, and its lookups are fast. test/large_plain.stet makes it for documents of a million pieces and a run of 20 MB, and traces 100,000 hits both ways in each, under a time limit. That includes hits across a million pieces that give nothing.
-- That by default a run is collapsible, `trim_lines` is off, the separator is a line feed and the stand-in is U+FFFC.
+- That by default a run is collapsible, `trim_lines` and `join_cjk_lines` are off, the separator is a line feed and the stand-in is U+FFFC.
 - That `stand_in` is called once for each object, in order.
+- That the plain texts with joining off and on differ only by spaces between two Chinese or Japanese characters. What each of them is by itself is proved.
 - That cleaning twice changes nothing more.
 - That other types of tag give the same answers as Int. The compiler checks that every call accepts any type, and never copies or drops a tag.
+
+That `join_cjk_lines` costs no time when it's off was only measured by hand.
 
 The tests also compare the text, and the maps at every position, with a plain model of the spec. They do the same for the plain text, with every range and every selection.
