@@ -22,6 +22,25 @@ pub fn clean(text: Str, mode: Mode, options: Options, around: Surroundings) -> C
     result.text.bytes[at] == if cells[origin].role == :space { ' ' } else { text.bytes[origin] }
   }
 
+  // Each call gets its own copy of the loop, so that joining costs nothing when it's off.
+  if options.join_cjk_lines {
+    clean_bytes(text, mode, options, around, joins: true)
+  } else {
+    clean_bytes(text, mode, options, around, joins: false)
+  }
+}
+
+inline fn clean_bytes(
+  text: Str,
+  mode: Mode,
+  options: Options,
+  around: Surroundings,
+  joins: Bool,
+) -> CleanedText {
+  proved require joins == options.join_cjk_lines and (joins or around.before != :cjk)
+
+  spec cells = text_cells(text.bytes, mode, options)
+
   var kept = List<u8>(), map = OffsetMap.new(text.size), previous = around.before.basic()
   after = around.after.basic()
   kept.reserve(text.size)
@@ -46,7 +65,7 @@ pub fn clean(text: Str, mode: Mode, options: Options, around: Surroundings) -> C
       map.keep(at)
     } else if previous == :content
         and role_past_spaces(text.bytes[at + 1..], mode, options, after) == :content
-        and not (options.join_cjk_lines and is_wrap(text, at, mode, options, around)) {
+        and not (joins and is_wrap(text, at, mode, options, around)) {
       kept.push(' ')
       map.keep(at)
     }
