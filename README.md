@@ -166,6 +166,6 @@ It's also proved that no index or sum in the package is out of range, and that n
 - That cleaning twice changes nothing more.
 - That other types of tag give the same answers as Int. The compiler checks that every call accepts any type, and never copies or drops a tag.
 
-That `join_cjk_lines` costs no time when it's off was only measured by hand.
+Cleaning's speed with `join_cjk_lines` off was only compared by hand with its speed before that choice existed.
 
 The tests also compare the text, and the maps at every position, with a plain model of the spec. They do the same for the plain text, with every range and every selection.

@@ -103,6 +103,8 @@ pub fn clean<Tag: Any>(
   originals: List<Text> = if join_cjk_lines { pieces.map(piece => text_of(piece)) } else { [] }
   roles_after = roles_after_each(pieces, options)
   var maps = List<OffsetMap>(), ends = List<Size>(), end: Size = 0, before = Role.edge
+  maps.reserve(pieces.size)
+  ends.reserve(pieces.size)
   for index, edit piece in pieces {
     invariant before == rule.role_ending(original[..index], options)
     invariant options.join_cjk_lines or before != :cjk
