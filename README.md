@@ -129,9 +129,9 @@ These hold for every document, with or without `trim_lines` and `join_cjk_lines`
 | What holds | Its law |
 |-|-|
 | Every piece keeps its place, its tag and its visible characters, in order. A preformatted run never changes, and a line-preserving run keeps every CR and LF. | `cleaned_piece` |
-| Of several adjacent collapsible spaces, the first survives, as a plain space in the run that had it, unless they touch a block edge (or, with `trim_lines`, a kept line break), or are a wrap that `join_cjk_lines` removes. The others never do. | `first_spaces_survive` |
-| With `join_cjk_lines` off, nothing counts as a wrap, so the other laws give just the answers that they would without it. | `only_joining_has_wraps` |
-| Turning `join_cjk_lines` on adds nothing to the cleaned runs, and only takes away whitespace that's between two Chinese or Japanese characters. | `joining_spares_other_scripts` |
+| Of several adjacent collapsible spaces, only the first survives, as a plain space in the run that had it. None survives if they touch a block edge, if they touch a kept line break with `trim_lines` on, or if they're [a wrap](#wrapped-chinese-and-japanese) with `join_cjk_lines` on. | `first_spaces_survive` |
+| With `join_cjk_lines` off, no whitespace is removed as a wrap. | `only_joining_has_wraps` |
+| Turning `join_cjk_lines` on adds nothing to the cleaned runs, and only takes away whitespace that's between two characters in the Chinese and Japanese ranges above. Those include full-width Latin letters and digits. | `joining_spares_other_scripts` |
 | Splitting a run in two never changes the resulting text. The two halves share what the whole run would have kept, and every other piece comes out the same, so no space crosses an object or a block edge. | `splitting_changes_nothing`, `splitting_moves_nothing` |
 | `to_original` takes each cleaned byte to the byte that survived to become it, and `to_cleaned` takes that back again. | `map_is_true` |
 | `to_original` takes the end of a run to just past the last byte that it kept, or to 0 if it kept none. It gives none exactly when the cleaned pieces have no such position. | `position_before` |
@@ -139,11 +139,13 @@ These hold for every document, with or without `trim_lines` and `join_cjk_lines`
 | `origin_of` takes each byte of `text()` to the original byte that survived to become it. It gives none exactly when the text has no such byte. | `origin_of_hit` |
 | If a selection in one run starts and ends between characters, it still does after `to_cleaned` or `to_original`, and its ends stay in order. So you can always slice by it. | `moved_selection`, `traced_selection` |
 
+For these three lookups, an offset inside a character counts as a position. They don't refuse it, and their answer is inside that character too, so you can't slice by it.
+
 These hold for the plain text too, with any separator and any stand-ins. Their laws are in proved_plain.stet.
 
 | What holds | Its law |
 |-|-|
-| The text is each block cleaned by itself, with the stand-ins as visible text and without the objects that are left out. One separator goes between each two blocks that give any text. | `plain_text_by_blocks` |
+| The text is each block cleaned by itself, without the objects that are left out. A stand-in counts as visible text, but never as Chinese or Japanese. One separator goes between each two blocks that give any text. | `plain_text_by_blocks` |
 | It has each run's visible characters, each preformatted run and each stand-in, unchanged and in order. | `piece_in_plain_text` |
 | Splitting a run in two never changes it. | `splitting_keeps_plain_text` |
 | `spans_of` gives one span for each piece that gave a byte of the range, in order. A separator comes from the first block edge after the earlier block's text. A run's span goes from the origin of the range's first byte there to just past that of its last. It can always be sliced from the original, and holds exactly the visible characters that the run gave to the range. Any other span is 0 to 1. | `spans_of_hit` |
@@ -153,9 +155,9 @@ These hold for the plain text too, with any separator and any stand-ins. Their l
 
 It's also proved that no index or sum in the package is out of range, and that no call panics, except on a document of over 2^56 bytes. A panic in your own `stand_in` is passed on.
 
-**Where the proofs stop.** They're checked with Int as the tag, since the package never looks at one. For the plain text, each object's tag is a Text that's used as its stand-in. They say nothing about time, or about running out of memory. They take the meaning of a space, an object, an edge and a Chinese or Japanese character from rule.stet, and the place of a separator from plain_rule.stet, which share no code with the package's calls.
+**Where the proofs stop.** They're checked with Int as the tag, since the package never looks at one. For the plain text, each object's tag is a Text that's used as its stand-in. They say nothing about time, or about running out of memory. They rely on rule.stet to define a space, an object, an edge and a Chinese or Japanese character, and on plain_rule.stet to say where a separator goes. Those definitions are written apart from the code that they check.
 
-**Checked at run time.** `stet add` reports three calls of `panic`, and there are no other checks left to fail. Two are proved never to happen: one is for cleaned text that isn't UTF-8, and one is for a plain text whose maps don't line up. The third is for text over 2^56 bytes, which no machine can hold.
+**Checked at run time.** `stet add` reports three calls of `panic`, and there are no other checks left to fail. Two are proved never to happen: one is for cleaned text that isn't UTF-8, and one is for a plain text whose maps don't line up. The third is for text over 2^56 bytes, which no machine can hold. Even so, code under `must not panic` can't be released if it calls `clean` or `plain_text`. Use `must only panic explicitly` there.
 
 **Only tested.**
 - That cleaning takes linear time, and a lookup is a binary search. test/large.stet cleans runs of 20 MB and documents of a million runs, in every mode and with `trim_lines` and `join_cjk_lines`, and makes all three lookups throughout them, under a time limit.
