@@ -213,3 +213,30 @@ test "a joined wrap maps like any other removed whitespace" {
   expect result.origin_of(3) == at(0, 6)
   expect result.to_cleaned(at(0, each(3, 4, 5, 6))) == at(0, 3)
 }
+
+test "wrapped dialogue is joined at its quotes, ellipses and dashes" {
+  dialogue = "他说：\n“你好”\n然后……\n走了——\n再见"
+  expect joined(dialogue) == "他说：“你好”然后……走了——再见"
+  expect cleaned(dialogue) == "他说： “你好” 然后…… 走了—— 再见"
+}
+
+test "each shared mark joins to an ideograph on either side, and other marks don't" {
+  for mark in "\u{b7}\u{200b}\u{2014}\u{2015}\u{2018}\u{2019}\u{201c}\u{201d}\u{2025}\u{2026}".chars {
+    expect joined("日\n{mark}\n本") == "日{mark}本"
+  }
+
+  for mark in "\u{2013}\u{2027}".chars { expect joined("日\n{mark}\n本") == "日 {mark} 本" }
+}
+
+test "a shared mark only joins to Chinese or Japanese, and only at a wrap" {
+  expect joined("“Yes”\n“No”") == "“Yes” “No”"
+  expect joined("“好”\n“走”") == "“好” “走”"
+  expect joined("wait…\nwhat") == "wait… what"
+  expect joined("好”\n|@|\n他") == "好” |@| 他"
+  expect joined("他说 “好”") == "他说 “好”"
+  expect joined("line:好” \n 他") == "好” \n 他"
+}
+
+test "a wrap beside a shared mark may be spread over runs of any mode" {
+  expect joined("说\n | |pre:“好”|\r\n吧") == "说||“好”|吧"
+}

@@ -194,6 +194,18 @@ test "lines are joined across an object that's left out, if either side has a li
   expect joined("日\n|@|\na").text == "日 a"
 }
 
+test "both lookups treat a wrap beside a shared mark like any other" {
+  plain = joined("说\n | |pre:“好”|\r\n吧")
+  expect plain.text == "说“好”吧"
+  expect spans(plain, 0, 15) == [(0, 0, 3), (2, 0, 9), (3, 2, 5)]
+  expect range(plain, (0, 3), (2, 0)) == (3, 3)
+}
+
+test "a shared mark joins across an object that's left out, but a stand-in is never one" {
+  expect joined("好”\n|@|\n他").text == "好”他"
+  expect joined("好”\n|@…|\n他").text == "好” … 他"
+}
+
 port Captions {
   find(name: Str) -> Text
 }
