@@ -27,11 +27,11 @@ pub proof fn roles_are_right(byte: u8, mode: Mode, trim_lines: Bool) {
 }
 
 // Whether the spaces in start..end hold a CR or an LF, and have a Chinese or Japanese character
-// directly on each side. Cells only have that role if lines are joined.
+// directly on one side, and another or a shared mark on the other. Cells only have those roles if
+// lines are joined.
 spec fn is_wrap(cells: [Cell], start: Int, end: Int) -> Bool {
   0 < start <= end < cells.size
-    and cells[start - 1].role == :cjk
-    and cells[end].role == :cjk
+    and rule.can_join(cells[start - 1].role, cells[end].role)
     and any at in start..end { rule.is_break(cells[at]) }
 }
 
@@ -108,8 +108,8 @@ pub proof fn only_joining_has_wraps(pieces: [Piece<Int>], options: Options, star
   claim options.join_cjk_lines or not is_wrap(document_cells(pieces, options), start, end)
 }
 
-// What would harm a caller who turns joining on: losing anything but a space between two Chinese or
-// Japanese characters. The result says whether a byte is kept with it off, and with it on.
+// What would harm a caller who turns joining on: losing anything but a space inside Chinese or
+// Japanese text. The result says whether a byte is kept with it off, and with it on.
 pub fn joining_spares_other_scripts(
   pieces: List<Piece<Int>>,
   trim_lines: Bool,
@@ -124,7 +124,7 @@ pub fn joining_spares_other_scripts(
   spec at = start_of(pieces, joining, piece) + offset
 
   claim if result.1 { result.0 }
-  claim if result.0 and not result.1 { is_between_cjk(cells, at) }
+  claim if result.0 and not result.1 { is_inside_cjk(cells, at) }
 
   proof joining_only_removes(pieces, Options { trim_lines }, joining, piece, offset)
   position = Position { piece, offset }
@@ -134,13 +134,17 @@ pub fn joining_spares_other_scripts(
   )
 }
 
-// Whether there's only whitespace from this cell up to a Chinese or Japanese character, and another
-// comes just before it.
-spec fn is_between_cjk(cells: [Cell], at: Int) -> Bool {
-  0 < at < cells.size and cells[at - 1].role == :cjk and any end in at + 1..cells.size {
-    cells[end].role == :cjk
-      and every each in at..end { cells[each].byte is some(byte) and not is_visible(byte) }
-  }
+// Whether whitespace starts at this cell that has a Chinese or Japanese character on one side, and
+// another or a shared mark on the other. It doesn't use `rule.can_join`, so a slip there can't
+// hide.
+spec fn is_inside_cjk(cells: [Cell], at: Int) -> Bool {
+  0 < at < cells.size
+    and cells[at - 1].role is :cjk | :shared_mark
+    and any end in at + 1..cells.size {
+      cells[end].role is :cjk | :shared_mark
+        and (cells[at - 1].role == :cjk or cells[end].role == :cjk)
+        and every each in at..end { cells[each].byte is some(byte) and not is_visible(byte) }
+    }
 }
 
 // Whether anything is left of an original byte.

@@ -10,13 +10,14 @@ pub data Options { trim_lines: Bool = false, join_cjk_lines: Bool = false }
 // A space may be removed. Content is never removed, and a space can survive beside it. An edge is
 // never removed either, and no space survives beside it.
 //
-// The other two only arise when lines are joined, and are kinds of content. `cjk` is a Chinese or
-// Japanese character, and `wrapped_cjk` is one that's seen from before a collapsible line break.
-pub type Role = space | content | edge | cjk | wrapped_cjk
+// The others only arise when lines are joined, and are kinds of content. `cjk` is a Chinese or
+// Japanese character, and `shared_mark` is punctuation that they share with other scripts. Each is
+// wrapped when it's seen from before a collapsible line break.
+pub type Role = space | content | edge | cjk | shared_mark | wrapped_cjk | wrapped_mark
 
 // The same role, with no regard to script.
 pub fn Role.basic(self) -> Role {
-  if self is :cjk | :wrapped_cjk { :content } else { self }
+  if self is :space | :edge { self } else { :content }
 }
 
 // The role of the character that this byte is part of.
@@ -41,7 +42,7 @@ pub table role_of(byte: u8, mode: Mode, trim_lines: Bool) -> Role {
 fn is_in_cjk(text: Str, at: Size) -> Bool {
   require at < text.size
 
-  claim result == rule.is_in_cjk(text.bytes, at)
+  claim result == (rule.joining_role_at(text.bytes, at) == Role.cjk)
 
   // A character is at most four bytes long, and can only be decoded from the first.
   for start in reverse max(at - 3, 0)..at + 1 {

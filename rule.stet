@@ -5,7 +5,7 @@ import ./roles { Mode, Options, Role }
 import ./whitespace { Piece }
 
 // A byte of text, or an object or a block edge, which has no byte.
-pub data Cell { role: Role, byte: u8? } where role != :wrapped_cjk
+pub data Cell { role: Role, byte: u8? } where role != :wrapped_cjk and role != :wrapped_mark
 
 pub spec fn is_content(role: Role) -> Bool { role != :space and role != :edge }
 
@@ -35,23 +35,41 @@ pub spec fn is_cjk(code_point: Int) -> Bool {
     or 0xff01 <= code_point <= 0xff9f
 }
 
-// Whether a Chinese or Japanese character starts at `start`, and takes in the byte at `at`.
-spec fn has_cjk_from(bytes: [u8], start: Int, at: Int) -> Bool {
-  0 <= start < bytes.size
-    and utf8_whole(bytes, start)
-    and at < start + utf8_width(bytes[start])
-    and is_cjk(utf8_point(bytes, start))
+pub spec fn is_shared_mark(code_point: Int) -> Bool {
+  code_point is 0xb7 | 0x200b | 0x2014 | 0x2015 | 0x2018 | 0x2019 | 0x201c | 0x201d | 0x2025
+    | 0x2026
 }
 
-pub spec fn is_in_cjk(bytes: [u8], at: Int) -> Bool {
+// The character that starts at `start`, if there's one and it takes in the byte at `at`.
+spec fn code_point_from(bytes: [u8], start: Int, at: Int) -> Int? {
+  if 0 <= start < bytes.size
+      and utf8_whole(bytes, start)
+      and at < start + utf8_width(bytes[start]) {
+    utf8_point(bytes, start)
+  } else {
+    none
+  }
+}
+
+// What the character that takes in this byte is to a wrap beside it, if it's anything.
+pub spec fn joining_role_at(bytes: [u8], at: Int) -> Role? {
   opaque
 
-  claim if result { 0 <= at < bytes.size and bytes[at] >= 128 }
+  claim if result is some(role) {
+    role is :cjk | :shared_mark and 0 <= at < bytes.size and bytes[at] >= 128
+  }
 
-  has_cjk_from(bytes, at, at)
-    or has_cjk_from(bytes, at - 1, at)
-    or has_cjk_from(bytes, at - 2, at)
-    or has_cjk_from(bytes, at - 3, at)
+  found = code_point_from(bytes, at, at)
+    else code_point_from(bytes, at - 1, at)
+    else code_point_from(bytes, at - 2, at)
+    else code_point_from(bytes, at - 3, at)
+  code_point = found else return none
+  if is_cjk(code_point) { :cjk } else if is_shared_mark(code_point) { :shared_mark } else { none }
+}
+
+// A wrap is removed between a Chinese or Japanese character and another, or a shared mark.
+pub spec fn can_join(left: Role, right: Role) -> Bool {
+  (left, right) is (:cjk, :cjk) | (:cjk, :shared_mark) | (:shared_mark, :cjk)
 }
 
 pub spec fn text_cells(bytes: [u8], mode: Mode, options: Options) -> [Cell] {
@@ -64,8 +82,11 @@ pub spec fn text_cells(bytes: [u8], mode: Mode, options: Options) -> [Cell] {
 
 pub spec fn cell_at(bytes: [u8], at: Int, mode: Mode, options: Options) -> Cell {
   byte = bytes.get(at) else return Cell { role: :edge, byte: none }
-  is_joinable = options.join_cjk_lines and is_in_cjk(bytes, at)
-  Cell { role: if is_joinable { :cjk } else { byte_role(byte, mode, options) }, byte }
+  if options.join_cjk_lines and joining_role_at(bytes, at) is some(role) {
+    return Cell { role, byte }
+  }
+
+  Cell { role: byte_role(byte, mode, options), byte }
 }
 
 // Whether these are the cells of some text, leaving aside their script. That's still so if both are
@@ -86,18 +107,29 @@ pub spec fn solid_role(cells: [Cell], after: Role) -> Role {
   if cells.size == 0 { after } else { role_from(cells[0], solid_role(cells[1..], after)) }
 }
 
-// The same for one cell. A Chinese or Japanese character that's past a line break is wrapped.
+// The same for one cell.
 pub spec fn role_from(cell: Cell, after: Role) -> Role {
   if cell.role != :space { return cell.role }
-  if after == :cjk and is_break(cell) { :wrapped_cjk } else { after }
+  if is_break(cell) { wrapped(after) } else { after }
+}
+
+// How a role is seen from before a collapsible line break.
+pub spec fn wrapped(role: Role) -> Role {
+  if role == :cjk { :wrapped_cjk } else if role == :shared_mark { :wrapped_mark } else { role }
+}
+
+// Whether a gap is a wrap, given the roles that are seen each way from its start.
+pub spec fn is_wrap_between(before: Role, ahead: Role) -> Bool {
+  (ahead == :wrapped_cjk and can_join(before, :cjk))
+    or (ahead == :wrapped_mark and can_join(before, :shared_mark))
 }
 
 pub spec fn is_break(cell: Cell) -> Bool { cell.byte is some(byte) and is_line_break(byte) }
 
 // A space survives if it's the first of its gap, and the gap has no edge at either end and isn't
-// a wrap between two Chinese or Japanese characters.
+// a wrap.
 pub spec fn survives(cell: Cell, before: Role, after: Role) -> Bool {
-  is_wrap = before == :cjk and role_from(cell, after) == :wrapped_cjk
+  is_wrap = is_wrap_between(before, role_from(cell, after))
   cell.role != :space or (is_content(before) and is_content(after) and not is_wrap)
 }
 
@@ -217,8 +249,7 @@ pub proof fn role_across_gap(cells: [Cell], start: Int, end: Int, after: Role) {
   spec next = if end < cells.size { cells[end].role } else { after }
   spec has_break = any at in start..end { is_break(cells[at]) }
 
-  claim solid_role(cells[start..], after)
-    == if next == :cjk and has_break { :wrapped_cjk } else { next }
+  claim solid_role(cells[start..], after) == if has_break { wrapped(next) } else { next }
 
   decreases end - start
 

@@ -98,9 +98,10 @@ fn is_wrap(text: Str, at: Size, mode: Mode, options: Options, around: Surroundin
 
   spec cells = text_cells(text.bytes, mode, options)
 
-  claim result
-    == (final_role(cells[..at], around.before) == :cjk
-      and solid_role(cells[at..], around.after) == :wrapped_cjk)
+  claim result == rule.is_wrap_between(
+    final_role(cells[..at], around.before),
+    solid_role(cells[at..], around.after),
+  )
 
   role_ahead(text, at, mode, options, around.after) == :wrapped_cjk
     and role_behind(text, at, mode, options, around.before) == :cjk

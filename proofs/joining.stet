@@ -30,8 +30,7 @@ proof fn cell_is_left_or_joined(off: [Cell], on: [Cell], at: Int) {
   require 0 <= at < on.size, off.size == on.size
   require every each in 0..on.size { differs_by_script(off, on, each) }
 
-  claim left_of(on, at) == left_of(off, at)
-    or (left_of(on, at).size == 0 and is_between_cjk(on, at))
+  claim left_of(on, at) == left_of(off, at) or (left_of(on, at).size == 0 and is_inside_cjk(on, at))
 
   // The gap ends at the same place in both, so they can only differ on whether it's a wrap.
   gap = on[at..].find_where(each => each.role != :space) else on.size - at
@@ -53,7 +52,7 @@ proof fn joining_only_removes(
 
   claim start_of(pieces, off, piece) == start_of(pieces, on, piece)
   claim left_of(cells, at) == left_of(document_cells(pieces, off), at)
-    or (left_of(cells, at).size == 0 and is_between_cjk(cells, at))
+    or (left_of(cells, at).size == 0 and is_inside_cjk(cells, at))
 
   cells_differ_by_script(pieces[..piece], off, on, 0)
   prove every each in 0..cells.size {

@@ -39,11 +39,11 @@ proof fn cells_join(head: Text, tail: Text, mode: Mode, options: Options) {
     == text_cells(head.bytes, mode, options) + text_cells(tail.bytes, mode, options)
 
   prove every at in 0..bytes.size {
-    rule.is_in_cjk(bytes, at)
+    rule.joining_role_at(bytes, at)
       == if at < head.size {
-        rule.is_in_cjk(head.bytes, at)
+        rule.joining_role_at(head.bytes, at)
       } else {
-        rule.is_in_cjk(tail.bytes, at - head.size)
+        rule.joining_role_at(tail.bytes, at - head.size)
       }
   }
 }

@@ -43,11 +43,20 @@ pub fn is_cjk(text: Str) -> Bool {
   text.char_list() is [char] and cjk_ranges.any(((first, last)) => first <= char <= last)
 }
 
+const shared_marks =
+  "\u{b7}\u{200b}\u{2014}\u{2015}\u{2018}\u{2019}\u{201c}\u{201d}\u{2025}\u{2026}"
+
+pub fn is_shared_mark(text: Str) -> Bool { text.char_count() == 1 and shared_marks.contains(text) }
+
+fn can_join(left: Str, right: Str) -> Bool {
+  if is_cjk(left) { return is_cjk(right) or is_shared_mark(right) }
+  is_shared_mark(left) and is_cjk(right)
+}
+
 // Whether these spaces are where a line of Chinese or Japanese was wrapped.
 fn is_wrap(earlier: [Cell], spaces: [Cell], later: [Cell]) -> Bool {
   spaces.any(cell => cell.text == "\r" or cell.text == "\n")
-    and is_cjk(earlier[earlier.size - 1].text)
-    and is_cjk(later[0].text)
+    and can_join(earlier[earlier.size - 1].text, later[0].text)
 }
 
 pub fn survivors(pieces: [Piece<Int>], trim_lines: Bool, joins: Bool) -> List<Cell> {
@@ -136,6 +145,8 @@ pub table Letter | text: Str {
   rare_ideograph | "𠮷"
   wide_space     | "\u{3000}"
   korean         | "강"
+  quote          | "”"
+  middle_dot     | "·"
 }
 
 pub type Sketch = text(List<Letter>, Mode) | object | block_edge
@@ -186,12 +197,27 @@ test "it agrees with the model on every three short pieces between two ideograph
   }
 }
 
-test "it agrees with the model on which characters are Chinese or Japanese" {
+test "it agrees with the model on every two letters around a gap, in one run or several" {
+  (trim_lines, joins) = (each(false, true), each(false, true))
+  (gap, mode) = (each(" ", "\n", " \r\t"), each(Mode.all))
+  for left in Letter.all {
+    for right in Letter.all {
+      whole = [run("{left.text}{gap}{right.text}", 0, mode)]
+      split = [run(left.text, 0, mode), run(gap, 0), run(right.text, 0, mode)]
+      expect_like_model(whole, trim_lines, joins)
+      expect_like_model(split, trim_lines, joins)
+    }
+  }
+}
+
+test "it agrees with the model on which characters join to an ideograph, and to a shared mark" {
   set_time_limit(120s)
+  other = each("日", "”")
   for code in 0x80..=0x4_0100 {
     char = Char.of(u32(code)) else continue
-    gap = if is_cjk("{char}") { "" } else { " " }
-    expect clean([run("日\n{char}\n本", 0)], join_cjk_lines: true).text() == "日{gap}{char}{gap}本"
+    gap = if can_join(other, "{char}") { "" } else { " " }
+    expect clean([run("{other}\n{char}\n{other}", 0)], join_cjk_lines: true).text()
+      == "{other}{gap}{char}{gap}{other}"
   }
 }
 

@@ -1,7 +1,7 @@
 // Compares the plain text with a slow model, which is written from the words of NOTES.md. The model
 // really takes the left-out objects away, and then cleans the original document once.
 import whitespace { Mode, Piece, PlainText, Position, Span, TextRange, clean, run }
-import ./model { Letter, Sketch, document_of, is_cjk, survivors, text_of }
+import ./model { Letter, Sketch, document_of, is_cjk, is_shared_mark, survivors, text_of }
 
 // The texts that are tried as stand-ins and separators.
 table Filler | text: Str {
@@ -10,6 +10,7 @@ table Filler | text: Str {
   line_feed  | "\n"
   phrase     | " é  x"
   ideograph  | "猫"
+  ellipsis   | "…"
 }
 
 // `stand_ins` goes by an object's tag. Those past its end are left out.
@@ -206,6 +207,25 @@ test "it agrees with the model on every three short pieces between two ideograph
   }
 }
 
+test "it agrees with the model on every two letters around a wrap that has an object in it" {
+  choices = Choices {
+    trim_lines: false,
+    joins: true,
+    separator: :line_feed,
+    stand_ins: [each(Filler.all)],
+  }
+
+  (before, after) = each(("\n", ""), (" ", "\n"))
+  for left in Letter.all {
+    for right in Letter.all {
+      expect_like_model(
+        [run(left.text + before, 0), :object(0), run(after + right.text, 0)],
+        choices,
+      )
+    }
+  }
+}
+
 // This doesn't use the model. It does what a caller does with a search hit.
 test "a range comes back from its spans, and a run's span holds what's visible in its part" (
   sketches: ShortSketches,
@@ -247,7 +267,7 @@ fn visible(text: Str) -> List<Char> {
 }
 
 // This doesn't use the model's rule either.
-test "joining only takes spaces from between two Chinese or Japanese characters" (
+test "joining only takes spaces between Chinese or Japanese and more of it, or a shared mark" (
   sketches: List<Sketch>,
   choices: Choices,
 ) {
@@ -259,7 +279,9 @@ test "joining only takes spaces from between two Chinese or Japanese characters"
     if joined.get(matched) == char {
       matched += 1
     } else {
-      expect char == ' ' and is_cjk("{apart[at - 1]}") and is_cjk("{apart[at + 1]}")
+      sides = ["{apart[at - 1]}", "{apart[at + 1]}"]
+      expect char == ' ' and sides.any(side => is_cjk(side))
+      expect sides.all(side => is_cjk(side) or is_shared_mark(side))
     }
   }
 
