@@ -16,7 +16,7 @@
 10. A run's span can always be sliced from its original text, and holds exactly the visible characters that the run gave to the range.
 11. The plain text has every visible character and every preformatted run, unchanged and in order, and splitting a run in two never changes it.
 12. With joining off, which is the default, every answer is what it would be if there were no such choice.
-13. Turning joining on only ever takes away whitespace between two Chinese or Japanese characters, so words in other scripts never run together.
+13. Turning joining on only ever takes away whitespace that has a Chinese or Japanese character on one side, and another or a shared mark on the other. So it changes nothing in text that has no such character.
 
 ## Other rules
 - A line break isn't a block edge, so a space beside a kept one survives unless lines are trimmed.
@@ -32,8 +32,10 @@
 
 ### Joining Chinese and Japanese lines
 - It's chosen when cleaning, with or without trimming lines.
-- A stretch of collapsible whitespace is removed whole if it holds a CR or an LF and has a Chinese or Japanese character directly on each side. A form feed isn't a line break.
-- Those characters are U+3000 to U+30FF, U+3400 to U+9FFF, U+F900 to U+FAFF, U+FF01 to U+FF9F and U+20000 to U+3FFFF, and no others. An object is never one, whatever stands in for it.
+- A stretch of collapsible whitespace is removed whole if it holds a CR or an LF and has a Chinese or Japanese character directly on one side, and another or a shared mark directly on the other. A form feed isn't a line break.
+- Those characters are U+3000 to U+30FF, U+3400 to U+9FFF, U+F900 to U+FAFF, U+FF01 to U+FF9F and U+20000 to U+3FFFF, and no others.
+- The shared marks are U+00B7, U+200B, U+2014, U+2015, U+2018, U+2019, U+201C, U+201D, U+2025 and U+2026. A wrap between two of them becomes a space, since that may be English.
+- An object is never Chinese, Japanese or a shared mark, whatever stands in for it.
 - The stretch may be spread over several runs, and the characters beside it may be in runs of any mode.
 - The plain text follows the document's choice. A stretch reaches across an object that's left out, and a line break on either side of that object counts.
 - Every lookup treats what was removed like any other removed whitespace.

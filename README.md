@@ -58,13 +58,22 @@ fn main() {
 }
 ```
 
-A stretch of collapsible whitespace is then removed whole if it holds a CR or an LF, and has one of these characters directly on each side. Both ends of each range are included.
+A stretch of collapsible whitespace is then removed whole if it holds a CR or an LF, and has a Chinese or Japanese character directly on one side, and another or a shared mark directly on the other. These are the Chinese and Japanese characters. Both ends of each range are included.
 
 | Range | What it is |
 |-|-|
 | U+3000 to U+30FF | Punctuation and kana |
 | U+3400 to U+9FFF, U+F900 to U+FAFF and U+20000 to U+3FFFF | Ideographs |
 | U+FF01 to U+FF9F | Full-width forms and half-width kana |
+
+These ten are the shared marks, which other scripts use too.
+
+| Marks | What they are |
+|-|-|
+| U+2018, U+2019, U+201C and U+201D | Curly quotes |
+| U+2014 and U+2015 | Dashes |
+| U+2025 and U+2026 | Ellipses |
+| U+00B7 and U+200B | The middle dot and the zero-width space |
 
 All other whitespace is treated as usual. That includes whitespace with no line break in it, and whitespace beside Latin, Korean, an emoji, a block edge or an object, whatever stands in for it. A kept line break or preformatted whitespace is never removed, and nothing is joined across it.
 
@@ -131,7 +140,7 @@ These hold for every document, with or without `trim_lines` and `join_cjk_lines`
 | Every piece keeps its place, its tag and its visible characters, in order. A preformatted run never changes, and a line-preserving run keeps every CR and LF. | `cleaned_piece` |
 | Of several adjacent collapsible spaces, only the first survives, as a plain space in the run that had it. None survives if they touch a block edge, if they touch a kept line break with `trim_lines` on, or if they're [a wrap](#wrapped-chinese-and-japanese) with `join_cjk_lines` on. | `first_spaces_survive` |
 | With `join_cjk_lines` off, no whitespace is removed as a wrap. | `only_joining_has_wraps` |
-| Turning `join_cjk_lines` on adds nothing to the cleaned runs, and only takes away whitespace that's between two characters in the Chinese and Japanese ranges above. Those include full-width Latin letters and digits. | `joining_spares_other_scripts` |
+| Turning `join_cjk_lines` on adds nothing to the cleaned runs, and only takes away whitespace that has a character in the Chinese and Japanese ranges above on one side, and another or a shared mark on the other. Those ranges include full-width Latin letters and digits. | `joining_spares_other_scripts` |
 | Splitting a run in two never changes the resulting text. The two halves share what the whole run would have kept, and every other piece comes out the same, so no space crosses an object or a block edge. | `splitting_changes_nothing`, `splitting_moves_nothing` |
 | `to_original` takes each cleaned byte to the byte that survived to become it, and `to_cleaned` takes that back again. | `map_is_true` |
 | `to_original` takes the end of a run to just past the last byte that it kept, or to 0 if it kept none. It gives none exactly when the cleaned pieces have no such position. | `position_before` |
@@ -145,7 +154,7 @@ These hold for the plain text too, with any separator and any stand-ins. Their l
 
 | What holds | Its law |
 |-|-|
-| The text is each block cleaned by itself, without the objects that are left out. A stand-in counts as visible text, but never as Chinese or Japanese. One separator goes between each two blocks that give any text. | `plain_text_by_blocks` |
+| The text is each block cleaned by itself, without the objects that are left out. A stand-in counts as visible text, but never as Chinese, Japanese or a shared mark. One separator goes between each two blocks that give any text. | `plain_text_by_blocks` |
 | It has each run's visible characters, each preformatted run and each stand-in, unchanged and in order. | `piece_in_plain_text` |
 | Splitting a run in two never changes it. | `splitting_keeps_plain_text` |
 | `spans_of` gives one span for each piece that gave a byte of the range, in order. A separator comes from the first block edge after the earlier block's text. A run's span goes from the origin of the range's first byte there to just past that of its last. It can always be sliced from the original, and holds exactly the visible characters that the run gave to the range. Any other span is 0 to 1. | `spans_of_hit` |
@@ -155,7 +164,7 @@ These hold for the plain text too, with any separator and any stand-ins. Their l
 
 It's also proved that no index or sum in the package is out of range, and that no call panics, except on a document of over 2^56 bytes. A panic in your own `stand_in` is passed on.
 
-**Where the proofs stop.** They're checked with Int as the tag, since the package never looks at one. For the plain text, each object's tag is a Text that's used as its stand-in. They say nothing about time, or about running out of memory. They rely on rule.stet to define a space, an object, an edge and a Chinese or Japanese character, and on plain_rule.stet to say where a separator goes. Those definitions are written apart from the code that they check.
+**Where the proofs stop.** They're checked with Int as the tag, since the package never looks at one. For the plain text, each object's tag is a Text that's used as its stand-in. They say nothing about time, or about running out of memory. They rely on rule.stet to define a space, an object, an edge, a Chinese or Japanese character and a shared mark, and on plain_rule.stet to say where a separator goes. Those definitions are written apart from the code that they check.
 
 **Checked at run time.** `stet add` reports three calls of `panic`, and there are no other checks left to fail. Two are proved never to happen: one is for cleaned text that isn't UTF-8, and one is for a plain text whose maps don't line up. The third is for text over 2^56 bytes, which no machine can hold. Even so, code under `must not panic` can't be released if it calls `clean` or `plain_text`. Use `must only panic explicitly` there.
 
@@ -164,7 +173,7 @@ It's also proved that no index or sum in the package is out of range, and that n
 - That making the plain text takes linear time, and its lookups are fast. test/large_plain.stet makes it for documents of a million pieces and a run of 20 MB, and traces 100,000 hits both ways in each, under a time limit. That includes hits across a million pieces that give nothing.
 - That by default a run is collapsible, `trim_lines` and `join_cjk_lines` are off, the separator is a line feed and the stand-in is U+FFFC.
 - That `stand_in` is called once for each object, in order.
-- That the plain texts with joining off and on differ only by spaces between two Chinese or Japanese characters. What each of them is by itself is proved.
+- That the plain texts with joining off and on differ only by spaces that have a Chinese or Japanese character on one side, and another or a shared mark on the other. What each of them is by itself is proved.
 - That cleaning twice changes nothing more.
 - That other types of tag give the same answers as Int. The compiler checks that every call accepts any type, and never copies or drops a tag.
 

@@ -26,7 +26,7 @@ pub inline fn role_at(text: Str, at: Size, mode: Mode, options: Options) -> Role
 
   claim result == rule.cell_at(text.bytes, at, mode, options).role
 
-  if options.join_cjk_lines and is_in_cjk(text, at) { return :cjk }
+  if options.join_cjk_lines and joining_role_at(text, at) is some(role) { return role }
   role_of(text.bytes[at], mode, options.trim_lines)
 }
 
@@ -39,10 +39,10 @@ pub table role_of(byte: u8, mode: Mode, trim_lines: Bool) -> Role {
   _                     | _                                | _    => :content
 }
 
-fn is_in_cjk(text: Str, at: Size) -> Bool {
+fn joining_role_at(text: Str, at: Size) -> Role? {
   require at < text.size
 
-  claim result == (rule.joining_role_at(text.bytes, at) == Role.cjk)
+  claim result == rule.joining_role_at(text.bytes, at)
 
   // A character is at most four bytes long, and can only be decoded from the first.
   for start in reverse max(at - 3, 0)..at + 1 {
@@ -53,18 +53,25 @@ fn is_in_cjk(text: Str, at: Size) -> Bool {
       prove is_utf8(text.bytes)
       prove text.bytes.is_boundary(start + utf8_width(text.bytes[start]))
       prove at < start + utf8_width(text.bytes[start])
-      return is_cjk(Int(char))
+      return joining_role(Int(char))
     }
   }
 
-  false
+  none
 }
 
-table is_cjk(code_point: Int) -> Bool {
-  0x3000..=0x30ff     => true  // Punctuation and kana
-  0x3400..=0x9fff     => true  // Ideographs
-  0xf900..=0xfaff     => true  // Compatibility ideographs
-  0xff01..=0xff9f     => true  // Full-width forms and half-width kana
-  0x2_0000..=0x3_ffff => true  // Rarer ideographs
-  else                => false
+// It's none for a character that a line is never joined at.
+table joining_role(code_point: Int) -> Role? {
+  0x3000..=0x30ff     => :cjk          // Punctuation and kana
+  0x3400..=0x9fff     => :cjk          // Ideographs
+  0xf900..=0xfaff     => :cjk          // Compatibility ideographs
+  0xff01..=0xff9f     => :cjk          // Full-width forms and half-width kana
+  0x2_0000..=0x3_ffff => :cjk          // Rarer ideographs
+  0xb7                => :shared_mark  // Middle dot
+  0x200b              => :shared_mark  // Zero-width space
+  0x2014 or 0x2015    => :shared_mark  // Dashes
+  0x2018 or 0x2019    => :shared_mark  // Single quotes
+  0x201c or 0x201d    => :shared_mark  // Double quotes
+  0x2025 or 0x2026    => :shared_mark  // Ellipses
+  else                => none
 }

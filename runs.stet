@@ -10,7 +10,7 @@ pub data Surroundings { before: Role, after: Role }
 pub data CleanedText { text: Text, map: OffsetMap }
 
 pub fn clean(text: Str, mode: Mode, options: Options, around: Surroundings) -> CleanedText {
-  proved require options.join_cjk_lines or around.before != :cjk
+  proved require options.join_cjk_lines or around.before is not :cjk | :shared_mark
 
   spec cells = text_cells(text.bytes, mode, options)
 
@@ -37,7 +37,8 @@ inline fn clean_bytes(
   around: Surroundings,
   joins: Bool,
 ) -> CleanedText {
-  proved require joins == options.join_cjk_lines and (joins or around.before != :cjk)
+  proved require joins == options.join_cjk_lines
+    and (joins or around.before is not :cjk | :shared_mark)
 
   spec cells = text_cells(text.bytes, mode, options)
 
@@ -103,8 +104,12 @@ fn is_wrap(text: Str, at: Size, mode: Mode, options: Options, around: Surroundin
     solid_role(cells[at..], around.after),
   )
 
-  role_ahead(text, at, mode, options, around.after) == :wrapped_cjk
-    and role_behind(text, at, mode, options, around.before) == :cjk
+  match role_ahead(text, at, mode, options, around.after) {
+    :wrapped_cjk => role_behind(text, at, mode, options, around.before) is :cjk | :shared_mark
+    // Two shared marks may be English, so they stay apart.
+    :wrapped_mark => role_behind(text, at, mode, options, around.before) == :cjk
+    else => false
+  }
 }
 
 // The role of the character that ends at `end`, or `before` if there's none.
@@ -128,5 +133,9 @@ pub fn role_ahead(text: Str, start: Size, mode: Mode, options: Options, after: R
   gap = rest.find_where(byte => role_of(byte, mode, options.trim_lines) != :space) else rest.size
   proof rule.role_across_gap(cells, start, start + gap, after)
   role = if gap < rest.size { role_at(text, start + gap, mode, options) } else { after }
-  if role == :cjk and rest[..gap].any(byte => byte is '\n' | '\r') { :wrapped_cjk } else { role }
+  if role is :cjk | :shared_mark and rest[..gap].any(byte => byte is '\n' | '\r') {
+    return if role == :cjk { :wrapped_cjk } else { :wrapped_mark }
+  }
+
+  role
 }

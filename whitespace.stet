@@ -74,8 +74,9 @@ pub data Span { piece: Int, start: Int, end: Int }
 // With `trim_lines`, no collapsible space survives beside a kept line break either, as in a
 // browser.
 //
-// With `join_cjk_lines`, none survives between two Chinese or Japanese characters if the spaces
-// there include a CR or an LF. README.md lists those characters.
+// With `join_cjk_lines`, none survives between a Chinese or Japanese character and another, or a
+// shared mark such as a quote, if the spaces there include a CR or an LF. README.md lists those
+// characters.
 pub fn clean<Tag: Any>(
   take pieces: List<Piece<Tag>>,
   trim_lines: Bool = false,
@@ -107,7 +108,7 @@ pub fn clean<Tag: Any>(
   ends.reserve(pieces.size)
   for index, edit piece in pieces {
     invariant before == rule.role_ending(original[..index], options)
-    invariant options.join_cjk_lines or before != :cjk
+    invariant options.join_cjk_lines or before is not :cjk | :shared_mark
     invariant end == rule.joined(pieces[..index]).size
     invariant end <= rule.joined(original[..index]).size
 
@@ -344,7 +345,7 @@ fn clean_piece<Tag: Any>(
   options: Options,
   around: Surroundings,
 ) -> OffsetMap {
-  proved require options.join_cjk_lines or around.before != :cjk
+  proved require options.join_cjk_lines or around.before is not :cjk | :shared_mark
 
   claim rule.follows_rule(old piece, options, around.before, around.after, piece, result)
 
@@ -383,7 +384,7 @@ fn roles_after_each<Tag: Any>(pieces: [Piece<Tag>], options: Options) -> List<Ro
 // The role of the piece's last character. An empty run has none, and passes `before` on.
 fn last_role<Tag: Any>(piece: Piece<Tag>, options: Options, before: Role) -> Role {
   claim result == rule.final_role(rule.piece_cells(piece, options), before)
-  claim options.join_cjk_lines or before == :cjk or result != :cjk
+  claim options.join_cjk_lines or result == before or result is not :cjk | :shared_mark
 
   match piece {
     :run(styled) => runs.role_behind(styled.text, styled.text.size, styled.mode, options, before)

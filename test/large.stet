@@ -113,6 +113,16 @@ fn check_joined_lines() {
   last = Position { piece: 0, offset: prose.size - 1 }
   check("20 MB of Chinese, joined", [run(prose, 0)], "河边的水獭".repeat(count), last, joins: true)
 
+  dialogue = "\n  他说\n  “好”".repeat(count)
+  quote = Position { piece: 0, offset: dialogue.size - 1 }
+  check(
+    "20 MB of dialogue, joined",
+    [run(dialogue, 0)],
+    "他说“好”".repeat(count),
+    quote,
+    joins: true,
+  )
+
   // The first space has to look past all the others to learn that a line break follows.
   wrap = "日{" ".repeat(20_000_000)}\n本"
   wrap_end = Position { piece: 0, offset: wrap.size - 1 }
