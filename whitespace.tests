@@ -129,9 +129,23 @@ test "a caret in removed whitespace moves to where that would have been" {
 
 test "a position that isn't in the document maps to none" {
   result = clean(parse(" a |#"))
-  outside = each(at(-1, 0), at(2, 0), at(0, -1), at(0, 4), at(1, 1), at(0, Int.max_value()))
+  outside = each(at(-1, 0), at(2, 0), at(0, -1), at(0, 4), at(1, 2), at(0, Int.max_value()))
   expect result.to_original(outside) is none and result.to_cleaned(outside) is none
   expect result.to_original(at(0, 2)) is none
+}
+
+test "an object or a block edge is one unit long, but adds nothing to the joined text" {
+  result = clean(parse("  a  |@|#| b"))
+  inside = at(each(1, 2), each(0, 1))
+  expect result.to_cleaned(inside) == inside and result.to_original(inside) == inside
+  outside = at(inside.piece, each(-1, 2))
+  expect result.to_cleaned(outside) is none and result.to_original(outside) is none
+  expect result.text() == "a b" and result.origin_of(2) == at(3, 1)
+}
+
+test "an empty run isn't one unit long" {
+  result = clean([run("", 0)], join_cjk_lines: each(false, true))
+  expect result.to_cleaned(at(0, 1)) is none and result.to_original(at(0, 1)) is none
 }
 
 test "a byte of the joined text maps to the piece that it came from" {

@@ -107,6 +107,18 @@ test "an object or a block edge gives 0 to 1, however little of its text the ran
   expect spans(clean(parse(paragraphs)).plain_text("\n\n"), 4, 6) == [(2, 0, 1), (5, 1, 2)]
 }
 
+test "a hit that takes in an object and a block edge can be highlighted in the cleaned pieces" {
+  cleaned = clean(parse("  a  |@cat|#| b"))
+  plain = cleaned.plain_text(stand_in: tag => tag)
+  expect plain.text == "a cat\nb"
+  hit = spans(plain, 0, 7)
+  expect hit == [(0, 2, 4), (1, 0, 1), (2, 0, 1), (3, 1, 2)]
+  starts = hit.map(((piece, start, _)) => cleaned.to_cleaned(Position { piece, offset: start }))
+  ends = hit.map(((piece, _, end)) => cleaned.to_cleaned(Position { piece, offset: end }))
+  expect starts.map(now => now?.offset) == [0, 0, 0, 0]
+  expect ends.map(now => now?.offset) == [2, 1, 1, 1]
+}
+
 test "an empty range has no spans" {
   expect spans(by_default(" é  日"), 6, 6).is_empty()
   expect spans(described("@cat"), 1, 1).is_empty()
