@@ -308,11 +308,11 @@ pub fn map_is_true(
 // Whether a position is in one of these pieces, or at its end.
 spec fn has_position(pieces: [Piece<Int>], position: Position) -> Bool {
   0 <= position.piece < pieces.size
-    and 0 <= position.offset <= bytes_of(pieces[position.piece]).size
+    and 0 <= position.offset <= rule.length_of(pieces[position.piece])
 }
 
 // An original position moves to just after what's left of the text before it in its run. That
-// covers removed whitespace, and the end of the run.
+// covers removed whitespace, and the end of the run. In an object or a block edge, it doesn't move.
 pub fn position_now(pieces: List<Piece<Int>>, options: Options, position: Position) -> Position? {
   spec cells = document_cells(pieces, options)
 
@@ -320,7 +320,11 @@ pub fn position_now(pieces: List<Piece<Int>>, options: Options, position: Positi
   claim if result is some(now) {
     start = start_of(pieces, options, position.piece)
     now.piece == position.piece
-      and now.offset == left_between(cells, start, start + position.offset).size
+      and if pieces[now.piece] is :run(_) {
+        now.offset == left_between(cells, start, start + position.offset).size
+      } else {
+        now == position
+      }
   }
 
   cleaned = clean(pieces, options.trim_lines, options.join_cjk_lines)
@@ -330,7 +334,7 @@ pub fn position_now(pieces: List<Piece<Int>>, options: Options, position: Positi
 }
 
 // A cleaned byte came from the byte that's left as it. The end of a run goes to just past the last
-// byte that's left, or to 0 if none is.
+// byte that's left, or to 0 if none is. A position in an object or a block edge hasn't moved.
 pub fn position_before(
   pieces: List<Piece<Int>>,
   options: Options,
@@ -340,7 +344,8 @@ pub fn position_before(
   spec cleaned = result.0
 
   claim (result.1 is not none) == has_position(cleaned, position)
-  claim if result.1 is some(was) {
+  claim if result.1 is some(was) and pieces[position.piece] is not :run(_) { was == position }
+  claim if result.1 is some(was) and pieces[position.piece] is :run(_) {
     start = start_of(pieces, options, position.piece)
     bytes = bytes_of(cleaned[position.piece])
     was.piece == position.piece

@@ -250,6 +250,31 @@ pub fn hit_comes_back(
   )
 }
 
+// What would harm a caller who highlights a hit in the cleaned pieces: a span with an end that's
+// refused, or whose ends have swapped or left their piece.
+pub fn hit_can_be_highlighted(
+  pieces: List<Piece<Text>>,
+  options: Options,
+  separator: Str,
+  start: Int,
+  end: Int,
+  index: Int,
+) -> ProofOnly<Bool> {
+  claim result
+
+  spans = spans_of_hit(pieces, options, separator, start, end).1 else return proof_only(true)
+  span = spans.get(index) else return proof_only(true)
+  piece = span.piece
+  cleaned = clean(pieces, options.trim_lines, options.join_cjk_lines)
+  first = cleaned.to_cleaned(Position { piece, offset: span.start }) else return proof_only(false)
+  last = cleaned.to_cleaned(Position { piece, offset: span.end }) else return proof_only(false)
+  proof_only(
+    first.piece == piece
+      and last.piece == piece
+      and 0 <= first.offset <= last.offset <= rule.length_of(cleaned.pieces[piece])
+  )
+}
+
 // The plain text in the words of NOTES.md, with no runs in it. Each block is cleaned by itself, and
 // one separator goes between each two that give any text. Only a block edge has a cell with no
 // byte.

@@ -162,6 +162,11 @@ pub spec fn bytes_of<Tag: Any>(piece: Piece<Tag>) -> [u8] {
   if piece is :run(styled) { styled.text.bytes } else { [] }
 }
 
+// The last offset that a position in this piece can have. An object or a block edge is one unit.
+pub spec fn length_of<Tag: Any>(piece: Piece<Tag>) -> Int {
+  if piece is :run(styled) { styled.text.size } else { 1 }
+}
+
 pub spec fn joined<Tag: Any>(pieces: [Piece<Tag>]) -> [u8] {
   pieces.flat_map(piece => bytes_of(piece))
 }

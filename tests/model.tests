@@ -112,6 +112,16 @@ fn expect_maps_like_model(pieces: [Piece<Int>], kept: [Cell], result: Cleaned<In
   for offset in -1..=origins.size { expect result.origin_of(offset) == origins.get(offset) }
 
   for piece in -1..=pieces.size {
+    if pieces.get(piece) is :object(_) | :block_edge {
+      for offset in -1..=2 {
+        here = Position { piece, offset }
+        expected = if offset is 0 | 1 { here } else { none }
+        expect result.to_cleaned(here) == expected and result.to_original(here) == expected
+      }
+
+      continue
+    }
+
     own = origins.filter(origin => origin.piece == piece).map(origin => origin.offset)
     end = if own.last() is some(last) { last + 1 } else { 0 }
     size = text_of(pieces, piece).size

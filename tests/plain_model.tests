@@ -1,6 +1,6 @@
 // Compares the plain text with a slow model, which is written from the words of NOTES.md. The model
 // really takes the left-out objects away, and then cleans the original document once.
-import whitespace { Mode, Piece, PlainText, Position, Span, TextRange, clean, run }
+import whitespace { Cleaned, Mode, Piece, PlainText, Position, Span, TextRange, clean, run }
 import ./model { Letter, Sketch, document_of, is_cjk, is_shared_mark, survivors, text_of }
 
 // The texts that are tried as stand-ins and separators.
@@ -260,6 +260,32 @@ fn select(plain: PlainText, first: Span, last: Span) -> TextRange {
   start = Position { piece: first.piece, offset: first.start }
   end = Position { piece: last.piece, offset: last.end }
   plain.range_of(start, end) else panic("the selection was refused")
+}
+
+test "each span of a hit marks something in the cleaned pieces, with the same visible characters" (
+  sketches: ShortSketches,
+  choices: Choices,
+) {
+  pieces = short_document_of(sketches)
+  cleaned = clean(pieces, choices.trim_lines, choices.joins)
+  plain = choices.apply(pieces)
+  for end in 0..=plain.text.size {
+    for start in 0..end {
+      spans = plain.spans_of(start, end) else continue
+      for span in spans { expect_highlight(pieces, cleaned, span) }
+    }
+  }
+}
+
+fn expect_highlight(pieces: [Piece<Int>], cleaned: Cleaned<Int>, span: Span) {
+  Span { piece, start, end } = span
+  first = cleaned.to_cleaned(Position { piece, offset: start }) else panic("the start was refused")
+  last = cleaned.to_cleaned(Position { piece, offset: end }) else panic("the end was refused")
+  expect first.offset < last.offset
+  if cleaned.pieces[piece] is :run(styled) {
+    expect visible(styled.text[first.offset..last.offset])
+      == visible(text_of(pieces, piece)[start..end])
+  }
 }
 
 fn visible(text: Str) -> List<Char> {
