@@ -17,6 +17,7 @@
 11. The plain text has every visible character and every preformatted run, unchanged and in order, and splitting a run in two never changes it.
 12. With joining off, which is the default, every answer is what it would be if there were no such choice.
 13. Turning joining on only ever takes away whitespace that has a Chinese or Japanese character on one side, and another or a shared mark on the other. So it changes nothing in text that has no such character.
+14. Both ends of every span that the plain text gives can be mapped to the cleaned pieces.
 
 ## Other rules
 - A line break isn't a block edge, so a space beside a kept one survives unless lines are trimmed.
@@ -28,6 +29,7 @@
 - Whitespace in a preformatted run isn't collapsible, so a collapsible space beside it survives.
 - Line endings aren't converted: a line-preserving run keeps each CR and each LF as it is.
 - Unless lines are joined, a line break in a collapsible run counts as a space in every script, even between two Chinese characters.
+- In every position, an object or a block edge is one unit long: 0 is before it, and 1 is after. `to_cleaned` and `to_original` take each of those to itself, and refuse any other offset.
 - A cleaned document's own lookups don't refuse an offset inside a character. They take it to the same byte of that character.
 
 ### Joining Chinese and Japanese lines
@@ -46,7 +48,7 @@
 - A stand-in is U+FFFC, unless the caller chooses one by the object's tag. An object whose stand-in is empty is left out, as if the document had been cleaned in the same way without it.
 - One separator goes between each two blocks that give any text, even after a kept line break, and none at either end. It's a line feed unless the caller chooses another text, which may be empty. It comes from the first block edge after the earlier block's text.
 - One cleaned document can give several plain texts, and stays as it was.
-- A range includes its start but not its end. In the plain text's two lookups alone, an object or a block edge is one unit long: 0 is before it, and 1 is after.
+- A range includes its start but not its end.
 - A range gives one span for each piece that gave a byte of it, in order. A run's reaches from the origin of the range's first byte there to just past the origin of its last. An object's or a block edge's is 0 to 1.
 - Each end of a selection maps to the count of plain text bytes that came from before it.
 - Either lookup refuses an end that doesn't exist or is inside a character, and an end that's before the start, going by piece and then by offset. A refusal isn't the same as an empty answer.

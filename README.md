@@ -89,7 +89,7 @@ The plain text follows the document's choice, and joins across an object that's 
 | `cleaned.to_cleaned(position)` | Where an original position is now. Removed whitespace maps to where it would have been. |
 | `cleaned.origin_of(offset)` | The original position of a byte of `text()`. |
 
-A `Position` is a piece's index and an offset into its text, in UTF-8 bytes. The last three calls return none for a position that doesn't exist. Cleaning takes linear time, and a lookup is a binary search.
+A `Position` is a piece's index and an offset into its text, in UTF-8 bytes. An object or a block edge is one unit long: 0 is before it and 1 is after, in both the original and the cleaned pieces. The last three calls return none for a position that doesn't exist. Cleaning takes linear time, and a lookup is a binary search.
 
 ## Plain text for search and export
 ```stet
@@ -127,7 +127,7 @@ fn main() {
 
 - **Stand-ins.** `stand_in` is called once for each object, in order, with its tag. The default, `whitespace.default_stand_in`, gives U+FFFC. A stand-in is copied exactly, and counts as visible even if it's all spaces. If it's empty, the object is left out, and the text is what the document would give if it were cleaned in the same way without it.
 - **Separators.** One goes between each two blocks that give any text, even after a kept line break. It's a line feed by default, and may be any text, even an empty one. It comes from the first block edge after the earlier block's text.
-- **Offsets** are UTF-8 bytes, and a range includes its start but not its end. A run's span reaches from the origin of the range's first byte there to just past the origin of its last. In these two lookups alone, an object or a block edge is one unit long: 0 is before it, and 1 is after. Its span is 0 to 1, however little of its text the range covers.
+- **Offsets** are UTF-8 bytes, and a range includes its start but not its end. A run's span reaches from the origin of the range's first byte there to just past the origin of its last. An object's or a block edge's is 0 to 1, however little of its text the range covers. To highlight a hit in the cleaned pieces, pass both ends of each span to `cleaned.to_cleaned`.
 - **Refusals.** Both lookups return none if an end doesn't exist or is inside a character, or if the end is before the start. Positions are ordered by piece, and then by offset.
 
 Making the plain text takes linear time. A lookup takes a few binary searches for each end or span.
@@ -144,7 +144,8 @@ These hold for every document, with or without `trim_lines` and `join_cjk_lines`
 | Splitting a run in two never changes the resulting text. The two halves share what the whole run would have kept, and every other piece comes out the same, so no space crosses an object or a block edge. | `splitting_changes_nothing`, `splitting_moves_nothing` |
 | `to_original` takes each cleaned byte to the byte that survived to become it, and `to_cleaned` takes that back again. | `map_is_true` |
 | `to_original` takes the end of a run to just past the last byte that it kept, or to 0 if it kept none. It gives none exactly when the cleaned pieces have no such position. | `position_before` |
-| `to_cleaned` takes any position, even one in removed whitespace or at the end of a run, to just after what's left of the run before it. It gives none exactly when the original has no such position. | `position_now` |
+| `to_cleaned` takes any position in a run, even one in removed whitespace or at its end, to just after what's left of the run before it. It gives none exactly when the original has no such position. | `position_now` |
+| Both take the offsets 0 and 1 of an object or a block edge to themselves, and refuse any other. | The same two |
 | `origin_of` takes each byte of `text()` to the original byte that survived to become it. It gives none exactly when the text has no such byte. | `origin_of_hit` |
 | If a selection in one run starts and ends between characters, it still does after `to_cleaned` or `to_original`, and its ends stay in order. So you can always slice by it. | `moved_selection`, `traced_selection` |
 
@@ -161,6 +162,7 @@ These hold for the plain text too, with any separator and any stand-ins. Their l
 | `range_of` takes each end to the count of bytes that came from before it, and you can always slice the text by the result. | `selection_in_plain_text` |
 | Each lookup gives none exactly when an end doesn't exist or is inside a character, or the end is before the start. | The same two |
 | If you trace a range that isn't empty, and select from the start of its first span to the end of its last, you get the same range, widened only to whole stand-ins and separators. | `hit_comes_back` |
+| `to_cleaned` accepts both ends of every span, and keeps them in order and inside their piece. | `hit_can_be_highlighted` |
 
 It's also proved that no index or sum in the package is out of range, and that no call panics, except on a document of over 2^56 bytes. A panic in your own `stand_in` is passed on.
 
@@ -174,6 +176,7 @@ It's also proved that no index or sum in the package is out of range, and that n
 - That by default a run is collapsible, `trim_lines` and `join_cjk_lines` are off, the separator is a line feed and the stand-in is U+FFFC.
 - That `stand_in` is called once for each object, in order.
 - That the plain texts with joining off and on differ only by spaces that have a Chinese or Japanese character on one side, and another or a shared mark on the other. What each of them is by itself is proved.
+- That a span that's mapped to the cleaned pieces isn't empty there, and holds the same visible characters.
 - That cleaning twice changes nothing more.
 - That other types of tag give the same answers as Int. The compiler checks that every call accepts any type, and never copies or drops a tag.
 

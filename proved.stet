@@ -329,7 +329,10 @@ pub fn position_now(pieces: List<Piece<Int>>, options: Options, position: Positi
 
   cleaned = clean(pieces, options.trim_lines, options.join_cjk_lines)
   now = try cleaned.to_cleaned(position)
-  proof counts_survivors(pieces, options, position, now.offset)
+  if pieces[position.piece] is :run(_) {
+    proof counts_survivors(pieces, options, position, now.offset)
+  }
+
   now
 }
 
@@ -361,7 +364,10 @@ pub fn position_before(
 
   document = clean(pieces, options.trim_lines, options.join_cjk_lines)
   was = document.to_original(position) else return (document.pieces, none)
-  proof counts_survivors(pieces, options, was, position.offset)
+  if pieces[position.piece] is :run(_) {
+    proof counts_survivors(pieces, options, was, position.offset)
+  }
+
   proof left_in_piece(pieces, options, was.piece, was.offset)
   proof left_in_piece(pieces, options, was.piece, was.offset - 1)
   (document.pieces, was)
@@ -417,11 +423,11 @@ pub fn moved_selection(
   document = clean(pieces, options.trim_lines, options.join_cjk_lines)
   first = document.to_cleaned(Position { piece, offset: start })
   last = document.to_cleaned(Position { piece, offset: end })
-  if first is some(now) {
+  if pieces[piece] is :run(_) and first is some(now) {
     proof boundary_is_kept(pieces, options, Position { piece, offset: start }, now.offset)
   }
 
-  if last is some(now) {
+  if pieces[piece] is :run(_) and last is some(now) {
     proof boundary_is_kept(pieces, options, Position { piece, offset: end }, now.offset)
   }
 

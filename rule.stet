@@ -204,12 +204,13 @@ pub spec fn follows_rule<Tag: Any>(
   cells = piece_cells(piece, options)
   are_alike(piece, cleaned)
     and bytes_of(cleaned) == collapsed(cells, before, after)
-    and map.original_size == bytes_of(piece).size
-    and map.cleaned_size == bytes_of(cleaned).size
-    and (piece is not :run(_) or map.origins == survivors(cells, before, after))
-    and every at, origin in map.origins {
-      bytes_of(cleaned)[at]
-        == if cells[origin].role == :space { ' ' } else { bytes_of(piece)[origin] }
+    and map.original_size == length_of(piece)
+    and map.cleaned_size == length_of(cleaned)
+    and if piece is :run(_) {
+      map.origins == survivors(cells, before, after) and every at, origin in map.origins {
+        bytes_of(cleaned)[at]
+          == if cells[origin].role == :space { ' ' } else { bytes_of(piece)[origin] }
+      }
     }
 }
 

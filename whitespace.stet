@@ -49,13 +49,13 @@ pub type Cleaned<Tag: Any> {
   where maps.size == pieces.size
     and ends.size == pieces.size
     and originals.size == if options.join_cjk_lines { pieces.size } else { 0 }
-  claim every index, map in @maps { map.cleaned_size == rule.bytes_of(@pieces[index]).size }
+  claim every index, map in @maps { map.cleaned_size == rule.length_of(@pieces[index]) }
   claim every index, text in @originals { text.size == 0 or @pieces.get(index) is :run(_) }
   claim every index, end in @ends { end == rule.joined(@pieces[..index + 1]).size }
 
 // A place in a document: the index of a piece, and an offset in bytes into its text. The offset may
-// be the end of the text. In an object or a block edge it's 0, though `PlainText.range_of` also
-// takes 1, for after it.
+// be the end of the text. An object or a block edge is one unit long: 0 is before it, and 1 is
+// after.
 pub data Position { piece: Int, offset: Int }
 
 // A document's text for search or export. `Cleaned.plain_text` makes one.
@@ -129,7 +129,10 @@ pub fn clean<Tag: Any>(
     before = last_role(piece, options, before)
     map = clean_piece(edit piece, options, around)
     proof rule.joined_splits(original, index)
-    end = Size.of(end + map.cleaned_size) else text_is_too_large()
+    if piece is :run(_) {
+      end = Size.of(end + map.cleaned_size) else text_is_too_large()
+    }
+
     ends.push(end)
     maps.push(map)
   }
@@ -308,7 +311,9 @@ fn clean_again(
 
   claim never panics except [text_is_too_large, maps_disagree]
   claim if rule.joined(cleaned).size <= 1 << 56 { text_is_too_large never called }
-  claim if (every index, map in maps { map.cleaned_size == rule.bytes_of(cleaned[index]).size }) {
+  claim if (every index, map in maps {
+    cleaned[index] is not :run(_) or map.cleaned_size == rule.bytes_of(cleaned[index]).size
+  }) {
     maps_disagree never called
   }
 
@@ -349,7 +354,8 @@ fn clean_piece<Tag: Any>(
 
   claim rule.follows_rule(old piece, options, around.before, around.after, piece, result)
 
-  :run(styled) = edit piece else return OffsetMap.new(0)
+  // An object or a block edge is one unit long.
+  :run(styled) = edit piece else return OffsetMap.unchanged(1)
   CleanedText { text, map } = runs.clean(styled.text, styled.mode, options, around)
   styled.text = text
   map

@@ -275,11 +275,15 @@ proof fn survivors_survive(cells: [Cell], before: Role, after: Role, at: Int) {
   claim rule.survivors(cells, before, after).has(at) == rule.survives_at(cells, at, before, after)
 }
 
+spec fn is_in_run(pieces: [Piece<Int>], position: Position) -> Bool {
+  has_position(pieces, position) and pieces[position.piece] is :run(_)
+}
+
 // If just `count` of a run's survivors lie before a position, that's how much is left before it.
 proof fn counts_survivors(pieces: [Piece<Int>], options: Options, position: Position, count: Int) {
   spec survivors = survivors_in(pieces, options, position.piece)
 
-  require has_position(pieces, position), 0 <= count <= survivors.size
+  require is_in_run(pieces, position), 0 <= count <= survivors.size
   require every at, origin in survivors { (at < count) == (origin < position.offset) }
 
   spec start = start_of(pieces, options, position.piece)
@@ -366,7 +370,7 @@ proof fn text_before(
   position: Position,
   count: Int,
 ) {
-  require cleaned.size == pieces.size, has_position(pieces, position)
+  require cleaned.size == pieces.size, is_in_run(pieces, position)
   require every index, _ in pieces {
     bytes_of(cleaned[index]) == collapsed_at(pieces, index, options)
   }
@@ -400,7 +404,7 @@ proof fn text_before(
 proof fn boundary_is_kept(pieces: [Piece<Int>], options: Options, position: Position, count: Int) {
   spec survivors = survivors_in(pieces, options, position.piece)
 
-  require has_position(pieces, position), 0 <= count <= survivors.size
+  require is_in_run(pieces, position), 0 <= count <= survivors.size
   require every at, origin in survivors { (at < count) == (origin < position.offset) }
 
   claim if bytes_of(pieces[position.piece]).is_boundary(position.offset) {
