@@ -254,3 +254,8 @@ test "a shared mark only joins to Chinese or Japanese, and only at a wrap" {
 test "a wrap beside a shared mark may be spread over runs of any mode" {
   expect joined("说\n | |pre:“好”|\r\n吧") == "说||“好”|吧"
 }
+
+test "a wrap after a variant ideograph is joined" {
+  for char in "\u{e0100}\u{e01ef}".chars { expect joined("葛{char}\n城") == "葛{char}城" }
+  for char in "\u{e00ff}\u{e01f0}\u{fe0f}".chars { expect joined("葛{char}\n城") == "葛{char} 城" }
+}
