@@ -33,6 +33,7 @@ pub spec fn is_cjk(code_point: Int) -> Bool {
     or 0xf900 <= code_point <= 0xfaff
     or 0x2_0000 <= code_point <= 0x3_ffff
     or 0xff01 <= code_point <= 0xff9f
+    or 0xe_0100 <= code_point <= 0xe_01ef
 }
 
 pub spec fn is_shared_mark(code_point: Int) -> Bool {

@@ -37,6 +37,7 @@ const cjk_ranges = [
   ('\u{f900}', '\u{faff}'),
   ('\u{20000}', '\u{3ffff}'),
   ('\u{ff01}', '\u{ff9f}'),
+  ('\u{e0100}', '\u{e01ef}'),
 ]
 
 pub fn is_cjk(text: Str) -> Bool {
@@ -154,6 +155,7 @@ pub table Letter | text: Str {
   ideograph      | "日"
   rare_ideograph | "𠮷"
   wide_space     | "\u{3000}"
+  selector       | "\u{e0100}"
   korean         | "강"
   quote          | "”"
   middle_dot     | "·"
@@ -223,7 +225,7 @@ test "it agrees with the model on every two letters around a gap, in one run or 
 test "it agrees with the model on which characters join to an ideograph, and to a shared mark" {
   set_time_limit(120s)
   other = each("日", "”")
-  for code in 0x80..=0x4_0100 {
+  for code in 0x80..=0x10_ffff {
     char = Char.of(u32(code)) else continue
     gap = if can_join(other, "{char}") { "" } else { " " }
     expect clean([run("{other}\n{char}\n{other}", 0)], join_cjk_lines: true).text()
