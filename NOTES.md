@@ -35,7 +35,7 @@
 ### Joining Chinese and Japanese lines
 - It's chosen when cleaning, with or without trimming lines.
 - A stretch of collapsible whitespace is removed whole if it holds a CR or an LF and has a Chinese or Japanese character directly on one side, and another or a shared mark directly on the other. A form feed isn't a line break.
-- Those characters are U+3000 to U+30FF, U+3400 to U+9FFF, U+F900 to U+FAFF, U+FF01 to U+FF9F and U+20000 to U+3FFFF, and no others.
+- Those characters are U+3000 to U+30FF, U+3400 to U+9FFF, U+F900 to U+FAFF, U+FF01 to U+FF9F, U+20000 to U+3FFFF and U+E0100 to U+E01EF, and no others.
 - The shared marks are U+00B7, U+200B, U+2014, U+2015, U+2018, U+2019, U+201C, U+201D, U+2025 and U+2026. A wrap between two of them becomes a space, since that may be English.
 - An object is never Chinese, Japanese or a shared mark, whatever stands in for it.
 - The stretch may be spread over several runs, and the characters beside it may be in runs of any mode.

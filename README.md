@@ -65,6 +65,7 @@ A stretch of collapsible whitespace is then removed whole if it holds a CR or an
 | U+3000 to U+30FF | Punctuation and kana |
 | U+3400 to U+9FFF, U+F900 to U+FAFF and U+20000 to U+3FFFF | Ideographs |
 | U+FF01 to U+FF9F | Full-width forms and half-width kana |
+| U+E0100 to U+E01EF | Variation selectors for ideographs |
 
 These ten are the shared marks, which other scripts use too.
 

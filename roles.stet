@@ -67,6 +67,7 @@ table joining_role(code_point: Int) -> Role? {
   0xf900..=0xfaff     => :cjk          // Compatibility ideographs
   0xff01..=0xff9f     => :cjk          // Full-width forms and half-width kana
   0x2_0000..=0x3_ffff => :cjk          // Rarer ideographs
+  0xe_0100..=0xe_01ef => :cjk          // Variation selectors for ideographs
   0xb7                => :shared_mark  // Middle dot
   0x200b              => :shared_mark  // Zero-width space
   0x2014 or 0x2015    => :shared_mark  // Dashes
