@@ -134,6 +134,30 @@ pub fn joining_spares_other_scripts(
   )
 }
 
+// So in a document with no Chinese or Japanese character, turning joining on changes no piece,
+// however many shared marks it has.
+pub fn joining_needs_cjk(pieces: List<Piece<Int>>, trim_lines: Bool, index: Size) -> Bool {
+  require index < pieces.size
+
+  spec joining = Options { trim_lines, join_cjk_lines: true }
+
+  claim result or has_cjk(document_cells(pieces, joining))
+
+  proof joining_removes_nothing(
+    pieces,
+    Options { trim_lines },
+    joining,
+    index,
+    bytes_of(pieces[index]).size,
+  )
+  first_spaces_survive(pieces, Options { trim_lines }, index)
+    == first_spaces_survive(pieces, Options { trim_lines, join_cjk_lines: true }, index)
+}
+
+spec fn has_cjk(cells: [Cell]) -> Bool {
+  any cell in cells { cell.role == :cjk }
+}
+
 // Whether whitespace starts at this cell that has a Chinese or Japanese character on one side, and
 // another or a shared mark on the other. It doesn't use `rule.can_join`, so a slip there can't
 // hide.

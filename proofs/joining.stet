@@ -65,3 +65,29 @@ proof fn joining_only_removes(
     cell_is_left_or_joined(document_cells(pieces, off), cells, at)
   }
 }
+
+// The same for the first `count` bytes of a piece, if there's nothing to join.
+proof fn joining_removes_nothing(
+  pieces: [Piece<Int>],
+  off: Options,
+  on: Options,
+  piece: Int,
+  count: Int,
+) {
+  require not off.join_cjk_lines, off.trim_lines == on.trim_lines
+  require 0 <= piece < pieces.size, 0 <= count <= bytes_of(pieces[piece]).size
+
+  spec cells = document_cells(pieces, on)
+  spec start = start_of(pieces, on, piece)
+
+  claim start_of(pieces, off, piece) == start
+  claim has_cjk(cells)
+    or left_between(cells, start, start + count)
+      == left_between(document_cells(pieces, off), start, start + count)
+
+  cells_differ_by_script(pieces[..piece], off, on, 0)
+  if count > 0 {
+    joining_removes_nothing(pieces, off, on, piece, count - 1)
+    joining_only_removes(pieces, off, on, piece, count - 1)
+  }
+}
