@@ -1,6 +1,6 @@
 // Makes the plain text of large documents and traces hits both ways, in the shapes that would take
 // hours if a step were quadratic, or if a lookup walked over the pieces that gave nothing.
-import whitespace { Piece, PlainText, Position, TextRange, run }
+import whitespace { Cleaned, Piece, PlainText, Position, TextRange, run }
 
 const count = 1_000_000
 const hits = 100_000
@@ -36,6 +36,20 @@ fn check(
     "{name}: made in {(made - started).ms()} ms, traced in {(Clock.monotonic() - made).ms()} ms"
   )
   check_round_trip(plain, 0, expected.size)
+  check_highlights(cleaned, plain)
+  if Clock.monotonic() - started > time_limit { panic("it's too slow") }
+}
+
+// Maps both ends of each span of the whole text to the cleaned pieces.
+fn check_highlights(cleaned: Cleaned<Text>, plain: PlainText) {
+  spans = plain.spans_of(0, plain.text.size) else panic("the whole text was refused")
+  for span in spans {
+    for offset in [span.start, span.end] {
+      if cleaned.to_cleaned(Position { piece: span.piece, offset }) is none {
+        panic("an end of a span was refused")
+      }
+    }
+  }
 }
 
 fn check_round_trip(plain: PlainText, start: Int, end: Int) {
