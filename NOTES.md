@@ -1,7 +1,7 @@
 # Notes
 
 ## Open questions about the spec
-- The ticket on Chinese and Japanese lines removes "a stretch of whitespace" whole. If the stretch has a kept line break or preformatted whitespace in it, that would break rule 2 or 5. Such a stretch is treated as if the choice were off, so a line-preserving `"日 \n 本"` keeps its spaces too, unless lines are trimmed. Should joining remove those spaces?
+None.
 
 ## Rules that must always hold
 1. Visible characters keep their order and their tags.
@@ -39,6 +39,7 @@
 - The shared marks are U+00B7, U+200B, U+2014, U+2015, U+2018, U+2019, U+201C, U+201D, U+2025 and U+2026. A wrap between two of them becomes a space, since that may be English.
 - An object is never Chinese, Japanese or a shared mark, whatever stands in for it.
 - The stretch may be spread over several runs, and the characters beside it may be in runs of any mode.
+- Nothing is joined across a kept line break or preformatted whitespace. The collapsible spaces beside it are treated as if joining were off, so a line-preserving `"日 \n 本"` keeps both, unless lines are trimmed.
 - The plain text follows the document's choice. A stretch reaches across an object that's left out, and a line break on either side of that object counts.
 - Every lookup treats what was removed like any other removed whitespace.
 - Cleaning takes linear time either way, and the choice costs nothing when it's off.
