@@ -40,7 +40,7 @@ A document is a list of pieces. A tag can be of any type.
 | `:object(tag)` | An image or the like. It counts as a visible character, so a space can survive on each side. |
 | `:block_edge` | The start or end of a block. The two ends of the list are block edges too. |
 
-Of several adjacent collapsible spaces, even in different runs, the first survives as a plain space, unless they touch a block edge. No-break spaces and other Unicode spaces count as visible.
+Of several adjacent collapsible spaces, even in different runs, the first survives as a plain space, unless they touch a block edge. No-break spaces and other Unicode spaces count as visible. So does a byte order mark (U+FEFF), so strip it first.
 
 A space beside a kept line break survives like any other. To remove it, as a browser does, call `clean(pieces, trim_lines: true)`. If that leaves a CR just before an LF, the two then read as one line break. For HTML's `<br>`, pass a line-preserving `"\n"`.
 
@@ -76,7 +76,11 @@ These ten are the shared marks, which other scripts use too.
 | U+2025 and U+2026 | Ellipses |
 | U+00B7 and U+200B | The middle dot and the zero-width space |
 
-All other whitespace is treated as usual. That includes whitespace with no line break in it, and whitespace beside Latin, Korean, an emoji, a block edge or an object, whatever stands in for it. A kept line break or preformatted whitespace is never removed, and nothing is joined across it.
+All other whitespace is treated as usual. That includes whitespace with no line break in it, and whitespace beside an ASCII letter, an emoji, a block edge or an object, whatever stands in for it. A kept line break or preformatted whitespace is never removed, and nothing is joined across it.
+
+Joining goes by the characters alone, which has two limits.
+- **Leave it off for Korean.** Korean puts spaces between words, but its hanja and some of its punctuation are in those ranges. So `"大韓民國\n憲法은"` loses its space, and so does `"「수달」\n「강」"`.
+- **A wrap between two shared marks leaves a space,** since that may be English. So `"“好”\n“走”"` gives `"“好” “走”"`.
 
 The plain text follows the document's choice, and joins across an object that's left out. For that, a document whose lines are joined keeps a copy of its original text.
 
@@ -126,8 +130,9 @@ fn main() {
 | `plain.spans_of(start, end)` | Where a range of the text came from, as one `Span` for each piece that gave a byte of it, in order. An empty range gives an empty list. |
 | `plain.range_of(start, end)` | The `TextRange` for a selection between two original `Position`s. Each end maps to the count of bytes that came from before it. |
 
-- **Stand-ins.** `stand_in` is called once for each object, in order, with its tag. The default, `whitespace.default_stand_in`, gives U+FFFC. A stand-in is copied exactly, and counts as visible even if it's all spaces. If it's empty, the object is left out, and the text is what the document would give if it were cleaned in the same way without it.
+- **Stand-ins.** `stand_in` is called once for each object, in order, with its tag. The default, `whitespace.default_stand_in`, gives U+FFFC. A stand-in is copied exactly, and counts as visible even if it's all spaces. Its own whitespace isn't cleaned, so clean a wrapped description first. If a stand-in is empty, the object is left out, and the text is what the document would give if it were cleaned in the same way without it.
 - **Separators.** One goes between each two blocks that give any text, even after a kept line break. It's a line feed by default, and may be any text, even an empty one. It comes from the first block edge after the earlier block's text.
+- **A kept CR** may end up just before an LF, because a separator follows it or an object between them is left out. The two then read as one line break.
 - **Offsets** are UTF-8 bytes, and a range includes its start but not its end. A run's span reaches from the origin of the range's first byte there to just past the origin of its last. An object's or a block edge's is 0 to 1, however little of its text the range covers. To highlight a hit in the cleaned pieces, pass both ends of each span to `cleaned.to_cleaned`.
 - **Refusals.** Both lookups return none if an end doesn't exist or is inside a character, or if the end is before the start. Positions are ordered by piece, and then by offset.
 

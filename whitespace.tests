@@ -41,6 +41,10 @@ test "no space survives at a block edge, or at either end" {
   expect cleaned(" | ") == "|"
 }
 
+test "a byte order mark counts as visible" {
+  expect cleaned("\u{feff}\n  Title") == "\u{feff} Title"
+}
+
 test "an object keeps a space on each side, as a letter would" {
   expect cleaned("a  |@|  b") == "a |@| b"
   expect cleaned("@| | |@") == "@| ||@"
@@ -258,4 +262,11 @@ test "a wrap beside a shared mark may be spread over runs of any mode" {
 test "a wrap after a variant ideograph is joined" {
   for char in "\u{e0100}\u{e01ef}".chars { expect joined("葛{char}\n城") == "葛{char}城" }
   for char in "\u{e00ff}\u{e01f0}\u{fe0f}".chars { expect joined("葛{char}\n城") == "葛{char} 城" }
+}
+
+test "joining can't tell Korean's hanja and brackets from Chinese or Japanese" {
+  expect joined("大韓民國\n憲法은") == "大韓民國憲法은"
+  expect joined("「수달」\n「강」") == "「수달」「강」"
+  expect cleaned("大韓民國\n憲法은") == "大韓民國 憲法은"
+  expect cleaned("「수달」\n「강」") == "「수달」 「강」"
 }

@@ -68,6 +68,15 @@ test "what's left is cleaned in the same way, with or without trimming lines" {
   expect described("a |@|pre:\nb", trim_lines: true).text == "a\nb"
 }
 
+test "a stand-in's own whitespace isn't cleaned" {
+  expect described("a |@ cat\n  photo | b").text == "a  cat\n  photo  b"
+}
+
+test "a separator or an object that's left out can bring a kept CR up to an LF" {
+  expect described("line:a\r|#|b").text == "a\r\nb"
+  expect described("line:a\r|@|line:\nb").text == "a\r\nb"
+}
+
 test "one cleaned document gives several plain texts, and stays as it was" {
   cleaned = clean(parse(gallery))
   expect cleaned.plain_text(stand_in: _ => "").text == "a b\nc"
