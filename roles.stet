@@ -51,8 +51,6 @@ fn joining_role_at(text: Str, at: Size) -> Role? {
     if text.bytes.decode_char(start) is some((char, _)) {
       prove Int(char) == utf8_point(text.bytes, start)
       prove is_utf8(text.bytes)
-      prove text.bytes.is_boundary(start + utf8_width(text.bytes[start]))
-      prove at < start + utf8_width(text.bytes[start])
       return joining_role(Int(char))
     }
   }

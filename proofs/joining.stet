@@ -32,8 +32,9 @@ proof fn cell_is_left_or_joined(off: [Cell], on: [Cell], at: Int) {
 
   claim left_of(on, at) == left_of(off, at) or (left_of(on, at).size == 0 and is_inside_cjk(on, at))
 
-  // The gap ends at the same place in both, so they can only differ on whether it's a wrap.
   gap = on[at..].find_where(each => each.role != :space) else on.size - at
+
+  // The gap ends at the same place in both, so they can only differ on whether it's a wrap.
   prove gap == (off[at..].find_where(each => each.role != :space) else off.size - at)
 }
 

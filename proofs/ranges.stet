@@ -65,7 +65,6 @@ proof fn left_grows(pieces: [Piece<Text>], options: Options, index: Int, start: 
     prove longer[shorter.size..] == left
     keeps_visible(middle, bytes[start..end], styled.mode, options, final_role(head, before), after)
     if start < end {
-      prove middle == [middle[0]] + middle[1..]
       rule.collapsed_joins([middle[0]], middle[1..], final_role(head, before), after)
     }
 
