@@ -273,6 +273,9 @@ proof fn left_in_piece(pieces: [Piece<Int>], options: Options, index: Int, offse
 
 proof fn survivors_survive(cells: [Cell], before: Role, after: Role, at: Int) {
   claim rule.survivors(cells, before, after).has(at) == rule.survives_at(cells, at, before, after)
+
+  // Each offset in the run is among those that the survivors are picked from.
+  if 0 <= at < cells.size { prove range_list(0, cells.size)[at] == at }
 }
 
 spec fn is_in_run(pieces: [Piece<Int>], position: Position) -> Bool {
