@@ -45,6 +45,10 @@ test "a byte order mark counts as visible" {
   expect cleaned("\u{feff}\n  Title") == "\u{feff} Title"
 }
 
+test "a vertical tab and Unicode's line separators are neither whitespace nor line breaks" {
+  expect cleaned("line: \u{b}  \u{85}  \u{2028} ", trim_lines: true) == "\u{b} \u{85} \u{2028}"
+}
+
 test "an object keeps a space on each side, as a letter would" {
   expect cleaned("a  |@|  b") == "a |@| b"
   expect cleaned("@| | |@") == "@| ||@"
@@ -129,6 +133,21 @@ test "a caret in removed whitespace moves to where that would have been" {
   result = clean(parse(" a   b "))
   moved = List.filled_by(8, offset => result.to_cleaned(at(0, offset))?.offset)
   expect moved == [0, 0, 1, 2, 2, 2, 3, 3]
+}
+
+test "an offset inside a character maps to the same byte of that character" {
+  result = clean(parse("  日  本"))
+  expect result.text() == "日 本"
+  expect result.to_cleaned(at(0, 3)) == at(0, 1)
+  expect result.to_original(at(0, 5)) == at(0, 8)
+  expect result.origin_of(6) == at(0, 9)
+}
+
+test "a blank run's one space comes from its first byte" {
+  expect cleaned("a|\t\n| b") == "a| |b"
+  result = clean(parse("a|\t\n| b"))
+  expect result.to_original(at(1, 1)) == at(1, 1)
+  expect result.to_cleaned(at(1, 2)) == at(1, 1)
 }
 
 test "a position that isn't in the document maps to none" {
@@ -269,4 +288,15 @@ test "joining can't tell Korean's hanja and brackets from Chinese or Japanese" {
   expect joined("「수달」\n「강」") == "「수달」「강」"
   expect cleaned("大韓民國\n憲法은") == "大韓民國 憲法은"
   expect cleaned("「수달」\n「강」") == "「수달」 「강」"
+}
+
+test "joining goes by the one character on each side of a wrap" {
+  expect joined("ＡＢＣ\nＤＥＦ") == "ＡＢＣＤＥＦ"
+  expect joined("“Yes”\n他") == "“Yes”他"
+  expect joined("然后…\n…走") == "然后… …走"
+}
+
+test "an ideographic space counts as Chinese or Japanese, and a no-break space doesn't" {
+  expect joined("日\n\u{3000}\n本") == "日\u{3000}本"
+  expect joined("日\n\u{a0}\n本") == "日 \u{a0} 本"
 }

@@ -100,6 +100,7 @@ test "a range has one span for each piece that gave a byte of it" {
   expect spans(by_default(otter), 5, 18) == [(0, 8, 12), (2, 1, 12)]
   expect spans(by_default(otter), 4, 5) == [(0, 6, 7)]
   expect spans(by_default(" é  日"), 3, 6) == [(0, 5, 8)]
+  expect spans(by_default("a|\t\n| b"), 1, 2) == [(1, 0, 1)]
   expect spans(described(gallery), 0, 5) == [(0, 0, 2), (2, 1, 2), (4, 0, 1), (8, 1, 2)]
 }
 
@@ -172,6 +173,7 @@ test "a selection of what gave nothing has an empty range" {
 test "a selection is refused if an end doesn't exist or is inside a character" {
   plain = by_default(" é  日")
   expect range(plain, (0, 2), (0, 8)) is none
+  expect range(by_default("  日  本"), (0, 3), (0, 10)) is none
   expect range(plain, (0, 0), each((1, 0), (0, 7), (0, 9), (0, Int.max_value()))) is none
   expect range(plain, each((-1, 0), (0, -1), (Int.min_value(), 0)), (0, 0)) is none
   expect range(described("@cat|#|@|a"), (0, 0), each((0, 2), (1, 2), (2, 2))) is none
@@ -182,6 +184,14 @@ test "a backward selection is refused, even if both ends map to the same place" 
   expect range(by_default(" é  日"), (0, 5), (0, 1)) is none
   expect range(by_default(" é  日"), (0, 5), (0, 4)) is none
   expect range(by_default("a|b"), (1, 0), (0, 1)) is none
+}
+
+test "a long separator all comes from one edge, however many empty blocks follow it" {
+  plain = clean(parse("a|#| |@|#|#|b")).plain_text(" ¶ ", tag => tag)
+  expect plain.text == "a ¶ b"
+  expect spans(plain, 2, 4) == [(1, 0, 1)]
+  expect plain.spans_of(2, 3) is none
+  expect range(plain, (4, 0), (5, 1)) == (5, 5)
 }
 
 fn joined(document: Str) -> PlainText {
@@ -213,6 +223,16 @@ test "lines are joined across an object that's left out, if either side has a li
   expect joined("line:日 |@| |\r|@|line: 本").text == "日本"
   expect joined("日 |@| 本").text == "日 本"
   expect joined("日\n|@|\na").text == "日 a"
+}
+
+test "with both choices on, leaving objects out removes spaces that the cleaned runs keep" {
+  result = clean(parse("line:日\n|@| \n本 |@|\n語"), trim_lines: true, join_cjk_lines: true)
+  texts = result.pieces.filter_map(piece => if piece is :run(styled) { styled.text } else { none })
+  expect texts == ["日\n", " 本 ", " 語"]
+  plain = result.plain_text(stand_in: tag => tag)
+  expect plain.text == "日\n本語"
+  expect spans(plain, 0, 10) == [(0, 0, 4), (2, 2, 5), (4, 1, 4)]
+  expect range(plain, (2, 5), (4, 1)) == (7, 7)
 }
 
 test "both lookups treat a wrap beside a shared mark like any other" {
