@@ -35,7 +35,9 @@ spec fn are_ends_in(ends: [Size], text: [u8]) -> Bool {
 // How what a piece gave lines up with the original. An object or a block edge is one unit.
 pub type Source = run(RunMap) | unit
 
-// A run is cleaned twice on its way to the plain text, and each time has its own map.
+// A run reaches the plain text in two steps. `first` leads from the original to the text that's
+// shown, which plain_maker.stet chooses, and `second` is from cleaning that text. Every run has
+// both, since a second kind of run would slow the lookups down.
 pub data RunMap { first: OffsetMap, second: OffsetMap }
   where second.original_size == first.cleaned_size
 
@@ -56,6 +58,7 @@ pub fn lay_out(pieces: [Piece<Text>], take sources: List<Source>, separator: Str
 
   last_with_text = pieces.find_last_where(piece => not own_text(piece).is_empty()) else 0
   var text = "", ends = List<Size>(), block_has_text = false
+  ends.reserve(pieces.size)
   for index, piece in pieces {
     // The text so far is what the earlier pieces give.
     invariant text.bytes == given_before(parts, separator.bytes, index)

@@ -47,22 +47,24 @@ pub spec fn is_laid_out(plain: PlainText, parts: [Part], separator: [u8]) -> Boo
     and every index, end in plain.ends { end == given_before(parts, separator, index + 1).size }
 }
 
+// What the plain text's own cleaning starts from, given the cleaned pieces and their original
+// texts.
+pub spec fn shown_pieces(
+  pieces: [Piece<Text>],
+  originals: [Text],
+  options: Options,
+) -> [Piece<Text>] {
+  range_list(0, pieces.size)
+    .map(index => shown_piece(pieces[index], originals.get(index) else "", options))
+}
+
 // An empty run takes the place of an object that's left out.
-pub spec fn unless_left_out(piece: Piece<Text>) -> Piece<Text> {
-  if piece is :object(stand_in) and stand_in.size == 0 {
-    :run(Run { text: "", tag: "" })
-  } else {
-    piece
+pub spec fn shown_piece(piece: Piece<Text>, original: Text, options: Options) -> Piece<Text> {
+  match piece {
+    :run(styled) if options.join_cjk_lines => :run(Run { ..styled, text: original })
+    :object(stand_in) if stand_in.size == 0 => :run(Run { text: "", tag: "" })
+    else => piece
   }
-}
-
-// These pieces, with other texts in their runs.
-pub spec fn restored(pieces: [Piece<Text>], texts: [Text]) -> [Piece<Text>] {
-  range_list(0, pieces.size).map(index => with_text(pieces[index], texts.get(index) else ""))
-}
-
-pub spec fn with_text(piece: Piece<Text>, text: Text) -> Piece<Text> {
-  if piece is :run(styled) { :run(Run { ..styled, text }) } else { piece }
 }
 
 // The parts of these pieces once they've been cleaned.

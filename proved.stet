@@ -9,6 +9,7 @@ part proofs/ranges
 part proofs/blocks
 
 import ./plain { RunMap, start_in }
+import ./plain_maker { with_stand_in }
 import ./plain_rule { Part, given, given_before }
 import ./roles { Mode, Options, Role, role_of }
 import ./rule {

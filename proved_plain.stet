@@ -66,13 +66,7 @@ pub fn plain_text_never_panics(cleaned: whitespace.Cleaned<Text>, separator: Str
 
   claim never panics
 
-  spec pieces = cleaned.pieces.map(piece => whitespace.with_stand_in(piece, tag => tag))
-  proof whitespace.text_fits(cleaned)
-  proof plain_rule.same_text_joins_alike(cleaned.pieces, pieces)
-  if cleaned.options.join_cjk_lines {
-    proof texts_join_alike(plain_rule.restored(pieces, cleaned.originals), cleaned.originals)
-  }
-
+  proof shown_text_fits(cleaned)
   cleaned.plain_text(separator, tag => tag)
 }
 

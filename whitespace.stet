@@ -6,8 +6,8 @@ pub module
 must only panic explicitly
 
 import ./offsets { OffsetMap }
-import ./plain { RunMap, Source }
-import ./plain_rule
+import ./plain
+import ./plain_maker { make_plain_text, with_stand_in }
 import ./roles { Options, Role }
 import ./rule
 import ./runs { CleanedText, Surroundings }
@@ -39,11 +39,11 @@ pub fn run<Tag: Any>(take text: Text, take tag: Tag, mode: Mode = :collapsible) 
 // There's one cleaned piece for each original one, at the same index, so a run may now be empty.
 pub type Cleaned<Tag: Any> {
   pub readonly pieces: List<Piece<Tag>>,
-  maps: List<OffsetMap>,
+  internal readonly maps: List<OffsetMap>,
   // Where each piece ends in the joined text.
   ends: List<Size>,
   internal readonly options: Options,
-  // Each piece's text from before cleaning. It's only kept if lines were joined.
+  // Each piece's text from before cleaning. It's only kept with joining on, for the plain text.
   internal readonly originals: List<Text>,
 }
   where maps.size == pieces.size
@@ -174,11 +174,7 @@ pub fn Cleaned.plain_text(
   // This is compiled again for each caller's tag and closure, so it leaves all that needs a proof
   // to functions that aren't.
   pieces = @pieces.map(piece => with_stand_in(piece, stand_in))
-  if @options.join_cjk_lines {
-    clean_afresh(pieces, @originals, @options, separator)
-  } else {
-    clean_again(pieces, @maps, @options, separator)
-  }
+  make_plain_text(pieces, @maps, @originals, @options, separator)
 }
 
 // Every object's stand-in, unless you choose another: the object replacement character.
@@ -236,113 +232,10 @@ internal proof fn text_fits(cleaned: Cleaned<Text>) {
 }
 
 // This takes more than 2^56 bytes of text, which no machine can hold.
-fn text_is_too_large() -> never { panic("all the text is in memory, so its size fits") }
-
-fn maps_disagree() -> never {
-  panic("the second cleaning starts from what the first one left")
-}
-
-// A copy of a piece in which an object's tag is its stand-in. A run needs no tag.
-internal fn with_stand_in<Tag: Any>(piece: Piece<Tag>, stand_in: fn(Tag) -> Text) -> Piece<Text> {
-  match piece {
-    :run(styled) => run(styled.text, "", styled.mode)
-    :object(tag) => :object(stand_in(tag))
-    :block_edge => :block_edge
-  }
-}
+internal fn text_is_too_large() -> never { panic("all the text is in memory, so its size fits") }
 
 fn text_of<Tag: Any>(piece: Piece<Tag>) -> Text {
   if piece is :run(styled) { styled.text } else { "" }
-}
-
-// Makes the plain text when lines are joined. Leaving an object out can bring two gaps together,
-// and a line break in either then removes both. Cleaned text no longer shows where the breaks were,
-// so this starts from the original text.
-fn clean_afresh(
-  take pieces: List<Piece<Text>>,
-  originals: [Text],
-  options: Options,
-  separator: Str,
-) -> PlainText {
-  require originals.size == pieces.size
-
-  spec cleaned = old pieces
-  spec restored = plain_rule.restored(cleaned, originals)
-  spec shown = restored.map(piece => plain_rule.unless_left_out(piece))
-
-  claim never panics except [text_is_too_large, maps_disagree]
-  claim if rule.joined(restored).size <= 1 << 56 { text_is_too_large never called }
-  claim if (every index, text in originals { text.size == rule.bytes_of(restored[index]).size }) {
-    maps_disagree never called
-  }
-
-  claim plain_rule.is_laid_out(result, plain_rule.cleaned_parts(shown, options), separator.bytes)
-  claim every index, source in result.sources {
-    (source is :run(_)) == (cleaned[index] is :run(_))
-      and if source is :run(map) {
-        map.first.origins == range_list(0, originals[index].size)
-          and map.first.original_size == originals[index].size
-          and plain_rule.is_map_of(map.second, shown, options, index)
-      }
-  }
-
-  for index, edit piece in pieces {
-    if edit piece is :run(styled) { styled.text = originals[index] }
-  }
-
-  prove pieces == restored
-  clean_again(pieces, originals.map(text => OffsetMap.unchanged(text.size)), options, separator)
-}
-
-// Makes the plain text of cleaned pieces, given their maps. Leaving an object out can bring a space
-// up against another space or an edge. It never brings back a space that was removed, so it's
-// enough to clean what's left once more.
-fn clean_again(
-  take pieces: List<Piece<Text>>,
-  maps: [OffsetMap],
-  options: Options,
-  separator: Str,
-) -> PlainText {
-  require maps.size == pieces.size
-
-  spec cleaned = old pieces
-  spec shown = cleaned.map(piece => plain_rule.unless_left_out(piece))
-  spec parts = plain_rule.cleaned_parts(shown, options)
-
-  claim never panics except [text_is_too_large, maps_disagree]
-  claim if rule.joined(cleaned).size <= 1 << 56 { text_is_too_large never called }
-  claim if (every index, map in maps {
-    cleaned[index] is not :run(_) or map.cleaned_size == rule.bytes_of(cleaned[index]).size
-  }) {
-    maps_disagree never called
-  }
-
-  claim plain_rule.is_laid_out(result, parts, separator.bytes)
-  claim every index, source in result.sources {
-    (source is :run(_)) == (cleaned[index] is :run(_))
-      and if source is :run(map) {
-        identical(map.first, maps[index])
-          and plain_rule.is_map_of(map.second, shown, options, index)
-      }
-  }
-
-  is_run = pieces.map(piece => piece is :run(_))
-  for edit piece in pieces {
-    // An empty run keeps the object's index, and has no effect on its neighbors.
-    if piece is :object(stand_in) and stand_in.is_empty() { piece = run("", "") }
-  }
-
-  prove pieces == shown
-  proof plain_rule.same_text_joins_alike(cleaned, shown)
-  again = clean(pieces, options.trim_lines, options.join_cjk_lines)
-  sources = List.filled_by(maps.size, index => {
-    if not is_run[index] { return Source.unit }
-    (first, second) = (maps[index], again.maps[index])
-    if second.original_size != first.cleaned_size { maps_disagree() }
-    Source.run(RunMap { first, second })
-  })
-
-  plain.lay_out(again.pieces, sources, separator)
 }
 
 fn clean_piece<Tag: Any>(

@@ -125,6 +125,25 @@ proof fn texts_join_alike(pieces: [Piece<Text>], texts: [Text]) {
   }
 }
 
+// What a document's plain text is made from.
+spec fn shown_of(cleaned: whitespace.Cleaned<Text>) -> [Piece<Text>] {
+  pieces = cleaned.pieces.map(piece => with_stand_in(piece, tag => tag))
+  plain_rule.shown_pieces(pieces, cleaned.originals, cleaned.options)
+}
+
+proof fn shown_text_fits(cleaned: whitespace.Cleaned<Text>) {
+  require cleaned.originals.flat_map(text => text.bytes).size <= 1 << 56
+
+  claim rule.joined(shown_of(cleaned)).size <= 1 << 56
+
+  if cleaned.options.join_cjk_lines {
+    texts_join_alike(shown_of(cleaned), cleaned.originals)
+  } else {
+    whitespace.text_fits(cleaned)
+    plain_rule.same_text_joins_alike(cleaned.pieces, shown_of(cleaned))
+  }
+}
+
 // The half of `plain_text_of` in which lines are joined.
 fn made_afresh(pieces: List<Piece<Text>>, options: Options, separator: Str) -> PlainText {
   proved require options.join_cjk_lines
@@ -133,10 +152,7 @@ fn made_afresh(pieces: List<Piece<Text>>, options: Options, separator: Str) -> P
 
   cleaned = clean(pieces, options.trim_lines, options.join_cjk_lines)
   plain_text = cleaned.plain_text(separator, tag => tag)
-  spec shown = plain_rule.restored(
-    cleaned.pieces.map(piece => whitespace.with_stand_in(piece, tag => tag)),
-    cleaned.originals,
-  ).map(piece => plain_rule.unless_left_out(piece))
+  spec shown = shown_of(cleaned)
   prove plain_text.sources.size == pieces.size
   prove plain_rule.is_laid_out(
     plain_text,

@@ -444,9 +444,7 @@ fn made_again(pieces: List<Piece<Text>>, options: Options, separator: Str) -> Pl
 
   cleaned = clean(pieces, options.trim_lines, options.join_cjk_lines)
   plain_text = cleaned.plain_text(separator, tag => tag)
-  spec shown = cleaned.pieces
-    .map(piece => whitespace.with_stand_in(piece, tag => tag))
-    .map(piece => plain_rule.unless_left_out(piece))
+  spec shown = shown_of(cleaned)
   prove plain_text.sources.size == pieces.size
   prove plain_rule.is_laid_out(
     plain_text,
