@@ -95,12 +95,3 @@ pub spec fn is_map_of(map: OffsetMap, pieces: [Piece<Text>], options: Options, i
       role_starting(pieces[index + 1..], options),
     )
 }
-
-pub proof fn same_text_joins_alike(a: [Piece<Text>], b: [Piece<Text>]) {
-  require a.size == b.size
-  require every index, piece in a { bytes_of(piece) == bytes_of(b[index]) }
-
-  claim rule.joined(a) == rule.joined(b)
-
-  if a.size > 0 { same_text_joins_alike(a[..a.size - 1], b[..a.size - 1]) }
-}

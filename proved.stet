@@ -53,17 +53,6 @@ pub proof fn only_the_first_space_survives(cells: [Cell], start: Int, end: Int, 
   rule.role_across_gap(cells, at + 1, end, :edge)
 }
 
-// `clean` claims that rule of each piece in its surroundings, which is the same as claiming it of
-// the whole document.
-pub proof fn joins_are_invisible(earlier: [Cell], own: [Cell], later: [Cell], at: Int) {
-  require 0 <= at < own.size
-
-  claim rule.survives_at(own, at, final_role(earlier, :edge), solid_role(later, :edge))
-    == rule.survives_at(earlier + own + later, earlier.size + at, :edge, :edge)
-
-  rule.solid_role_joins(own[at + 1..], later, :edge)
-}
-
 // What's left of one cell of a whole document, in the words of SPEC.md. Of several adjacent
 // collapsible spaces, the first survives unless they touch an edge or are a wrap. All other text is
 // kept.

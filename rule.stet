@@ -1,5 +1,7 @@
 // The rule for collapsing, as the claims state it. It sees a document as one row of cells, with no
 // runs in it. None of this is compiled.
+part proofs/rule_lemmas
+
 import ./offsets { OffsetMap }
 import ./roles { Mode, Options, Role }
 import ./whitespace { Piece }
@@ -223,103 +225,4 @@ pub spec fn role_ending<Tag: Any>(pieces: [Piece<Tag>], options: Options) -> Rol
 // The role of the first thing in these pieces that isn't a space. A document ends with an edge.
 pub spec fn role_starting<Tag: Any>(pieces: [Piece<Tag>], options: Options) -> Role {
   solid_role(document_cells(pieces, options), :edge)
-}
-
-pub proof fn solid_role_joins(a: [Cell], b: [Cell], after: Role) {
-  claim solid_role(a + b, after) == solid_role(a, solid_role(b, after))
-}
-
-// The joined text is what comes before a piece, the piece's own text and what comes after it.
-pub proof fn joined_splits<Tag: Any>(pieces: [Piece<Tag>], index: Int) {
-  claim if 0 <= index < pieces.size {
-    joined(pieces[..index + 1]) == joined(pieces[..index]) + bytes_of(pieces[index])
-      and joined(pieces) == joined(pieces[..index + 1]) + joined(pieces[index + 1..])
-  }
-}
-
-pub proof fn collapsed_joins(a: [Cell], b: [Cell], before: Role, after: Role) {
-  claim collapsed(a + b, before, after)
-    == collapsed(a, before, solid_role(b, after)) + collapsed(b, final_role(a, before), after)
-
-  if b.last() is some(last) {
-    solid_role_joins(b[..b.size - 1], [last], after)
-    collapsed_joins(a, b[..b.size - 1], before, solid_role([last], after))
-  }
-}
-
-// What's seen from the start of the spaces in start..end.
-pub proof fn role_across_gap(cells: [Cell], start: Int, end: Int, after: Role) {
-  require 0 <= start <= end <= cells.size
-  require every at in start..end { cells[at].role == :space }
-  require end == cells.size or cells[end].role != :space
-
-  spec next = if end < cells.size { cells[end].role } else { after }
-  spec has_break = any at in start..end { is_break(cells[at]) }
-
-  claim solid_role(cells[start..], after) == if has_break { wrapped(next) } else { next }
-
-  decreases end - start
-
-  if start < end { role_across_gap(cells, start + 1, end, after) }
-}
-
-// Script aside, what's ahead depends only on the first byte that isn't a space.
-pub proof fn basic_role_ahead(
-  cells: [Cell],
-  bytes: [u8],
-  mode: Mode,
-  options: Options,
-  after: Role,
-) {
-  require are_cells_of(cells, bytes, mode, options)
-
-  spec first = bytes.find_where(byte => byte_role(byte, mode, options) != :space)
-
-  claim solid_role(cells, after).basic()
-    == if first is some(at) { byte_role(bytes[at], mode, options) } else { after.basic() }
-
-  role_across_gap(cells, 0, first else bytes.size, after)
-}
-
-// Only whole ASCII characters are removed or replaced, so the text is still UTF-8.
-pub proof fn stays_utf8(
-  cells: [Cell],
-  bytes: [u8],
-  mode: Mode,
-  options: Options,
-  before: Role,
-  after: Role,
-) {
-  require is_utf8(bytes), are_cells_of(cells, bytes, mode, options)
-
-  claim is_utf8(collapsed(cells, before, after))
-
-  decreases bytes.size
-
-  // The text up to the first whitespace is kept as it is, and the rest follows by induction.
-  if bytes.find_where(byte => not is_visible(byte)) is some(at) {
-    head = cells[..at]
-    blank = [cells[at]]
-    tail = cells[at + 1..]
-    prove cells == head + blank + tail
-    collapsed_joins(head + blank, tail, before, after)
-    collapsed_joins(head, blank, before, solid_role(tail, after))
-    solid_text_is_kept(head, bytes[..at], before, solid_role(blank, solid_role(tail, after)))
-    middle = collapsed(blank, final_role(head, before), solid_role(tail, after))
-    stays_utf8(tail, bytes[at + 1..], mode, options, final_role(head + blank, before), after)
-    utf8_join(bytes[..at], middle)
-  } else {
-    solid_text_is_kept(cells, bytes, before, after)
-  }
-}
-
-pub proof fn solid_text_is_kept(cells: [Cell], bytes: [u8], before: Role, after: Role) {
-  require cells.size == bytes.size
-  require every at, cell in cells { cell.byte == bytes[at] and cell.role != :space }
-
-  claim collapsed(cells, before, after) == bytes
-
-  if cells.last() is some(last) {
-    solid_text_is_kept(cells[..cells.size - 1], bytes[..bytes.size - 1], before, last.role)
-  }
 }

@@ -41,7 +41,7 @@ pub type Cleaned<Tag: Any> {
   pub readonly pieces: List<Piece<Tag>>,
   internal readonly maps: List<OffsetMap>,
   // Where each piece ends in the joined text.
-  ends: List<Size>,
+  internal readonly ends: List<Size>,
   internal readonly options: Options,
   // Each piece's text from before cleaning. It's only kept with joining on, for the plain text.
   internal readonly originals: List<Text>,
@@ -222,13 +222,6 @@ pub fn Cleaned.to_cleaned(self, position: Position) -> Position? {
   map = try @maps.get(position.piece)
   if not 0 <= position.offset <= map.original_size { return none }
   Position { ..position, offset: map.to_cleaned(position.offset) }
-}
-
-// Its text ends where its last piece does, so it's never too large to clean again.
-internal proof fn text_fits(cleaned: Cleaned<Text>) {
-  claim rule.joined(cleaned.pieces).size <= 1 << 56
-
-  prove if cleaned.ends.last() is some(end) { end == rule.joined(cleaned.pieces).size }
 }
 
 // This takes more than 2^56 bytes of text, which no machine can hold.

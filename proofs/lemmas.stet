@@ -98,6 +98,17 @@ proof fn keeps_line_breaks(
   }
 }
 
+// `clean` claims the rule of each piece in its surroundings, which is the same as claiming it of
+// the whole document.
+proof fn joins_are_invisible(earlier: [Cell], own: [Cell], later: [Cell], at: Int) {
+  require 0 <= at < own.size
+
+  claim rule.survives_at(own, at, final_role(earlier, :edge), solid_role(later, :edge))
+    == rule.survives_at(earlier + own + later, earlier.size + at, :edge, :edge)
+
+  rule.solid_role_joins(own[at + 1..], later, :edge)
+}
+
 // SPEC.md's words and the rule that `clean` claims agree on each cell.
 proof fn left_of_follows_rule(cells: [Cell], at: Int) {
   require 0 <= at < cells.size
