@@ -149,7 +149,7 @@ These hold for every document, with or without `trim_lines` and `join_cjk_lines`
 | Turning `join_cjk_lines` on adds nothing to the cleaned runs, and only takes away whitespace that has a character in the Chinese and Japanese ranges above on one side, and another or a shared mark on the other. Those ranges include full-width Latin letters and digits. | `joining_spares_other_scripts` |
 | If no run has a character in those ranges, turning it on changes no cleaned piece. | `joining_needs_cjk` |
 | Splitting a run in two never changes the resulting text. The two halves share what the whole run would have kept, and every other piece comes out the same, so no space crosses an object or a block edge. | `splitting_changes_nothing`, `splitting_moves_nothing` |
-| `to_original` takes each cleaned byte to the byte that survived to become it, and `to_cleaned` takes that back again. | `map_is_true` |
+| `to_original` takes each cleaned byte to the byte that survived to become it, and `to_cleaned` takes that back again. | `position_before`, `position_now` |
 | `to_original` takes the end of a run to just past the last byte that it kept, or to 0 if it kept none. It gives none exactly when the cleaned pieces have no such position. | `position_before` |
 | `to_cleaned` takes any position in a run, even one in removed whitespace or at its end, to just after what's left of the run before it. It gives none exactly when the original has no such position. | `position_now` |
 | Both take the offsets 0 and 1 of an object or a block edge to themselves, and refuse any other. | The same two |

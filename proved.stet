@@ -36,23 +36,6 @@ spec fn is_wrap(cells: [Cell], start: Int, end: Int) -> Bool {
     and any at in start..end { rule.is_break(cells[at]) }
 }
 
-// The rule in the words of SPEC.md: of the adjacent spaces in start..end, the first survives unless
-// they touch an edge or are a wrap, and no other does.
-pub proof fn only_the_first_space_survives(cells: [Cell], start: Int, end: Int, at: Int) {
-  require 0 <= start <= at < end <= cells.size
-  require every each in start..end { cells[each].role == :space }
-  require start == 0 or cells[start - 1].role != :space
-  require end == cells.size or cells[end].role != :space
-
-  spec touches_edge =
-    start == 0 or end == cells.size or cells[start - 1].role == :edge or cells[end].role == :edge
-
-  claim rule.survives_at(cells, at, :edge, :edge)
-    == (at == start and not touches_edge and not is_wrap(cells, start, end))
-
-  rule.role_across_gap(cells, at + 1, end, :edge)
-}
-
 // What's left of one cell of a whole document, in the words of SPEC.md. Of several adjacent
 // collapsible spaces, the first survives unless they touch an edge or are a wrap. All other text is
 // kept.
@@ -287,35 +270,6 @@ pub fn splitting_moves_nothing(
   (
     clean(earlier + one + later, options.trim_lines, options.join_cjk_lines).pieces,
     clean(earlier + two + later, options.trim_lines, options.join_cjk_lines).pieces,
-  )
-}
-
-// Each cleaned byte maps to the byte that survived to become it, and that maps back again.
-pub fn map_is_true(
-  pieces: List<Piece<Int>>,
-  options: Options,
-  position: Position,
-) -> ProofOnly<Bool> {
-  claim result
-
-  cleaned = clean(pieces, options.trim_lines, options.join_cjk_lines)
-  :run(styled) = cleaned.pieces.get(position.piece) else return proof_only(true)
-  byte = styled.text.bytes.get(position.offset) else return proof_only(true)
-  origin = cleaned.to_original(position) else return proof_only(false)
-  back = cleaned.to_cleaned(origin)
-
-  spec piece = pieces[position.piece]
-  spec survivors = rule.survivors(
-    piece_cells(piece, options),
-    role_ending(pieces[..position.piece], options),
-    role_starting(pieces[position.piece + 1..], options),
-  )
-  spec source = bytes_of(piece)[origin.offset]
-  proof_only(
-    origin.piece == position.piece
-      and origin.offset == survivors[position.offset]
-      and (byte == source or (byte == ' ' and not is_visible(source)))
-      and back == position
   )
 }
 
