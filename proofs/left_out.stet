@@ -295,33 +295,6 @@ spec fn are_sources_of(sources: [plain.Source], pieces: [Piece<Text>], options: 
   }
 }
 
-// The survivors that lie before `limit` are as many as the bytes that are left before it.
-proof fn survivors_split(
-  origins: [Int],
-  bytes: [u8],
-  mode: Mode,
-  options: Options,
-  before: Role,
-  after: Role,
-  limit: Int,
-) {
-  spec cells = text_cells(bytes, mode, options)
-
-  require 0 <= limit <= bytes.size
-  require origins == rule.survivors(cells, before, after)
-
-  spec count = collapsed(cells[..limit], before, solid_role(cells[limit..], after)).size
-
-  claim count <= origins.size
-  claim every at, origin in origins { (at < count) == (origin < limit) }
-
-  collapsed_size(bytes, mode, options, before, after, limit)
-  first = range_list(0, limit).filter(at => rule.survives_at(cells, at, before, after))
-  rest = range_list(limit, cells.size).filter(at => rule.survives_at(cells, at, before, after))
-  prove range_list(0, cells.size) == range_list(0, limit) + range_list(limit, cells.size)
-  prove rule.survivors(cells, before, after) == first + rest
-}
-
 // The same as `twice_is_once`, for the first `limit` bytes of a run.
 proof fn prefix_agrees(
   bytes: [u8],

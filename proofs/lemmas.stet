@@ -305,9 +305,9 @@ proof fn counts_survivors(pieces: [Piece<Int>], options: Options, position: Posi
   claim left_between(document_cells(pieces, options), start, start + position.offset).size == count
 
   piece_in_document(pieces, options, position.piece, position.offset)
-  counts_first(survivors, position.offset, count)
   if pieces[position.piece] is :run(styled) {
-    survivors_before(
+    survivors_split(
+      survivors,
       styled.text.bytes,
       styled.mode,
       options,
@@ -318,14 +318,9 @@ proof fn counts_survivors(pieces: [Piece<Int>], options: Options, position: Posi
   }
 }
 
-proof fn counts_first(offsets: [Int], limit: Int, count: Int) {
-  require 0 <= count <= offsets.size
-  require every at, offset in offsets { (at < count) == (offset < limit) }
-
-  claim offsets.count(offset => offset < limit) == count
-}
-
-proof fn survivors_before(
+// The survivors that lie before `limit` are as many as the bytes that are left before it.
+proof fn survivors_split(
+  origins: [Int],
   bytes: [u8],
   mode: Mode,
   options: Options,
@@ -333,17 +328,21 @@ proof fn survivors_before(
   after: Role,
   limit: Int,
 ) {
-  require 0 <= limit <= bytes.size
-
   spec cells = text_cells(bytes, mode, options)
 
-  claim collapsed(cells[..limit], before, solid_role(cells[limit..], after)).size
-    == rule.survivors(cells, before, after).count(offset => offset < limit)
+  require 0 <= limit <= bytes.size
+  require origins == rule.survivors(cells, before, after)
+
+  spec count = collapsed(cells[..limit], before, solid_role(cells[limit..], after)).size
+
+  claim count <= origins.size
+  claim every at, origin in origins { (at < count) == (origin < limit) }
 
   collapsed_size(bytes, mode, options, before, after, limit)
   first = range_list(0, limit).filter(at => rule.survives_at(cells, at, before, after))
   rest = range_list(limit, cells.size).filter(at => rule.survives_at(cells, at, before, after))
-  counts_first(first + rest, limit, first.size)
+  prove range_list(0, cells.size) == range_list(0, limit) + range_list(limit, cells.size)
+  prove rule.survivors(cells, before, after) == first + rest
 }
 
 proof fn collapsed_size(
