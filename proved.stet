@@ -3,8 +3,10 @@
 part proved_plain
 part proofs/lemmas
 part proofs/joining
-part proofs/left_out
-part proofs/afresh
+part proofs/shown
+part proofs/shown_cleaned
+part proofs/shown_original
+part proofs/sizes
 part proofs/ranges
 part proofs/blocks
 

@@ -52,11 +52,13 @@ pub fn plain_text_of(pieces: List<Piece<Text>>, options: Options, separator: Str
   claim plain_rule.is_laid_out(result, plain_parts(pieces, options), separator.bytes)
   claim are_sources_of(result.sources, pieces, options)
 
-  if options.join_cjk_lines {
-    made_afresh(pieces, options, separator)
-  } else {
-    made_again(pieces, options, separator)
-  }
+  cleaned = clean(pieces, options.trim_lines, options.join_cjk_lines)
+  plain_text = cleaned.plain_text(separator, tag => tag)
+
+  // `plain_text` has no claims, so this step has the prover look inside it.
+  prove plain_text.sources.size == pieces.size
+  proof plain_text_agrees(plain_text, pieces, shown_of(cleaned), cleaned.options, separator.bytes)
+  plain_text
 }
 
 // Any cleaned document has a plain text, so long as the original text that it kept fits in memory.

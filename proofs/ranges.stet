@@ -1,17 +1,6 @@
 // The lemmas behind the laws about the plain text's two lookups.
 part of proved
 
-// What `plain_text_of` claims.
-spec fn is_plain_text_of(
-  plain_text: PlainText,
-  pieces: [Piece<Text>],
-  options: Options,
-  separator: [u8],
-) -> Bool {
-  plain_rule.is_laid_out(plain_text, plain_parts(pieces, options), separator)
-    and are_sources_of(plain_text.sources, pieces, options)
-}
-
 proof fn given_grows(parts: [Part], separator: [u8], count: Int, more: Int) {
   require 0 <= count <= more
 

@@ -1,34 +1,6 @@
-// The lemmas that show that cleaning again, without the objects that are left out, gives what one
-// cleaning without them would, as long as lines aren't joined.
+// The lemmas about a run's plain text with joining off. It's then shown as it was cleaned, so they
+// compare cleaning it twice with cleaning it once, without the objects that are left out.
 part of proved
-
-// Whether `shown` has the cleaned piece at this index, or an empty run for an object that's left
-// out.
-spec fn is_shown_at(
-  pieces: [Piece<Text>],
-  shown: [Piece<Text>],
-  options: Options,
-  index: Int,
-) -> Bool {
-  if not (shown.size == pieces.size and 0 <= index < pieces.size) { return false }
-  match pieces[index] {
-    :run(styled) => shown[index] is :run(cleaned)
-      and cleaned.mode == styled.mode
-      and cleaned.text.bytes == plain_rule.cleaned_part(pieces, options, index).text
-    :object(stand_in) => if stand_in.size == 0 {
-      shown[index] is :run(empty) and empty.text.size == 0
-    } else {
-      shown[index] is :object(same) and same == stand_in
-    }
-    :block_edge => shown[index] is :block_edge
-  }
-}
-
-spec fn is_shown(pieces: [Piece<Text>], shown: [Piece<Text>], options: Options) -> Bool {
-  not options.join_cjk_lines
-    and shown.size == pieces.size
-    and every index in 0..pieces.size { is_shown_at(pieces, shown, options, index) }
-}
 
 // How the roles just before some place are related, in the first cleaning, the second and the
 // single one. The second may see content where the single one sees a space, but only if the first
@@ -141,7 +113,7 @@ proof fn roles_ahead_agree(
   options: Options,
   index: Int,
 ) {
-  require is_shown(pieces, shown, options), 0 <= index <= pieces.size
+  require not options.join_cjk_lines, is_shown(pieces, shown, options), 0 <= index <= pieces.size
 
   spec role = plain_role_from(pieces, options, index)
 
@@ -177,33 +149,13 @@ proof fn content_stays_ahead(cells: [Cell], after: Role, plain_after: Role) {
   claim are_in_step_ahead(solid_role(cells, after), solid_role(cells, plain_after))
 }
 
-// How the roles on one side of a piece follow from those on the other.
-proof fn role_steps(pieces: [Piece<Text>], options: Options, index: Int) {
-  require 0 <= index < pieces.size
-
-  spec cells = piece_cells(pieces[index], options)
-  spec own = plain_cells(pieces[index], options)
-
-  claim role_starting(pieces[index..], options)
-    == solid_role(cells, role_starting(pieces[index + 1..], options))
-  claim role_ending(pieces[..index + 1], options)
-    == final_role(cells, role_ending(pieces[..index], options))
-  claim plain_role_from(pieces, options, index)
-    == solid_role(own, plain_role_from(pieces, options, index + 1))
-  claim plain_role_before(pieces, options, index + 1)
-    == final_role(own, plain_role_before(pieces, options, index))
-
-  rule.solid_role_joins(cells, document_cells(pieces[index + 1..], options), :edge)
-  rule.solid_role_joins(own, all_plain_cells(pieces[index + 1..], options), :edge)
-}
-
 proof fn roles_behind_agree(
   pieces: [Piece<Text>],
   shown: [Piece<Text>],
   options: Options,
   index: Int,
 ) {
-  require is_shown(pieces, shown, options), 0 <= index <= pieces.size
+  require not options.join_cjk_lines, is_shown(pieces, shown, options), 0 <= index <= pieces.size
 
   claim are_in_step(
     role_ending(pieces[..index], options),
@@ -231,67 +183,30 @@ proof fn roles_behind_agree(
   }
 }
 
-proof fn stand_in_is_kept(bytes: [u8], before: Role, after: Role) {
-  claim collapsed(bytes.map(byte => Cell { role: :content, byte }), before, after) == bytes
-}
-
-proof fn part_agrees(pieces: [Piece<Text>], shown: [Piece<Text>], options: Options, index: Int) {
-  require is_shown(pieces, shown, options), 0 <= index < pieces.size
+proof fn cleaned_run_agrees(
+  pieces: [Piece<Text>],
+  shown: [Piece<Text>],
+  options: Options,
+  index: Int,
+) {
+  require not options.join_cjk_lines, is_shown(pieces, shown, options), pieces.get(index) is :run(_)
 
   claim plain_rule.cleaned_part(shown, options, index) == plain_part(pieces, options, index)
 
-  before = plain_role_before(pieces, options, index)
-  after = plain_role_from(pieces, options, index + 1)
-  if pieces[index] is :object(stand_in) { stand_in_is_kept(stand_in.bytes, before, after) }
+  roles_ahead_agree(pieces, shown, options, index + 1)
+  roles_behind_agree(pieces, shown, options, index)
+  role_steps(pieces, options, index)
   if pieces[index] is :run(styled) {
-    roles_ahead_agree(pieces, shown, options, index + 1)
-    roles_behind_agree(pieces, shown, options, index)
-    role_steps(pieces, options, index)
     twice_is_once(
       styled.text.bytes,
       styled.mode,
       options,
       role_ending(pieces[..index], options),
       role_ending(shown[..index], options),
-      before,
+      plain_role_before(pieces, options, index),
       role_starting(pieces[index + 1..], options),
-      after,
+      plain_role_from(pieces, options, index + 1),
     )
-  }
-}
-
-proof fn parts_agree(pieces: [Piece<Text>], shown: [Piece<Text>], options: Options) {
-  require is_shown(pieces, shown, options)
-
-  claim plain_rule.cleaned_parts(shown, options) == plain_parts(pieces, options)
-
-  prove every index in 0..pieces.size {
-    plain_rule.cleaned_part(shown, options, index) == plain_part(pieces, options, index)
-  } by {
-    part_agrees(pieces, shown, options, index)
-  }
-}
-
-// Whether just the first `count` bytes that a run gave came from before `offset`.
-spec fn counts(map: RunMap, offset: Int, count: Int) -> Bool {
-  0 <= count <= map.second.cleaned_size
-    and every at in 0..map.second.cleaned_size { (at < count) == (map.origin(at) < offset) }
-}
-
-spec fn is_true_map(map: RunMap, pieces: [Piece<Text>], options: Options, index: Int) -> Bool {
-  :run(styled) = pieces.get(index) else return false
-  map.first.original_size == styled.text.size and every offset in 0..=styled.text.size {
-    counts(map, offset, left_before(pieces, options, index, offset).size)
-  }
-}
-
-spec fn are_sources_of(sources: [plain.Source], pieces: [Piece<Text>], options: Options) -> Bool {
-  sources.size == pieces.size and every index, source in sources {
-    if source is :run(map) {
-      is_true_map(map, pieces, options, index)
-    } else {
-      pieces[index] is not :run(_)
-    }
   }
 }
 
@@ -339,7 +254,7 @@ proof fn prefix_agrees(
   )
 }
 
-proof fn count_agrees(
+proof fn cleaned_count_agrees(
   map: RunMap,
   pieces: [Piece<Text>],
   shown: [Piece<Text>],
@@ -347,10 +262,9 @@ proof fn count_agrees(
   index: Int,
   offset: Int,
 ) {
-  require is_shown(pieces, shown, options), 0 <= index < pieces.size
-  require pieces[index] is :run(_), 0 <= offset <= bytes_of(pieces[index]).size
-  require plain_rule.is_map_of(map.first, pieces, options, index)
-  require plain_rule.is_map_of(map.second, shown, options, index)
+  require not options.join_cjk_lines, is_shown(pieces, shown, options)
+  require is_shown_map(map, pieces, shown, options, index)
+  require 0 <= offset <= bytes_of(pieces[index]).size
 
   claim counts(map, offset, left_before(pieces, options, index, offset).size)
 
@@ -387,60 +301,4 @@ proof fn count_agrees(
       count,
     )
   }
-}
-
-proof fn map_agrees(
-  map: RunMap,
-  pieces: [Piece<Text>],
-  shown: [Piece<Text>],
-  options: Options,
-  index: Int,
-) {
-  require is_shown(pieces, shown, options), 0 <= index < pieces.size, pieces[index] is :run(_)
-  require plain_rule.is_map_of(map.first, pieces, options, index)
-  require plain_rule.is_map_of(map.second, shown, options, index)
-
-  claim is_true_map(map, pieces, options, index)
-
-  prove every offset in 0..=bytes_of(pieces[index]).size {
-    counts(map, offset, left_before(pieces, options, index, offset).size)
-  } by {
-    count_agrees(map, pieces, shown, options, index, offset)
-  }
-}
-
-// The half of `plain_text_of` in which lines aren't joined.
-fn made_again(pieces: List<Piece<Text>>, options: Options, separator: Str) -> PlainText {
-  proved require not options.join_cjk_lines
-
-  claim is_plain_text_of(result, pieces, options, separator.bytes)
-
-  cleaned = clean(pieces, options.trim_lines, options.join_cjk_lines)
-  plain_text = cleaned.plain_text(separator, tag => tag)
-  spec shown = shown_of(cleaned)
-  prove plain_text.sources.size == pieces.size
-  prove plain_rule.is_laid_out(
-    plain_text,
-    plain_rule.cleaned_parts(shown, cleaned.options),
-    separator.bytes,
-  )
-  prove plain_rule.is_laid_out(
-    plain_text,
-    plain_rule.cleaned_parts(shown, options),
-    separator.bytes,
-  )
-  prove every index in 0..pieces.size { is_shown_at(pieces, shown, options, index) }
-  proof parts_agree(pieces, shown, options)
-  prove every index, source in plain_text.sources {
-    if source is :run(map) { is_true_map(map, pieces, options, index) }
-  } by {
-    if source is :run(map) {
-      prove pieces[index] is :run(_)
-      prove plain_rule.is_map_of(map.first, pieces, options, index)
-      prove plain_rule.is_map_of(map.second, shown, options, index)
-      map_agrees(map, pieces, shown, options, index)
-    }
-  }
-
-  plain_text
 }
