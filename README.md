@@ -1,5 +1,5 @@
 # whitespace
-A Stet package that collapses and trims whitespace over a sequence of tagged text runs. It decides which spaces and line breaks survive across the joins between runs, around images and at the edges of blocks, and returns the cleaned runs with a map to the original positions. For search and export, it also gives the document's plain text, and maps ranges between that and the original.
+A Stet package that collapses and trims whitespace over a sequence of tagged text runs. It decides which spaces and line breaks survive from one run to the next, around images and at the edges of blocks, and returns the cleaned runs with a map to the original positions. For search and export, it also gives the document's plain text, and maps ranges between that and the original.
 
 Add it to your project with `stet add PATH_TO_THIS_FOLDER text/whitespace`.
 
@@ -89,7 +89,7 @@ The plain text follows the document's choice, and joins across an object that's 
 |-|-|
 | `cleaned.pieces` | One piece for each original piece, at the same index. A run may now be empty. |
 | `cleaned.into_pieces()` | The same pieces, moved out for you to keep or change. This uses `cleaned` up, so make your lookups first. It's how you get back tags that can't be copied. |
-| `cleaned.text()` | The text of all the runs, joined. Objects and block edges add nothing, so the paragraphs "the" and "me" read "theme". To search or export, use the [plain text](#plain-text-for-search-and-export). |
+| `cleaned.text()` | The flat text, which is all the runs' text in a row. Objects and block edges add nothing, so the paragraphs "the" and "me" read "theme". To search or export, use the [plain text](#plain-text-for-search-and-export). |
 | `cleaned.to_original(position)` | Where a cleaned position was. The end of a run maps to just past the last character that it kept. |
 | `cleaned.to_cleaned(position)` | Where an original position is now. Removed whitespace maps to where it would have been. |
 | `cleaned.origin_of(offset)` | The original position of a byte of `text()`. |

@@ -41,7 +41,7 @@ pub type Source = run(RunMap) | unit
 pub data RunMap { first: OffsetMap, second: OffsetMap }
   where second.original_size == first.cleaned_size
 
-// Joins cleaned pieces. Each object's tag is its stand-in.
+// Puts cleaned pieces one after another. Each object's tag is its stand-in.
 pub fn lay_out(pieces: [Piece<Text>], take sources: List<Source>, separator: Str) -> PlainText {
   require sources.size == pieces.size
   proved require every index, source in sources {

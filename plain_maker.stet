@@ -36,7 +36,7 @@ pub fn make_plain_text(
   spec shown = plain_rule.shown_pieces(cleaned, originals, options)
 
   claim never panics except [text_is_too_large, maps_disagree]
-  claim if rule.joined(shown).size <= 1 << 56 { text_is_too_large never called }
+  claim if rule.flat_text(shown).size <= 1 << 56 { text_is_too_large never called }
   claim if (every index, map in maps { map.cleaned_size == rule.length_of(cleaned[index]) }) {
     maps_disagree never called
   }

@@ -209,7 +209,7 @@ pub fn cleaned_text(pieces: List<Piece<Int>>, options: Options) -> Text {
   claim result.bytes == collapsed(document_cells(pieces, options), :edge, :edge)
 
   cleaned = clean(pieces, options.trim_lines, options.join_cjk_lines)
-  proof joins_up(pieces, cleaned.pieces, options, pieces.size)
+  proof pieces_add_up(pieces, cleaned.pieces, options, pieces.size)
   cleaned.text()
 }
 
@@ -227,7 +227,7 @@ pub fn splitting_changes_nothing(
 
   whole = earlier + [run(head + tail, tag, mode)] + later
   split = earlier + [run(head, tag, mode), run(tail, tag, mode)] + later
-  proof cells_join(head, tail, mode, options)
+  proof text_cells_split(head, tail, mode, options)
   prove document_cells(whole, options) == document_cells(split, options)
   cleaned_text(whole, options) == cleaned_text(split, options)
 }
@@ -255,7 +255,7 @@ pub fn splitting_moves_nothing(
 
   one = [run(head + tail, tag, mode)]
   two = [run(head, tag, mode), run(tail, tag, mode)]
-  proof cells_join(head, tail, mode, options)
+  proof text_cells_split(head, tail, mode, options)
   proof halves_share_text(earlier, one, two, later, options)
   prove every index in 0..at {
     are_surrounded_alike(earlier + one + later, index, earlier + two + later, index, options)
@@ -343,7 +343,7 @@ pub fn position_before(
   (document.pieces, was)
 }
 
-// A byte of the joined text leads to a byte of an original run. That's left as this very byte, and
+// A byte of the flat text leads to a byte of an original run. That's left as this very byte, and
 // what's left of the document before it is all the text before it.
 pub fn origin_of_hit(pieces: List<Piece<Int>>, options: Options, offset: Int) -> (Text, Position?) {
   spec cells = document_cells(pieces, options)
@@ -361,7 +361,7 @@ pub fn origin_of_hit(pieces: List<Piece<Int>>, options: Options, offset: Int) ->
 
   cleaned = clean(pieces, options.trim_lines, options.join_cjk_lines)
   origin = cleaned.origin_of(offset) else return (cleaned.text(), none)
-  spec count = offset - rule.joined(cleaned.pieces[..origin.piece]).size
+  spec count = offset - rule.flat_text(cleaned.pieces[..origin.piece]).size
   proof counts_survivors(pieces, options, origin, count)
   proof left_in_piece(pieces, options, origin.piece, origin.offset)
   proof text_before(pieces, cleaned.pieces, options, origin, count)

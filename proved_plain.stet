@@ -274,17 +274,17 @@ pub fn hit_can_be_highlighted(
 // The plain text in the words of NOTES.md, with no runs in it. Each block is cleaned by itself, and
 // one separator goes between each two that give any text. Only a block edge has a cell with no
 // byte.
-spec fn blocks_joined(cells: [Cell], separator: [u8]) -> [u8] {
+spec fn separated_blocks(cells: [Cell], separator: [u8]) -> [u8] {
   decreases cells.size
 
   edge = cells.find_last_where(cell => cell.byte is none) else return collapsed(cells, :edge, :edge)
-  earlier = blocks_joined(cells[..edge], separator)
+  earlier = separated_blocks(cells[..edge], separator)
   last = collapsed(cells[edge + 1..], :edge, :edge)
   earlier + (if earlier.size > 0 and last.size > 0 { separator } else { [] }) + last
 }
 
 pub fn plain_text_by_blocks(pieces: List<Piece<Text>>, options: Options, separator: Str) -> Text {
-  claim result.bytes == blocks_joined(all_plain_cells(pieces, options), separator.bytes)
+  claim result.bytes == separated_blocks(all_plain_cells(pieces, options), separator.bytes)
 
   proof all_blocks_are_given(pieces, options, separator.bytes)
   plain_text_of(pieces, options, separator).text
@@ -305,7 +305,7 @@ pub fn splitting_keeps_plain_text(
 
   whole = earlier + [run(head + tail, tag, mode)] + later
   split = earlier + [run(head, tag, mode), run(tail, tag, mode)] + later
-  proof cells_join(head, tail, mode, options)
+  proof text_cells_split(head, tail, mode, options)
   prove all_plain_cells(whole, options) == all_plain_cells(split, options)
   plain_text_by_blocks(whole, options, separator) == plain_text_by_blocks(split, options, separator)
 }

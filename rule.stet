@@ -170,7 +170,8 @@ pub spec fn length_of<Tag: Any>(piece: Piece<Tag>) -> Int {
   if piece is :run(styled) { styled.text.size } else { 1 }
 }
 
-pub spec fn joined<Tag: Any>(pieces: [Piece<Tag>]) -> [u8] {
+// All the runs' text, with nothing between them, as `Cleaned.text` gives it.
+pub spec fn flat_text<Tag: Any>(pieces: [Piece<Tag>]) -> [u8] {
   pieces.flat_map(piece => bytes_of(piece))
 }
 

@@ -40,7 +40,7 @@ pub fn run<Tag: Any>(take text: Text, take tag: Tag, mode: Mode = :collapsible) 
 pub type Cleaned<Tag: Any> {
   pub readonly pieces: List<Piece<Tag>>,
   internal readonly maps: List<OffsetMap>,
-  // Where each piece ends in the joined text.
+  // Where each piece ends in `text()`.
   internal readonly ends: List<Size>,
   internal readonly options: Options,
   // Each piece's text from before cleaning. It's only kept with joining on, for the plain text.
@@ -51,7 +51,7 @@ pub type Cleaned<Tag: Any> {
     and originals.size == if options.join_cjk_lines { pieces.size } else { 0 }
   claim every index, map in @maps { map.cleaned_size == rule.length_of(@pieces[index]) }
   claim every index, text in @originals { text.size == 0 or @pieces.get(index) is :run(_) }
-  claim every index, end in @ends { end == rule.joined(@pieces[..index + 1]).size }
+  claim every index, end in @ends { end == rule.flat_text(@pieces[..index + 1]).size }
 
 // A place in a document: the index of a piece, and an offset in bytes into its text. The offset may
 // be the end of the text. An object or a block edge is one unit long: 0 is before it, and 1 is
@@ -85,7 +85,7 @@ pub fn clean<Tag: Any>(
   spec original = old pieces
 
   claim never panics except [text_is_too_large]
-  claim if rule.joined(original).size <= 1 << 56 { text_is_too_large never called }
+  claim if rule.flat_text(original).size <= 1 << 56 { text_is_too_large never called }
   claim result.pieces.size == original.size
     and result.options == (Options { trim_lines, join_cjk_lines })
   claim every index, text in result.originals { text.bytes == rule.bytes_of(original[index]) }
@@ -109,12 +109,12 @@ pub fn clean<Tag: Any>(
   for index, edit piece in pieces {
     invariant before == rule.role_ending(original[..index], options)
     invariant options.join_cjk_lines or before is not :cjk | :shared_mark
-    invariant end == rule.joined(pieces[..index]).size
-    invariant end <= rule.joined(original[..index]).size
+    invariant end == rule.flat_text(pieces[..index]).size
+    invariant end <= rule.flat_text(original[..index]).size
 
     // The pieces that are done each follow the rule, and have their end recorded.
     invariant every done in 0..index {
-      ends[done] == rule.joined(pieces[..done + 1]).size
+      ends[done] == rule.flat_text(pieces[..done + 1]).size
         and rule.follows_rule(
           original[done],
           options,
@@ -128,7 +128,7 @@ pub fn clean<Tag: Any>(
     around = Surroundings { before, after: roles_after[index] }
     before = last_role(piece, options, before)
     map = clean_piece(edit piece, options, around)
-    proof rule.joined_splits(original, index)
+    proof rule.flat_text_splits(original, index)
     if piece is :run(_) {
       end = Size.of(end + map.cleaned_size) else text_is_too_large()
     }
@@ -149,18 +149,18 @@ pub fn Cleaned.into_pieces(take self) -> List<Piece<Tag>> {
   take @pieces
 }
 
-// The text of all the runs, joined. Objects and block edges add nothing to it, so search
-// `plain_text()` instead.
+// The flat text, which is all the runs' text in a row. Objects and block edges add nothing to it,
+// so search `plain_text()` instead.
 pub fn Cleaned.text(self) -> Text {
   claim never panics
-  claim result.bytes == rule.joined(@pieces)
+  claim result.bytes == rule.flat_text(@pieces)
 
-  var joined = ""
+  var flat = ""
   for piece in @pieces {
-    if piece is :run(styled) { joined.add(styled.text) }
+    if piece is :run(styled) { flat.add(styled.text) }
   }
 
-  joined
+  flat
 }
 
 // The text for search or export. It has the runs' text, what `stand_in` gives for each object's
@@ -184,12 +184,12 @@ pub fn default_stand_in<Tag: Any>(_tag: Tag) -> Text { "\u{fffc}" }
 // none if the text has no such byte.
 pub fn Cleaned.origin_of(self, text_offset: Int) -> Position? {
   claim never panics
-  claim (result is not none) == (0 <= text_offset < rule.joined(@pieces).size)
+  claim (result is not none) == (0 <= text_offset < rule.flat_text(@pieces).size)
 
   // It's the origin of that same byte, in the cleaned run that holds it.
   claim if result is some(origin) { 0 <= origin.piece < @pieces.size }
   claim if result is some(origin) {
-    offset = text_offset - rule.joined(@pieces[..origin.piece]).size
+    offset = text_offset - rule.flat_text(@pieces[..origin.piece]).size
     0 <= offset < rule.bytes_of(@pieces[origin.piece]).size
       and origin == @to_original(Position { piece: origin.piece, offset })
   }
@@ -199,7 +199,7 @@ pub fn Cleaned.origin_of(self, text_offset: Int) -> Position? {
   start = if piece == 0 { 0 } else { @ends[piece - 1] }
 
   // Without this, the prover takes seconds to see that no piece ends past the end of the text.
-  proof rule.joined_splits(@pieces, piece)
+  proof rule.flat_text_splits(@pieces, piece)
   @to_original(Position { piece, offset: text_offset - start })
 }
 
@@ -257,7 +257,7 @@ fn roles_after_each<Tag: Any>(pieces: [Piece<Tag>], options: Options) -> List<Ro
   for index, piece in reverse pieces {
     invariant after == rule.role_starting(pieces[index..], options)
 
-    proof rule.solid_role_joins(
+    proof rule.solid_role_splits(
       rule.piece_cells(piece, options),
       rule.document_cells(pieces[index + 1..], options),
       :edge,

@@ -26,7 +26,7 @@ fn show(piece: Piece<Int>) -> Text {
   }
 }
 
-test "a space that straddles a join stays in the first run that has it" {
+test "a space that straddles two runs stays in the first run that has it" {
   expect cleaned("a | b") == "a |b"
   expect cleaned("a| b") == "a| b"
   expect cleaned("a|\n| |\tb") == "a| ||b"
@@ -87,7 +87,7 @@ test "trimming lines can bring a CR and an LF together" {
   expect cleaned("line:a\r \nb", trim_lines: true) == "a\r\nb"
 }
 
-test "the joined text has nothing for a block edge or an object" {
+test "the flat text has nothing for a block edge or an object" {
   expect clean(parse("the |#| me")).text() == "theme"
   expect clean(parse("the|@|me")).text() == "theme"
 }
@@ -157,7 +157,7 @@ test "a position that isn't in the document maps to none" {
   expect result.to_original(at(0, 2)) is none
 }
 
-test "an object or a block edge is one unit long, but adds nothing to the joined text" {
+test "an object or a block edge is one unit long, but adds nothing to the flat text" {
   result = clean(parse("  a  |@|#| b"))
   inside = at(each(1, 2), each(0, 1))
   expect result.to_cleaned(inside) == inside and result.to_original(inside) == inside
@@ -171,7 +171,7 @@ test "an empty run isn't one unit long" {
   expect result.to_cleaned(at(0, 1)) is none and result.to_original(at(0, 1)) is none
 }
 
-test "a byte of the joined text maps to the piece that it came from" {
+test "a byte of the flat text maps to the piece that it came from" {
   result = clean(parse("#| |  a |@||  b|#"))
   expect result.text() == "a  b"
   origins = List.filled_by(4, offset => result.origin_of(offset))

@@ -1,4 +1,5 @@
-// The lemmas that show that what the pieces give, one after another, is the blocks' text joined.
+// The lemmas that show that what the pieces give, one after another, is the blocks' text with
+// separators between.
 part of proved
 
 // The cells after the last block edge.
@@ -10,7 +11,7 @@ spec fn open_block(cells: [Cell]) -> [Cell] {
 // The text of the blocks before that one.
 spec fn closed_text(cells: [Cell], separator: [u8]) -> [u8] {
   edge = cells.find_last_where(cell => cell.byte is none) else return []
-  blocks_joined(cells[..edge], separator)
+  separated_blocks(cells[..edge], separator)
 }
 
 proof fn block_grows(cells: [Cell], more: [Cell], separator: [u8]) {
@@ -52,14 +53,14 @@ proof fn blocks_are_given(pieces: [Piece<Text>], options: Options, separator: [u
         and (parts[index].text.size > 0 or plain_rule.ends_with_text(parts[..index])))
     if pieces[index] is not :block_edge {
       block_grows(earlier, own, separator)
-      rule.collapsed_joins(open_block(earlier), own, :edge, after)
+      rule.collapsed_splits(open_block(earlier), own, :edge, after)
     }
   }
 }
 
 proof fn all_blocks_are_given(pieces: [Piece<Text>], options: Options, separator: [u8]) {
   claim given_before(plain_parts(pieces, options), separator, pieces.size)
-    == blocks_joined(all_plain_cells(pieces, options), separator)
+    == separated_blocks(all_plain_cells(pieces, options), separator)
 
   blocks_are_given(pieces, options, separator, pieces.size)
 }

@@ -1,8 +1,8 @@
 // The lemmas behind the laws in proved.stet.
 part of proved
 
-// Pieces that each follow the rule in their own surroundings also follow it when they're joined.
-proof fn joins_up(pieces: [Piece<Int>], cleaned: [Piece<Int>], options: Options, count: Int) {
+// Pieces that each follow the rule in their own surroundings also follow it as one document.
+proof fn pieces_add_up(pieces: [Piece<Int>], cleaned: [Piece<Int>], options: Options, count: Int) {
   require cleaned.size == pieces.size, 0 <= count <= pieces.size
   require every index, piece in pieces {
     bytes_of(cleaned[index]) == collapsed(
@@ -12,7 +12,7 @@ proof fn joins_up(pieces: [Piece<Int>], cleaned: [Piece<Int>], options: Options,
     )
   }
 
-  claim rule.joined(cleaned[..count]) == collapsed(
+  claim rule.flat_text(cleaned[..count]) == collapsed(
     document_cells(pieces[..count], options),
     :edge,
     role_starting(pieces[count..], options),
@@ -20,9 +20,9 @@ proof fn joins_up(pieces: [Piece<Int>], cleaned: [Piece<Int>], options: Options,
 
   if count > 0 {
     last = piece_cells(pieces[count - 1], options)
-    joins_up(pieces, cleaned, options, count - 1)
-    rule.solid_role_joins(last, document_cells(pieces[count..], options), :edge)
-    rule.collapsed_joins(
+    pieces_add_up(pieces, cleaned, options, count - 1)
+    rule.solid_role_splits(last, document_cells(pieces[count..], options), :edge)
+    rule.collapsed_splits(
       document_cells(pieces[..count - 1], options),
       last,
       :edge,
@@ -31,8 +31,8 @@ proof fn joins_up(pieces: [Piece<Int>], cleaned: [Piece<Int>], options: Options,
   }
 }
 
-// A character is never split between two texts, so each has the same cells alone as when joined.
-proof fn cells_join(head: Text, tail: Text, mode: Mode, options: Options) {
+// A character is never split between two texts, so each has the same cells alone as in a row.
+proof fn text_cells_split(head: Text, tail: Text, mode: Mode, options: Options) {
   spec bytes = head.bytes + tail.bytes
 
   claim text_cells(bytes, mode, options)
@@ -100,13 +100,13 @@ proof fn keeps_line_breaks(
 
 // `clean` claims the rule of each piece in its surroundings, which is the same as claiming it of
 // the whole document.
-proof fn joins_are_invisible(earlier: [Cell], own: [Cell], later: [Cell], at: Int) {
+proof fn survives_in_document(earlier: [Cell], own: [Cell], later: [Cell], at: Int) {
   require 0 <= at < own.size
 
   claim rule.survives_at(own, at, final_role(earlier, :edge), solid_role(later, :edge))
     == rule.survives_at(earlier + own + later, earlier.size + at, :edge, :edge)
 
-  rule.solid_role_joins(own[at + 1..], later, :edge)
+  rule.solid_role_splits(own[at + 1..], later, :edge)
 }
 
 // SPEC.md's words and the rule that `clean` claims agree on each cell.
@@ -135,7 +135,7 @@ proof fn left_between_follows_rule(earlier: [Cell], own: [Cell], later: [Cell], 
   if count > 0 {
     left_between_follows_rule(earlier, own, later, count - 1)
     left_of_follows_rule(earlier + own + later, earlier.size + count - 1)
-    joins_are_invisible(earlier, own, later, count - 1)
+    survives_in_document(earlier, own, later, count - 1)
   }
 }
 
@@ -243,8 +243,8 @@ proof fn halves_share_text(
   tail = piece_cells(two[1], options)
   prove whole[at + 1..] == later and split[at + 2..] == later
   prove document_cells(split[at + 1..], options) == tail + document_cells(later, options)
-  rule.solid_role_joins(tail, document_cells(later, options), :edge)
-  rule.collapsed_joins(head, tail, role_ending(earlier, options), role_starting(later, options))
+  rule.solid_role_splits(tail, document_cells(later, options), :edge)
+  rule.collapsed_splits(head, tail, role_ending(earlier, options), role_starting(later, options))
 }
 
 // The offsets that `clean` claims for one piece's map. A piece with no text has none.
@@ -277,7 +277,7 @@ proof fn left_in_piece(pieces: [Piece<Int>], options: Options, index: Int, offse
     earlier = document_cells(pieces[..index], options)
     later = document_cells(pieces[index + 1..], options)
     left_of_follows_rule(earlier + own + later, earlier.size + offset)
-    joins_are_invisible(earlier, own, later, offset)
+    survives_in_document(earlier, own, later, offset)
     survivors_survive(own, final_role(earlier, :edge), solid_role(later, :edge), offset)
   }
 }
@@ -365,7 +365,7 @@ proof fn collapsed_size(
   }
 }
 
-proof fn left_between_joins(cells: [Cell], start: Int, middle: Int, end: Int) {
+proof fn left_between_splits(cells: [Cell], start: Int, middle: Int, end: Int) {
   require start <= middle <= end
 
   claim left_between(cells, start, end)
@@ -375,7 +375,7 @@ proof fn left_between_joins(cells: [Cell], start: Int, middle: Int, end: Int) {
 }
 
 // If `count` bytes are left before a position in its own run, they follow the earlier runs' bytes
-// in the joined text.
+// in the flat text.
 proof fn text_before(
   pieces: [Piece<Int>],
   cleaned: [Piece<Int>],
@@ -394,23 +394,23 @@ proof fn text_before(
   require left_between(cells, start, start + position.offset).size == count
   require count < bytes_of(cleaned[position.piece]).size
 
-  spec offset = rule.joined(cleaned[..position.piece]).size + count
+  spec offset = rule.flat_text(cleaned[..position.piece]).size + count
 
-  claim offset < rule.joined(cleaned).size
-  claim left_between(cells, 0, start + position.offset) == rule.joined(cleaned)[..offset]
-  claim rule.joined(cleaned)[offset] == bytes_of(cleaned[position.piece])[count]
+  claim offset < rule.flat_text(cleaned).size
+  claim left_between(cells, 0, start + position.offset) == rule.flat_text(cleaned)[..offset]
+  claim rule.flat_text(cleaned)[offset] == bytes_of(cleaned[position.piece])[count]
 
   index = position.piece
   own = bytes_of(cleaned[index])
   earlier = document_cells(pieces[..index], options)
   rest = document_cells(pieces[index..], options)
-  joins_up(pieces, cleaned, options, index)
+  pieces_add_up(pieces, cleaned, options, index)
   left_between_follows_rule([], earlier, rest, earlier.size)
   piece_in_document(pieces, options, index, bytes_of(pieces[index]).size)
-  left_between_joins(cells, start, start + position.offset, start + bytes_of(pieces[index]).size)
-  left_between_joins(cells, 0, start, start + position.offset)
-  prove rule.joined(cleaned)
-    == rule.joined(cleaned[..index]) + own + rule.joined(cleaned[index + 1..])
+  left_between_splits(cells, start, start + position.offset, start + bytes_of(pieces[index]).size)
+  left_between_splits(cells, 0, start, start + position.offset)
+  prove rule.flat_text(cleaned)
+    == rule.flat_text(cleaned[..index]) + own + rule.flat_text(cleaned[index + 1..])
 }
 
 // What's left of a run after a boundary is UTF-8 by itself, so it starts with a whole character.
@@ -431,7 +431,7 @@ proof fn boundary_is_kept(pieces: [Piece<Int>], options: Options, position: Posi
     after = role_starting(pieces[position.piece + 1..], options)
     counts_survivors(pieces, options, position, count)
     piece_in_document(pieces, options, position.piece, position.offset)
-    rule.collapsed_joins(cells[..position.offset], cells[position.offset..], before, after)
+    rule.collapsed_splits(cells[..position.offset], cells[position.offset..], before, after)
     rule.stays_utf8(
       cells[position.offset..],
       bytes[position.offset..],

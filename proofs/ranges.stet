@@ -48,13 +48,13 @@ proof fn left_grows(pieces: [Piece<Text>], options: Options, index: Int, start: 
     before = plain_role_before(pieces, options, index)
     plain_after = plain_role_from(pieces, options, index + 1)
     after = solid_role(cells[end..], plain_after)
-    rule.solid_role_joins(middle, cells[end..], plain_after)
-    rule.collapsed_joins(head, middle, before, after)
+    rule.solid_role_splits(middle, cells[end..], plain_after)
+    rule.collapsed_splits(head, middle, before, after)
     left = collapsed(middle, final_role(head, before), after)
     prove longer[shorter.size..] == left
     keeps_visible(middle, bytes[start..end], styled.mode, options, final_role(head, before), after)
     if start < end {
-      rule.collapsed_joins([middle[0]], middle[1..], final_role(head, before), after)
+      rule.collapsed_splits([middle[0]], middle[1..], final_role(head, before), after)
     }
 
     if bytes.is_boundary(start) and end == bytes.size {

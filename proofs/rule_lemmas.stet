@@ -1,25 +1,25 @@
 // The lemmas about rule.stet's functions, which both the code's claims and the laws use.
 part of rule
 
-pub proof fn solid_role_joins(a: [Cell], b: [Cell], after: Role) {
+pub proof fn solid_role_splits(a: [Cell], b: [Cell], after: Role) {
   claim solid_role(a + b, after) == solid_role(a, solid_role(b, after))
 }
 
-// The joined text is what comes before a piece, the piece's own text and what comes after it.
-pub proof fn joined_splits<Tag: Any>(pieces: [Piece<Tag>], index: Int) {
+// The flat text is what comes before a piece, the piece's own text and what comes after it.
+pub proof fn flat_text_splits<Tag: Any>(pieces: [Piece<Tag>], index: Int) {
   claim if 0 <= index < pieces.size {
-    joined(pieces[..index + 1]) == joined(pieces[..index]) + bytes_of(pieces[index])
-      and joined(pieces) == joined(pieces[..index + 1]) + joined(pieces[index + 1..])
+    flat_text(pieces[..index + 1]) == flat_text(pieces[..index]) + bytes_of(pieces[index])
+      and flat_text(pieces) == flat_text(pieces[..index + 1]) + flat_text(pieces[index + 1..])
   }
 }
 
-pub proof fn collapsed_joins(a: [Cell], b: [Cell], before: Role, after: Role) {
+pub proof fn collapsed_splits(a: [Cell], b: [Cell], before: Role, after: Role) {
   claim collapsed(a + b, before, after)
     == collapsed(a, before, solid_role(b, after)) + collapsed(b, final_role(a, before), after)
 
   if b.last() is some(last) {
-    solid_role_joins(b[..b.size - 1], [last], after)
-    collapsed_joins(a, b[..b.size - 1], before, solid_role([last], after))
+    solid_role_splits(b[..b.size - 1], [last], after)
+    collapsed_splits(a, b[..b.size - 1], before, solid_role([last], after))
   }
 }
 
@@ -78,8 +78,8 @@ pub proof fn stays_utf8(
     blank = [cells[at]]
     tail = cells[at + 1..]
     prove cells == head + blank + tail
-    collapsed_joins(head + blank, tail, before, after)
-    collapsed_joins(head, blank, before, solid_role(tail, after))
+    collapsed_splits(head + blank, tail, before, after)
+    collapsed_splits(head, blank, before, solid_role(tail, after))
     solid_text_is_kept(head, bytes[..at], before, solid_role(blank, solid_role(tail, after)))
     middle = collapsed(blank, final_role(head, before), solid_role(tail, after))
     stays_utf8(tail, bytes[at + 1..], mode, options, final_role(head + blank, before), after)

@@ -109,8 +109,8 @@ proof fn role_steps(pieces: [Piece<Text>], options: Options, index: Int) {
   claim plain_role_before(pieces, options, index + 1)
     == final_role(own, plain_role_before(pieces, options, index))
 
-  rule.solid_role_joins(cells, document_cells(pieces[index + 1..], options), :edge)
-  rule.solid_role_joins(own, all_plain_cells(pieces[index + 1..], options), :edge)
+  rule.solid_role_splits(cells, document_cells(pieces[index + 1..], options), :edge)
+  rule.solid_role_splits(own, all_plain_cells(pieces[index + 1..], options), :edge)
 }
 
 proof fn stand_in_is_kept(bytes: [u8], before: Role, after: Role) {

@@ -54,8 +54,8 @@ proof fn solid_role_is_kept(
       solid_role(last, next),
     )
     prove text_cells(collapsed(cells, before, after), mode, options) == left + tail
-    rule.solid_role_joins(earlier, last, next)
-    rule.solid_role_joins(left, tail, next)
+    rule.solid_role_splits(earlier, last, next)
+    rule.solid_role_splits(left, tail, next)
   }
 }
 
@@ -89,7 +89,7 @@ proof fn twice_is_once(
     earlier = text_cells(bytes[..bytes.size - 1], mode, options)
     last = text_cells([byte], mode, options)
     prove cells == earlier + last
-    rule.solid_role_joins(earlier, last, after)
+    rule.solid_role_splits(earlier, last, after)
     twice_is_once(
       bytes[..bytes.size - 1],
       mode,
@@ -103,7 +103,7 @@ proof fn twice_is_once(
     head = text_cells(collapsed(earlier, first, solid_role(last, after)), mode, options)
     tail = text_cells(collapsed(last, final_role(earlier, first), after), mode, options)
     prove left == head + tail
-    rule.collapsed_joins(head, tail, second, plain_after)
+    rule.collapsed_splits(head, tail, second, plain_after)
   }
 }
 
@@ -238,8 +238,8 @@ proof fn prefix_agrees(
   head = text_cells(bytes[..limit], mode, options)
   tail = text_cells(bytes[limit..], mode, options)
   prove cells[..limit] == head and cells[limit..] == tail and cells == head + tail
-  rule.collapsed_joins(head, tail, first, after)
-  rule.solid_role_joins(head, tail, after)
+  rule.collapsed_splits(head, tail, first, after)
+  rule.solid_role_splits(head, tail, after)
   solid_role_is_kept(bytes[limit..], mode, options, final_role(head, first), after, plain_after)
   content_stays_ahead(tail, after, plain_after)
   twice_is_once(

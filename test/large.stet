@@ -25,7 +25,7 @@ fn check(
   }
 }
 
-// Follows a byte of the joined text to the original, on to its cleaned run, and back again.
+// Follows a byte of the flat text to the original, on to its cleaned run, and back again.
 fn check_lookups(cleaned: Cleaned<Int>, offset: Int, byte: u8) {
   origin = cleaned.origin_of(offset) else panic("the map has a hole")
   here = cleaned.to_cleaned(origin) else panic("an origin isn't in the document")
