@@ -3,7 +3,7 @@
 import ./offsets { OffsetMap }
 import ./plain { PlainText }
 import ./roles { Options }
-import ./rule { bytes_of, collapsed, piece_cells, role_ending, role_starting, survivors }
+import ./rule { bytes_of, collapsed, piece_cells, behind_in, ahead_in, survivors }
 import ./whitespace { Piece, Run }
 
 // What a piece has to give, apart from a separator. A block edge has no text.
@@ -79,8 +79,8 @@ pub spec fn cleaned_part(pieces: [Piece<Text>], options: Options, index: Int) ->
     is_edge: false,
     text: collapsed(
       piece_cells(piece, options),
-      role_ending(pieces[..index], options),
-      role_starting(pieces[index + 1..], options),
+      behind_in(pieces[..index], options),
+      ahead_in(pieces[index + 1..], options),
     ),
   }
 }
@@ -91,7 +91,7 @@ pub spec fn is_map_of(map: OffsetMap, pieces: [Piece<Text>], options: Options, i
   map.original_size == bytes_of(piece).size
     and map.origins == survivors(
       piece_cells(piece, options),
-      role_ending(pieces[..index], options),
-      role_starting(pieces[index + 1..], options),
+      behind_in(pieces[..index], options),
+      ahead_in(pieces[index + 1..], options),
     )
 }

@@ -13,10 +13,10 @@ part proofs/blocks
 import ./plain { RunMap, start_in }
 import ./plain_maker { with_stand_in }
 import ./plain_rule { Part, given, given_before }
-import ./roles { Mode, Options, Role, role_of }
+import ./roles { Ahead, Behind, Mode, Options, role_of }
 import ./rule {
-  Cell, bytes_of, collapsed, document_cells, final_role, is_line_break, is_visible, piece_cells,
-  role_ending, role_starting, solid_role, text_cells,
+  Cell, ahead_in, behind_in, bytes_of, collapsed, document_cells, edge_ahead, edge_behind,
+  is_line_break, is_visible, look_ahead, look_behind, piece_cells, text_cells,
 }
 import ./whitespace { Piece, PlainText, Position, Span, TextRange, clean, run }
 
@@ -30,11 +30,11 @@ pub proof fn roles_are_right(byte: u8, mode: Mode, trim_lines: Bool) {
 }
 
 // Whether the spaces in start..end hold a CR or an LF, and have a Chinese or Japanese character
-// directly on one side, and another or a shared mark on the other. Cells only have those roles if
-// lines are joined.
+// directly on one side, and another or a shared mark on the other. Cells only have those scripts
+// if lines are joined.
 spec fn is_wrap(cells: [Cell], start: Int, end: Int) -> Bool {
   0 < start <= end < cells.size
-    and rule.can_join(cells[start - 1].role, cells[end].role)
+    and rule.can_join(cells[start - 1].script, cells[end].script)
     and any at in start..end { rule.is_break(cells[at]) }
 }
 
@@ -130,7 +130,7 @@ pub fn joining_needs_cjk(pieces: List<Piece<Int>>, trim_lines: Bool, index: Size
 }
 
 spec fn has_cjk(cells: [Cell]) -> Bool {
-  any cell in cells { cell.role == :cjk }
+  any cell in cells { cell.script == :cjk }
 }
 
 // Whether whitespace starts at this cell that has a Chinese or Japanese character on one side, and
@@ -138,10 +138,10 @@ spec fn has_cjk(cells: [Cell]) -> Bool {
 // hide.
 spec fn is_inside_cjk(cells: [Cell], at: Int) -> Bool {
   0 < at < cells.size
-    and cells[at - 1].role is :cjk | :shared_mark
+    and cells[at - 1].script is :cjk | :shared_mark
     and any end in at + 1..cells.size {
-      cells[end].role is :cjk | :shared_mark
-        and (cells[at - 1].role == :cjk or cells[end].role == :cjk)
+      cells[end].script is :cjk | :shared_mark
+        and (cells[at - 1].script == :cjk or cells[end].script == :cjk)
         and every each in at..end { cells[each].byte is some(byte) and not is_visible(byte) }
     }
 }
@@ -180,8 +180,8 @@ pub fn cleaned_piece(pieces: List<Piece<Int>>, options: Options, index: Size) ->
       == bytes.filter(byte => is_line_break(byte))
   }
 
-  spec before = role_ending(pieces[..index], options)
-  spec after = role_starting(pieces[index + 1..], options)
+  spec before = behind_in(pieces[..index], options)
+  spec after = ahead_in(pieces[index + 1..], options)
   if pieces[index] is :run(styled) {
     proof keeps_visible(
       text_cells(bytes, styled.mode, options),
@@ -206,7 +206,7 @@ pub fn cleaned_piece(pieces: List<Piece<Int>>, options: Options, index: Size) ->
 
 // The text depends only on the row of characters, objects and edges, and is what the rule leaves.
 pub fn cleaned_text(pieces: List<Piece<Int>>, options: Options) -> Text {
-  claim result.bytes == collapsed(document_cells(pieces, options), :edge, :edge)
+  claim result.bytes == collapsed(document_cells(pieces, options), edge_behind, edge_ahead)
 
   cleaned = clean(pieces, options.trim_lines, options.join_cjk_lines)
   proof pieces_add_up(pieces, cleaned.pieces, options, pieces.size)

@@ -12,14 +12,14 @@ spec fn all_plain_cells(pieces: [Piece<Text>], options: Options) -> [Cell] {
   pieces.flat_map(piece => plain_cells(piece, options))
 }
 
-spec fn plain_role_before(pieces: [Piece<Text>], options: Options, index: Int) -> Role {
-  if not 0 <= index <= pieces.size { return :edge }
-  final_role(all_plain_cells(pieces[..index], options), :edge)
+spec fn plain_behind(pieces: [Piece<Text>], options: Options, index: Int) -> Behind {
+  if not 0 <= index <= pieces.size { return edge_behind }
+  look_behind(all_plain_cells(pieces[..index], options), edge_behind)
 }
 
-spec fn plain_role_from(pieces: [Piece<Text>], options: Options, index: Int) -> Role {
-  if not 0 <= index <= pieces.size { return :edge }
-  solid_role(all_plain_cells(pieces[index..], options), :edge)
+spec fn plain_ahead(pieces: [Piece<Text>], options: Options, index: Int) -> Ahead {
+  if not 0 <= index <= pieces.size { return edge_ahead }
+  look_ahead(all_plain_cells(pieces[index..], options), edge_ahead)
 }
 
 // What one cleaning of the original leaves of the first `count` cells of a piece.
@@ -29,8 +29,8 @@ spec fn left_before(pieces: [Piece<Text>], options: Options, index: Int, count: 
   if not 0 <= count <= cells.size { return [] }
   collapsed(
     cells[..count],
-    plain_role_before(pieces, options, index),
-    solid_role(cells[count..], plain_role_from(pieces, options, index + 1)),
+    plain_behind(pieces, options, index),
+    look_ahead(cells[count..], plain_ahead(pieces, options, index + 1)),
   )
 }
 
@@ -277,9 +277,10 @@ pub fn hit_can_be_highlighted(
 spec fn separated_blocks(cells: [Cell], separator: [u8]) -> [u8] {
   decreases cells.size
 
-  edge = cells.find_last_where(cell => cell.byte is none) else return collapsed(cells, :edge, :edge)
+  edge = cells.find_last_where(cell => cell.byte is none)
+    else return collapsed(cells, edge_behind, edge_ahead)
   earlier = separated_blocks(cells[..edge], separator)
-  last = collapsed(cells[edge + 1..], :edge, :edge)
+  last = collapsed(cells[edge + 1..], edge_behind, edge_ahead)
   earlier + (if earlier.size > 0 and last.size > 0 { separator } else { [] }) + last
 }
 
@@ -332,8 +333,8 @@ pub fn piece_in_plain_text(
     :block_edge => own.size == 0 or own == separator.bytes
   }
 
-  spec before = plain_role_before(pieces, options, index)
-  spec after = plain_role_from(pieces, options, index + 1)
+  spec before = plain_behind(pieces, options, index)
+  spec after = plain_ahead(pieces, options, index + 1)
   proof given_grows(parts, separator.bytes, index + 1, pieces.size)
   prove parts[index].text == collapsed(plain_cells(pieces[index], options), before, after)
   if pieces[index] is :run(styled) {

@@ -9,29 +9,21 @@ pub data Options { trim_lines: Bool = false, join_cjk_lines: Bool = false }
 
 // A space may be removed. Content is never removed, and a space can survive beside it. An edge is
 // never removed either, and no space survives beside it.
-//
-// The others only arise when lines are joined, and are kinds of content. `cjk` is a Chinese or
-// Japanese character, and `shared_mark` is punctuation that they share with other scripts. Each is
-// wrapped when it's seen from before a collapsible line break.
-pub type Role = space | content | edge | cjk | shared_mark | wrapped_cjk | wrapped_mark
+pub type Role = space | content | edge
 
-// The same role, with no regard to script.
-pub fn Role.basic(self) -> Role {
-  if self is :space | :edge { self } else { :content }
-}
+// What a character is to a wrap beside it. `cjk` is Chinese or Japanese, and `shared_mark` is
+// punctuation that they share with other scripts. With joining off, everything is `other`.
+pub type Script = cjk | shared_mark | other
 
-// The role of the character that this byte is part of.
-pub inline fn role_at(text: Str, at: Size, mode: Mode, options: Options) -> Role {
-  require at < text.size
+// The character just before some place. It may be a space.
+pub data Behind { role: Role, script: Script = :other }
 
-  claim result == rule.cell_at(text.bytes, at, mode, options).role
-
-  if options.join_cjk_lines and joining_role_at(text, at) is some(role) { return role }
-  role_of(text.bytes[at], mode, options.trim_lines)
-}
+// The first character after some place that isn't a space. It's wrapped if those spaces hold a line
+// break. Only joining needs that, so it's left false if the script is `other`.
+pub data Ahead { role: Role, script: Script = :other, is_wrapped: Bool = false }
 
 // Whitespace is all ASCII, so UTF-8 can be judged a byte at a time: each byte of a longer character
-// is content. `role_at` tells the kinds of content apart.
+// is content.
 pub table role_of(byte: u8, mode: Mode, trim_lines: Bool) -> Role {
   '\n' or '\r'          | :collapsible                     | _    => :space
   '\n' or '\r'          | _                                | true => :edge
@@ -39,10 +31,17 @@ pub table role_of(byte: u8, mode: Mode, trim_lines: Bool) -> Role {
   _                     | _                                | _    => :content
 }
 
-fn joining_role_at(text: Str, at: Size) -> Role? {
+// The script of the character that this byte is part of.
+pub inline fn script_at(text: Str, at: Size, options: Options) -> Script {
   require at < text.size
 
-  claim result == rule.joining_role_at(text.bytes, at)
+  if options.join_cjk_lines { look_up_script(text, at) } else { :other }
+}
+
+fn look_up_script(text: Str, at: Size) -> Script {
+  require at < text.size
+
+  claim result == rule.script_at(text.bytes, at)
 
   // A character is at most four bytes long, and can only be decoded from the first.
   for start in reverse max(at - 3, 0)..at + 1 {
@@ -51,15 +50,14 @@ fn joining_role_at(text: Str, at: Size) -> Role? {
     if text.bytes.decode_char(start) is some((char, _)) {
       prove Int(char) == utf8_point(text.bytes, start)
       prove is_utf8(text.bytes)
-      return joining_role(Int(char))
+      return script_of(Int(char))
     }
   }
 
-  none
+  :other
 }
 
-// It's none for a character that a line is never joined at.
-table joining_role(code_point: Int) -> Role? {
+table script_of(code_point: Int) -> Script {
   0x3000..=0x30ff     => :cjk          // Punctuation and kana
   0x3400..=0x9fff     => :cjk          // Ideographs
   0xf900..=0xfaff     => :cjk          // Compatibility ideographs
@@ -72,5 +70,5 @@ table joining_role(code_point: Int) -> Role? {
   0x2018 or 0x2019    => :shared_mark  // Single quotes
   0x201c or 0x201d    => :shared_mark  // Double quotes
   0x2025 or 0x2026    => :shared_mark  // Ellipses
-  else                => none
+  else                => :other
 }

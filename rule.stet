@@ -3,13 +3,15 @@
 part proofs/rule_lemmas
 
 import ./offsets { OffsetMap }
-import ./roles { Mode, Options, Role }
+import ./roles { Ahead, Behind, Mode, Options, Role, Script }
 import ./whitespace { Piece }
 
 // A byte of text, or an object or a block edge, which has no byte.
-pub data Cell { role: Role, byte: u8? } where role != :wrapped_cjk and role != :wrapped_mark
+pub data Cell { role: Role, script: Script = :other, byte: u8? }
 
-pub spec fn is_content(role: Role) -> Bool { role != :space and role != :edge }
+// A document starts and ends with an edge.
+pub const edge_behind = Behind { role: :edge }
+pub const edge_ahead = Ahead { role: :edge }
 
 pub spec fn is_line_break(byte: u8) -> Bool { byte == 10 or byte == 13 }
 
@@ -54,24 +56,22 @@ spec fn code_point_from(bytes: [u8], start: Int, at: Int) -> Int? {
   }
 }
 
-// What the character that takes in this byte is to a wrap beside it, if it's anything.
-pub spec fn joining_role_at(bytes: [u8], at: Int) -> Role? {
+// The script of the character that takes in this byte.
+pub spec fn script_at(bytes: [u8], at: Int) -> Script {
   opaque
 
-  claim if result is some(role) {
-    role is :cjk | :shared_mark and 0 <= at < bytes.size and bytes[at] >= 128
-  }
+  claim if result != :other { 0 <= at < bytes.size and bytes[at] >= 128 }
 
   found = code_point_from(bytes, at, at)
     else code_point_from(bytes, at - 1, at)
     else code_point_from(bytes, at - 2, at)
     else code_point_from(bytes, at - 3, at)
-  code_point = found else return none
-  if is_cjk(code_point) { :cjk } else if is_shared_mark(code_point) { :shared_mark } else { none }
+  code_point = found else return :other
+  if is_cjk(code_point) { :cjk } else if is_shared_mark(code_point) { :shared_mark } else { :other }
 }
 
 // A wrap is removed between a Chinese or Japanese character and another, or a shared mark.
-pub spec fn can_join(left: Role, right: Role) -> Bool {
+pub spec fn can_join(left: Script, right: Script) -> Bool {
   (left, right) is (:cjk, :cjk) | (:cjk, :shared_mark) | (:shared_mark, :cjk)
 }
 
@@ -85,64 +85,67 @@ pub spec fn text_cells(bytes: [u8], mode: Mode, options: Options) -> [Cell] {
 
 pub spec fn cell_at(bytes: [u8], at: Int, mode: Mode, options: Options) -> Cell {
   byte = bytes.get(at) else return Cell { role: :edge, byte: none }
-  if options.join_cjk_lines and joining_role_at(bytes, at) is some(role) {
-    return Cell { role, byte }
-  }
-
-  Cell { role: byte_role(byte, mode, options), byte }
+  script: Script = if options.join_cjk_lines { script_at(bytes, at) } else { :other }
+  Cell { role: byte_role(byte, mode, options), script, byte }
 }
 
 // Whether these are the cells of some text, leaving aside their script. That's still so if both are
 // cut, even inside a character.
 pub spec fn are_cells_of(cells: [Cell], bytes: [u8], mode: Mode, options: Options) -> Bool {
   cells.size == bytes.size and every at, cell in cells {
-    cell.byte == bytes[at] and cell.role.basic() == byte_role(bytes[at], mode, options)
+    cell.byte == bytes[at] and cell.role == byte_role(bytes[at], mode, options)
   }
 }
 
-// The role of the last cell, or `before` if there are none.
-pub spec fn final_role(cells: [Cell], before: Role) -> Role {
-  if cells.size == 0 { before } else { cells[cells.size - 1].role }
+// The last cell, or `before` if there are none.
+pub spec fn look_behind(cells: [Cell], before: Behind) -> Behind {
+  last = cells.last() else return before
+  Behind { role: last.role, script: last.script }
 }
 
-// The role of the first cell that isn't a space, or `after` if there's none.
-pub spec fn solid_role(cells: [Cell], after: Role) -> Role {
-  if cells.size == 0 { after } else { role_from(cells[0], solid_role(cells[1..], after)) }
+// The first cell that isn't a space, or `after` if there's none.
+pub spec fn look_ahead(cells: [Cell], after: Ahead) -> Ahead {
+  if cells.size == 0 { after } else { look_past(cells[0], look_ahead(cells[1..], after)) }
 }
 
 // The same for one cell.
-pub spec fn role_from(cell: Cell, after: Role) -> Role {
-  if cell.role != :space { return cell.role }
+pub spec fn look_past(cell: Cell, after: Ahead) -> Ahead {
+  if cell.role != :space { return Ahead { role: cell.role, script: cell.script } }
   if is_break(cell) { wrapped(after) } else { after }
 }
 
-// How a role is seen from before a collapsible line break.
-pub spec fn wrapped(role: Role) -> Role {
-  if role == :cjk { :wrapped_cjk } else if role == :shared_mark { :wrapped_mark } else { role }
+// How what's ahead is seen from before a collapsible line break.
+pub spec fn wrapped(after: Ahead) -> Ahead {
+  if after.script == :other { after } else { Ahead { ..after, is_wrapped: true } }
 }
 
-// Whether a gap is a wrap, given the roles that are seen each way from its start.
-pub spec fn is_wrap_between(before: Role, ahead: Role) -> Bool {
-  (ahead == :wrapped_cjk and can_join(before, :cjk))
-    or (ahead == :wrapped_mark and can_join(before, :shared_mark))
+// Whether a gap is a wrap, given what's seen each way from its start.
+pub spec fn is_wrap_between(before: Behind, ahead: Ahead) -> Bool {
+  ahead.is_wrapped and can_join(before.script, ahead.script)
+}
+
+// Whether a script can be seen with these options. With joining off, only `other` can, which is why
+// the code needn't look for wraps then.
+pub spec fn is_possible(script: Script, options: Options) -> Bool {
+  options.join_cjk_lines or script == :other
 }
 
 pub spec fn is_break(cell: Cell) -> Bool { cell.byte is some(byte) and is_line_break(byte) }
 
 // A space survives if it's the first of its gap, and the gap has no edge at either end and isn't
 // a wrap.
-pub spec fn survives(cell: Cell, before: Role, after: Role) -> Bool {
-  is_wrap = is_wrap_between(before, role_from(cell, after))
-  cell.role != :space or (is_content(before) and is_content(after) and not is_wrap)
+pub spec fn survives(cell: Cell, before: Behind, after: Ahead) -> Bool {
+  is_wrap = is_wrap_between(before, look_past(cell, after))
+  cell.role != :space or (before.role == :content and after.role == :content and not is_wrap)
 }
 
-// The text that's left of some cells. `before` is the role of what comes just before them, and
-// `after` is that of the first thing after them that isn't a space.
-pub spec fn collapsed(cells: [Cell], before: Role, after: Role) -> [u8] {
+// The text that's left of some cells. `before` is what comes just before them, and `after` is the
+// first thing after them that isn't a space.
+pub spec fn collapsed(cells: [Cell], before: Behind, after: Ahead) -> [u8] {
   last = cells.last() else return []
   earlier = cells[..cells.size - 1]
-  collapsed(earlier, before, role_from(last, after))
-    + if survives(last, final_role(earlier, before), after) { written(last) } else { [] }
+  collapsed(earlier, before, look_past(last, after))
+    + if survives(last, look_behind(earlier, before), after) { written(last) } else { [] }
 }
 
 pub spec fn written(cell: Cell) -> [u8] {
@@ -151,13 +154,13 @@ pub spec fn written(cell: Cell) -> [u8] {
 }
 
 // The index of each cell that survives, in order.
-pub spec fn survivors(cells: [Cell], before: Role, after: Role) -> [Int] {
+pub spec fn survivors(cells: [Cell], before: Behind, after: Ahead) -> [Int] {
   range_list(0, cells.size).filter(at => survives_at(cells, at, before, after))
 }
 
-pub spec fn survives_at(cells: [Cell], at: Int, before: Role, after: Role) -> Bool {
+pub spec fn survives_at(cells: [Cell], at: Int, before: Behind, after: Ahead) -> Bool {
   0 <= at < cells.size
-    and survives(cells[at], final_role(cells[..at], before), solid_role(cells[at + 1..], after))
+    and survives(cells[at], look_behind(cells[..at], before), look_ahead(cells[at + 1..], after))
 }
 
 // The bytes of a run. Other pieces have none.
@@ -200,8 +203,8 @@ pub spec fn are_alike<Tag: Any>(a: Piece<Tag>, b: Piece<Tag>) -> Bool {
 pub spec fn follows_rule<Tag: Any>(
   piece: Piece<Tag>,
   options: Options,
-  before: Role,
-  after: Role,
+  before: Behind,
+  after: Ahead,
   cleaned: Piece<Tag>,
   map: OffsetMap,
 ) -> Bool {
@@ -218,12 +221,12 @@ pub spec fn follows_rule<Tag: Any>(
     }
 }
 
-// The role of the last thing in these pieces. A document starts with an edge.
-pub spec fn role_ending<Tag: Any>(pieces: [Piece<Tag>], options: Options) -> Role {
-  final_role(document_cells(pieces, options), :edge)
+// The last thing in the pieces that a document starts with.
+pub spec fn behind_in<Tag: Any>(pieces: [Piece<Tag>], options: Options) -> Behind {
+  look_behind(document_cells(pieces, options), edge_behind)
 }
 
-// The role of the first thing in these pieces that isn't a space. A document ends with an edge.
-pub spec fn role_starting<Tag: Any>(pieces: [Piece<Tag>], options: Options) -> Role {
-  solid_role(document_cells(pieces, options), :edge)
+// The first thing that isn't a space in the pieces that a document ends with.
+pub spec fn ahead_in<Tag: Any>(pieces: [Piece<Tag>], options: Options) -> Ahead {
+  look_ahead(document_cells(pieces, options), edge_ahead)
 }

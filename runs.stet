@@ -1,16 +1,15 @@
 // Cleans the text of one run, given what lies on either side of it.
 import ./offsets { OffsetMap }
-import ./roles { Mode, Options, Role, role_at, role_of }
-import ./rule { collapsed, final_role, solid_role, survives_at, survivors, text_cells }
+import ./roles { Ahead, Behind, Mode, Options, Role, Script, role_of, script_at }
+import ./rule { Cell, collapsed, survives_at, survivors, text_cells }
 
-// `before` is the role of whatever comes just before the run, and `after` is that of the first
-// thing after it that isn't a space.
-pub data Surroundings { before: Role, after: Role }
+// What's seen behind the start of a run, and ahead of its end.
+pub data Surroundings { before: Behind, after: Ahead }
 
 pub data CleanedText { text: Text, map: OffsetMap }
 
 pub fn clean(text: Str, mode: Mode, options: Options, around: Surroundings) -> CleanedText {
-  proved require options.join_cjk_lines or around.before is not :cjk | :shared_mark
+  proved require rule.is_possible(around.before.script, options)
 
   spec cells = text_cells(text.bytes, mode, options)
 
@@ -37,17 +36,16 @@ inline fn clean_bytes(
   around: Surroundings,
   joins: Bool,
 ) -> CleanedText {
-  proved require joins == options.join_cjk_lines
-    and (joins or around.before is not :cjk | :shared_mark)
+  proved require joins == options.join_cjk_lines and rule.is_possible(around.before.script, options)
 
   spec cells = text_cells(text.bytes, mode, options)
 
-  var kept = List<u8>(), map = OffsetMap.new(text.size), previous = around.before.basic()
-  after = around.after.basic()
+  var kept = List<u8>(), map = OffsetMap.new(text.size), previous = around.before.role
   kept.reserve(text.size)
   for at, byte in text.bytes {
-    invariant previous == final_role(cells[..at], around.before).basic()
-    invariant kept == collapsed(cells[..at], around.before, solid_role(cells[at..], around.after))
+    invariant previous == rule.look_behind(cells[..at], around.before).role
+    invariant kept
+      == collapsed(cells[..at], around.before, rule.look_ahead(cells[at..], around.after))
     invariant map.original_size == text.size and map.cleaned_size == kept.size
     invariant map.origins
       == range_list(0, at).filter(each => survives_at(cells, each, around.before, around.after))
@@ -58,17 +56,17 @@ inline fn clean_bytes(
 
     role = role_of(byte, mode, options.trim_lines)
 
-    proof rule.basic_role_ahead(cells[at + 1..], text.bytes[at + 1..], mode, options, around.after)
-
     // Only the first space of a gap looks ahead, so a long gap takes linear time.
     if role != :space {
       kept.push(byte)
       map.keep(at)
-    } else if previous == :content
-        and role_past_spaces(text.bytes[at + 1..], mode, options, after) == :content
-        and not (joins and is_wrap(text, at, mode, options, around)) {
-      kept.push(' ')
-      map.keep(at)
+    } else if previous == :content {
+      end = end_of_gap(text, at + 1, mode, options, around.after)
+      proof rule.look_across_gap(cells, at + 1, end.at, around.after)
+      if end.role == :content and not (joins and is_wrap(text, at, end, mode, options, around)) {
+        kept.push(' ')
+        map.keep(at)
+      }
     }
 
     previous = role
@@ -79,63 +77,111 @@ inline fn clean_bytes(
   CleanedText { text: cleaned, map }
 }
 
-// The basic role of the first byte that isn't a space, or `after` if there's none.
-fn role_past_spaces(bytes: [u8], mode: Mode, options: Options, after: Role) -> Role {
-  spec first = bytes.find_where(byte => rule.byte_role(byte, mode, options) != :space)
+// Where some spaces end, and the role of what ends them, which may lie beyond the run.
+data GapEnd { at: Size, role: Role }
 
-  claim result == if first is some(at) { rule.byte_role(bytes[at], mode, options) } else { after }
-
-  for byte in bytes {
-    role = role_of(byte, mode, options.trim_lines)
-    if role != :space { return role }
-  }
-
-  after
-}
-
-// Whether the gap that starts at this offset is where a line of Chinese or Japanese was wrapped.
-fn is_wrap(text: Str, at: Size, mode: Mode, options: Options, around: Surroundings) -> Bool {
-  require at < text.size
-
-  spec cells = text_cells(text.bytes, mode, options)
-
-  claim result == rule.is_wrap_between(
-    final_role(cells[..at], around.before),
-    solid_role(cells[at..], around.after),
-  )
-
-  match role_ahead(text, at, mode, options, around.after) {
-    :wrapped_cjk => role_behind(text, at, mode, options, around.before) is :cjk | :shared_mark
-    // Two shared marks may be English, so they stay apart.
-    :wrapped_mark => role_behind(text, at, mode, options, around.before) == :cjk
-    else => false
-  }
-}
-
-// The role of the character that ends at `end`, or `before` if there's none.
-pub fn role_behind(text: Str, end: Size, mode: Mode, options: Options, before: Role) -> Role {
-  require end <= text.size
-
-  claim result == final_role(text_cells(text.bytes, mode, options)[..end], before)
-
-  if end == 0 { before } else { role_at(text, end - 1, mode, options) }
-}
-
-// The role of the first character from `start` on that isn't a space, or `after` if there's none.
-pub fn role_ahead(text: Str, start: Size, mode: Mode, options: Options, after: Role) -> Role {
+// This is the only scan of a gap that most need. Scripts and line breaks matter just to joining, so
+// they're left to `look_across`.
+inline fn end_of_gap(text: Str, start: Size, mode: Mode, options: Options, after: Ahead) -> GapEnd {
   require start <= text.size
 
-  spec cells = text_cells(text.bytes, mode, options)
+  claim is_end_of_gap(result, text_cells(text.bytes, mode, options), start, after)
 
-  claim result == solid_role(cells[start..], after)
-
-  rest = text.bytes[start..]
-  gap = rest.find_where(byte => role_of(byte, mode, options.trim_lines) != :space) else rest.size
-  proof rule.role_across_gap(cells, start, start + gap, after)
-  role = if gap < rest.size { role_at(text, start + gap, mode, options) } else { after }
-  if role is :cjk | :shared_mark and rest[..gap].any(byte => byte is '\n' | '\r') {
-    return if role == :cjk { :wrapped_cjk } else { :wrapped_mark }
+  for at in start..text.size {
+    role = role_of(text.bytes[at], mode, options.trim_lines)
+    if role != :space { return GapEnd { at, role } }
   }
 
-  role
+  GapEnd { at: text.size, role: after.role }
+}
+
+spec fn is_end_of_gap(end: GapEnd, cells: [Cell], start: Int, after: Ahead) -> Bool {
+  0 <= start <= end.at <= cells.size
+    and (every at in start..end.at { cells[at].role == :space })
+    and if end.at < cells.size {
+      end.role == cells[end.at].role and end.role != :space
+    } else {
+      end.role == after.role
+    }
+}
+
+// Whether a gap is where a line of Chinese or Japanese was wrapped.
+fn is_wrap(
+  text: Str,
+  start: Size,
+  end: GapEnd,
+  mode: Mode,
+  options: Options,
+  around: Surroundings,
+) -> Bool {
+  spec cells = text_cells(text.bytes, mode, options)
+
+  proved require is_end_of_gap(end, cells, start, around.after)
+
+  claim result == rule.is_wrap_between(
+    rule.look_behind(cells[..start], around.before),
+    rule.look_ahead(cells[start..], around.after),
+  )
+
+  proof rule.look_across_gap(cells, start, end.at, around.after)
+  ahead = look_across(text, start, end, options, around.after)
+  ahead.is_wrapped
+    and can_join(look_behind(text, start, mode, options, around.before).script, ahead.script)
+}
+
+// Two shared marks may be English, so they stay apart.
+table can_join(left: Script, right: Script) -> Bool {
+  :cjk         | :cjk or :shared_mark => true
+  :shared_mark | :cjk                 => true
+  _            | _                    => false
+}
+
+// The character that ends at `end`, or `before` if there's none.
+pub inline fn look_behind(
+  text: Str,
+  end: Size,
+  mode: Mode,
+  options: Options,
+  before: Behind,
+) -> Behind {
+  require end <= text.size
+
+  claim result == rule.look_behind(text_cells(text.bytes, mode, options)[..end], before)
+
+  if end == 0 { return before }
+  role = role_of(text.bytes[end - 1], mode, options.trim_lines)
+  Behind { role, script: script_at(text, end - 1, options) }
+}
+
+// The run's first character that isn't a space, or `after` if there's none.
+pub inline fn look_ahead(text: Str, mode: Mode, options: Options, after: Ahead) -> Ahead {
+  spec cells = text_cells(text.bytes, mode, options)
+
+  claim result == rule.look_ahead(cells, after)
+
+  end = end_of_gap(text, 0, mode, options, after)
+  proof rule.look_across_gap(cells, 0, end.at, after)
+  look_across(text, 0, end, options, after)
+}
+
+// What's seen from the start of a gap.
+inline fn look_across(
+  text: Str,
+  start: Size,
+  end: GapEnd,
+  options: Options,
+  after: Ahead,
+) -> Ahead {
+  require start <= end.at <= text.size
+
+  var ahead = after
+  if end.at < text.size {
+    ahead = Ahead { role: end.role, script: script_at(text, end.at, options) }
+  }
+
+  if ahead.script != :other and text.bytes[start..end.at].any(byte => byte is '\n' | '\r') {
+    ahead.is_wrapped = true
+  }
+
+  ahead
 }

@@ -1,6 +1,10 @@
-fn alone(text: Str, mode: Mode) -> Text {
-  clean(text, mode, Options {}, around: Surroundings { before: :edge, after: :edge }).text
+import ./roles { Role }
+
+fn around(before: Role, after: Role) -> Surroundings {
+  Surroundings { before: Behind { role: before }, after: Ahead { role: after } }
 }
+
+fn alone(text: Str, mode: Mode) -> Text { clean(text, mode, Options {}, around(:edge, :edge)).text }
 
 test alone {
   "", :collapsible                          => ""
@@ -16,7 +20,7 @@ test alone {
 }
 
 fn between(before: Role, text: Str, after: Role) -> Text {
-  clean(text, :collapsible, Options {}, around: Surroundings { before, after }).text
+  clean(text, :collapsible, Options {}, around(before, after)).text
 }
 
 test between {

@@ -8,7 +8,7 @@ must only panic explicitly
 import ./offsets { OffsetMap }
 import ./plain
 import ./plain_maker { make_plain_text, with_stand_in }
-import ./roles { Options, Role }
+import ./roles { Ahead, Behind, Options }
 import ./rule
 import ./runs { CleanedText, Surroundings }
 
@@ -93,8 +93,8 @@ pub fn clean<Tag: Any>(
     rule.follows_rule(
       piece,
       result.options,
-      rule.role_ending(original[..index], result.options),
-      rule.role_starting(original[index + 1..], result.options),
+      rule.behind_in(original[..index], result.options),
+      rule.ahead_in(original[index + 1..], result.options),
       result.pieces[index],
       result.maps[index],
     )
@@ -102,13 +102,13 @@ pub fn clean<Tag: Any>(
 
   options = Options { trim_lines, join_cjk_lines }
   originals: List<Text> = if join_cjk_lines { pieces.map(piece => text_of(piece)) } else { [] }
-  roles_after = roles_after_each(pieces, options)
-  var maps = List<OffsetMap>(), ends = List<Size>(), end: Size = 0, before = Role.edge
+  ahead = look_ahead_from_each(pieces, options)
+  var maps = List<OffsetMap>(), ends = List<Size>(), end: Size = 0, before = Behind { role: :edge }
   maps.reserve(pieces.size)
   ends.reserve(pieces.size)
   for index, edit piece in pieces {
-    invariant before == rule.role_ending(original[..index], options)
-    invariant options.join_cjk_lines or before is not :cjk | :shared_mark
+    invariant before == rule.behind_in(original[..index], options)
+    invariant rule.is_possible(before.script, options)
     invariant end == rule.flat_text(pieces[..index]).size
     invariant end <= rule.flat_text(original[..index]).size
 
@@ -118,15 +118,15 @@ pub fn clean<Tag: Any>(
         and rule.follows_rule(
           original[done],
           options,
-          rule.role_ending(original[..done], options),
-          roles_after[done],
+          rule.behind_in(original[..done], options),
+          ahead[done],
           pieces[done],
           maps[done],
         )
     }
 
-    around = Surroundings { before, after: roles_after[index] }
-    before = last_role(piece, options, before)
+    around = Surroundings { before, after: ahead[index] }
+    before = look_behind_end(piece, options, before)
     map = clean_piece(edit piece, options, around)
     proof rule.flat_text_splits(original, index)
     if piece is :run(_) {
@@ -236,7 +236,7 @@ fn clean_piece<Tag: Any>(
   options: Options,
   around: Surroundings,
 ) -> OffsetMap {
-  proved require options.join_cjk_lines or around.before is not :cjk | :shared_mark
+  proved require rule.is_possible(around.before.script, options)
 
   claim rule.follows_rule(old piece, options, around.before, around.after, piece, result)
 
@@ -247,40 +247,40 @@ fn clean_piece<Tag: Any>(
   map
 }
 
-// For each piece, the role of the first thing after it that isn't a space. Working backward keeps
-// this linear, however many blank runs are in a row.
-fn roles_after_each<Tag: Any>(pieces: [Piece<Tag>], options: Options) -> List<Role> {
+// For each piece, the first thing after it that isn't a space. Working backward keeps this linear,
+// however many blank runs are in a row.
+fn look_ahead_from_each<Tag: Any>(pieces: [Piece<Tag>], options: Options) -> List<Ahead> {
   claim result.size == pieces.size
-  claim every index, role in result { role == rule.role_starting(pieces[index + 1..], options) }
+  claim every index, ahead in result { ahead == rule.ahead_in(pieces[index + 1..], options) }
 
-  var found = List.filled(pieces.size, Role.edge), after = Role.edge
+  var after = Ahead { role: :edge }
+  var found = List.filled(pieces.size, after)
   for index, piece in reverse pieces {
-    invariant after == rule.role_starting(pieces[index..], options)
+    invariant after == rule.ahead_in(pieces[index..], options)
 
-    proof rule.solid_role_splits(
+    proof rule.look_ahead_splits(
       rule.piece_cells(piece, options),
       rule.document_cells(pieces[index + 1..], options),
-      :edge,
+      rule.edge_ahead,
     )
     found[index] = after
     after = match piece {
-      :run(styled) => runs.role_ahead(styled.text, 0, styled.mode, options, after)
-      :object(_) => :content
-      :block_edge => :edge
+      :run(styled) => runs.look_ahead(styled.text, styled.mode, options, after)
+      :object(_) => Ahead { role: :content }
+      :block_edge => Ahead { role: :edge }
     }
   }
 
   found
 }
 
-// The role of the piece's last character. An empty run has none, and passes `before` on.
-fn last_role<Tag: Any>(piece: Piece<Tag>, options: Options, before: Role) -> Role {
-  claim result == rule.final_role(rule.piece_cells(piece, options), before)
-  claim options.join_cjk_lines or result == before or result is not :cjk | :shared_mark
+// The piece's last character. An empty run has none, and passes `before` on.
+fn look_behind_end<Tag: Any>(piece: Piece<Tag>, options: Options, before: Behind) -> Behind {
+  claim result == rule.look_behind(rule.piece_cells(piece, options), before)
 
   match piece {
-    :run(styled) => runs.role_behind(styled.text, styled.text.size, styled.mode, options, before)
-    :object(_) => :content
-    :block_edge => :edge
+    :run(styled) => runs.look_behind(styled.text, styled.text.size, styled.mode, options, before)
+    :object(_) => Behind { role: :content }
+    :block_edge => Behind { role: :edge }
   }
 }

@@ -29,23 +29,23 @@ proof fn blocks_are_given(pieces: [Piece<Text>], options: Options, separator: [u
   spec parts = plain_parts(pieces, options)
   spec cells = all_plain_cells(pieces[..count], options)
   spec closed = closed_text(cells, separator)
-  spec open = collapsed(open_block(cells), :edge, plain_role_from(pieces, options, count))
+  spec open = collapsed(open_block(cells), edge_behind, plain_ahead(pieces, options, count))
   spec is_separated = closed.size > 0 and (open.size > 0 or plain_rule.has_text_from(parts, count))
 
   claim given_before(parts, separator, count)
     == closed + (if is_separated { separator } else { [] }) + open
   claim plain_rule.ends_with_text(parts[..count]) == (open.size > 0)
-  claim final_role(open_block(cells), :edge) == plain_role_before(pieces, options, count)
+  claim look_behind(open_block(cells), edge_behind) == plain_behind(pieces, options, count)
 
   if count > 0 {
     index = count - 1
     earlier = all_plain_cells(pieces[..index], options)
     own = plain_cells(pieces[index], options)
-    after = plain_role_from(pieces, options, count)
+    after = plain_ahead(pieces, options, count)
     blocks_are_given(pieces, options, separator, index)
-    role_steps(pieces, options, index)
+    look_steps(pieces, options, index)
     prove cells == earlier + own
-    prove parts[index].text == collapsed(own, plain_role_before(pieces, options, index), after)
+    prove parts[index].text == collapsed(own, plain_behind(pieces, options, index), after)
     prove plain_rule.has_text_from(parts, index)
       == (parts[index].text.size > 0 or plain_rule.has_text_from(parts, count))
     prove plain_rule.ends_with_text(parts[..count])
@@ -53,7 +53,7 @@ proof fn blocks_are_given(pieces: [Piece<Text>], options: Options, separator: [u
         and (parts[index].text.size > 0 or plain_rule.ends_with_text(parts[..index])))
     if pieces[index] is not :block_edge {
       block_grows(earlier, own, separator)
-      rule.collapsed_splits(open_block(earlier), own, :edge, after)
+      rule.collapsed_splits(open_block(earlier), own, edge_behind, after)
     }
   }
 }

@@ -6,7 +6,8 @@ spec fn differs_by_script(off: [Cell], on: [Cell], at: Int) -> Bool {
   0 <= at < on.size
     and off.size == on.size
     and off[at].byte == on[at].byte
-    and off[at].role == on[at].role.basic()
+    and off[at].role == on[at].role
+    and off[at].script == :other
     and if on[at].role == :space { on[at].byte is some(byte) and not is_visible(byte) }
 }
 

@@ -7,26 +7,26 @@ proof fn pieces_add_up(pieces: [Piece<Int>], cleaned: [Piece<Int>], options: Opt
   require every index, piece in pieces {
     bytes_of(cleaned[index]) == collapsed(
       piece_cells(piece, options),
-      role_ending(pieces[..index], options),
-      role_starting(pieces[index + 1..], options),
+      behind_in(pieces[..index], options),
+      ahead_in(pieces[index + 1..], options),
     )
   }
 
   claim rule.flat_text(cleaned[..count]) == collapsed(
     document_cells(pieces[..count], options),
-    :edge,
-    role_starting(pieces[count..], options),
+    edge_behind,
+    ahead_in(pieces[count..], options),
   )
 
   if count > 0 {
     last = piece_cells(pieces[count - 1], options)
     pieces_add_up(pieces, cleaned, options, count - 1)
-    rule.solid_role_splits(last, document_cells(pieces[count..], options), :edge)
+    rule.look_ahead_splits(last, document_cells(pieces[count..], options), edge_ahead)
     rule.collapsed_splits(
       document_cells(pieces[..count - 1], options),
       last,
-      :edge,
-      role_starting(pieces[count..], options),
+      edge_behind,
+      ahead_in(pieces[count..], options),
     )
   }
 }
@@ -39,11 +39,11 @@ proof fn text_cells_split(head: Text, tail: Text, mode: Mode, options: Options) 
     == text_cells(head.bytes, mode, options) + text_cells(tail.bytes, mode, options)
 
   prove every at in 0..bytes.size {
-    rule.joining_role_at(bytes, at)
+    rule.script_at(bytes, at)
       == if at < head.size {
-        rule.joining_role_at(head.bytes, at)
+        rule.script_at(head.bytes, at)
       } else {
-        rule.joining_role_at(tail.bytes, at - head.size)
+        rule.script_at(tail.bytes, at - head.size)
       }
   }
 }
@@ -53,8 +53,8 @@ proof fn keeps_visible(
   bytes: [u8],
   mode: Mode,
   options: Options,
-  before: Role,
-  after: Role,
+  before: Behind,
+  after: Ahead,
 ) {
   require rule.are_cells_of(cells, bytes, mode, options)
 
@@ -69,12 +69,12 @@ proof fn keeps_visible(
       mode,
       options,
       before,
-      rule.role_from(last, after),
+      rule.look_past(last, after),
     )
   }
 }
 
-proof fn keeps_preformatted(bytes: [u8], options: Options, before: Role, after: Role) {
+proof fn keeps_preformatted(bytes: [u8], options: Options, before: Behind, after: Ahead) {
   claim collapsed(text_cells(bytes, :preformatted, options), before, after) == bytes
 
   rule.solid_text_is_kept(text_cells(bytes, :preformatted, options), bytes, before, after)
@@ -84,8 +84,8 @@ proof fn keeps_line_breaks(
   cells: [Cell],
   bytes: [u8],
   options: Options,
-  before: Role,
-  after: Role,
+  before: Behind,
+  after: Ahead,
 ) {
   require rule.are_cells_of(cells, bytes, :line_preserving, options)
 
@@ -94,7 +94,7 @@ proof fn keeps_line_breaks(
 
   if cells.last() is some(last) {
     count = cells.size - 1
-    keeps_line_breaks(cells[..count], bytes[..count], options, before, rule.role_from(last, after))
+    keeps_line_breaks(cells[..count], bytes[..count], options, before, rule.look_past(last, after))
   }
 }
 
@@ -103,10 +103,10 @@ proof fn keeps_line_breaks(
 proof fn survives_in_document(earlier: [Cell], own: [Cell], later: [Cell], at: Int) {
   require 0 <= at < own.size
 
-  claim rule.survives_at(own, at, final_role(earlier, :edge), solid_role(later, :edge))
-    == rule.survives_at(earlier + own + later, earlier.size + at, :edge, :edge)
+  claim rule.survives_at(own, at, look_behind(earlier, edge_behind), look_ahead(later, edge_ahead))
+    == rule.survives_at(earlier + own + later, earlier.size + at, edge_behind, edge_ahead)
 
-  rule.solid_role_splits(own[at + 1..], later, :edge)
+  rule.look_ahead_splits(own[at + 1..], later, edge_ahead)
 }
 
 // SPEC.md's words and the rule that `clean` claims agree on each cell.
@@ -114,11 +114,15 @@ proof fn left_of_follows_rule(cells: [Cell], at: Int) {
   require 0 <= at < cells.size
 
   claim left_of(cells, at)
-    == if rule.survives_at(cells, at, :edge, :edge) { rule.written(cells[at]) } else { [] }
+    == if rule.survives_at(cells, at, edge_behind, edge_ahead) {
+      rule.written(cells[at])
+    } else {
+      []
+    }
 
   if cells[at].role == :space {
     end = at + (cells[at..].find_where(each => each.role != :space) else cells.size - at)
-    rule.role_across_gap(cells, at + 1, end, :edge)
+    rule.look_across_gap(cells, at + 1, end, edge_ahead)
   }
 }
 
@@ -126,11 +130,11 @@ proof fn left_of_follows_rule(cells: [Cell], at: Int) {
 proof fn left_between_follows_rule(earlier: [Cell], own: [Cell], later: [Cell], count: Int) {
   require 0 <= count <= own.size
 
-  spec before = final_role(earlier, :edge)
-  spec after = solid_role(later, :edge)
+  spec before = look_behind(earlier, edge_behind)
+  spec after = look_ahead(later, edge_ahead)
 
   claim left_between(earlier + own + later, earlier.size, earlier.size + count)
-    == collapsed(own[..count], before, solid_role(own[count..], after))
+    == collapsed(own[..count], before, look_ahead(own[count..], after))
 
   if count > 0 {
     left_between_follows_rule(earlier, own, later, count - 1)
@@ -147,8 +151,8 @@ proof fn piece_in_document(pieces: [Piece<Int>], options: Options, index: Int, c
 
   claim left_between(document_cells(pieces, options), start, start + count) == collapsed(
     own[..count],
-    role_ending(pieces[..index], options),
-    solid_role(own[count..], role_starting(pieces[index + 1..], options)),
+    behind_in(pieces[..index], options),
+    look_ahead(own[count..], ahead_in(pieces[index + 1..], options)),
   )
 
   earlier = document_cells(pieces[..index], options)
@@ -157,7 +161,7 @@ proof fn piece_in_document(pieces: [Piece<Int>], options: Options, index: Int, c
   left_between_follows_rule(earlier, own, later, count)
 }
 
-// Whether `a[i]` and `b[j]` are the same piece, with the same roles on either side.
+// Whether `a[i]` and `b[j]` are the same piece, and see the same on either side.
 spec fn are_surrounded_alike(
   a: [Piece<Int>],
   i: Int,
@@ -168,8 +172,8 @@ spec fn are_surrounded_alike(
   0 <= i < a.size
     and 0 <= j < b.size
     and a[i] == b[j]
-    and role_ending(a[..i], options) == role_ending(b[..j], options)
-    and role_starting(a[i + 1..], options) == role_starting(b[j + 1..], options)
+    and behind_in(a[..i], options) == behind_in(b[..j], options)
+    and ahead_in(a[i + 1..], options) == ahead_in(b[j + 1..], options)
 }
 
 // Pieces can be swapped for others with the same cells, and those around them won't notice.
@@ -215,8 +219,8 @@ spec fn collapsed_at(pieces: [Piece<Int>], index: Int, options: Options) -> [u8]
   piece = pieces.get(index) else return []
   collapsed(
     piece_cells(piece, options),
-    role_ending(pieces[..index], options),
-    role_starting(pieces[index + 1..], options),
+    behind_in(pieces[..index], options),
+    ahead_in(pieces[index + 1..], options),
   )
 }
 
@@ -243,8 +247,8 @@ proof fn halves_share_text(
   tail = piece_cells(two[1], options)
   prove whole[at + 1..] == later and split[at + 2..] == later
   prove document_cells(split[at + 1..], options) == tail + document_cells(later, options)
-  rule.solid_role_splits(tail, document_cells(later, options), :edge)
-  rule.collapsed_splits(head, tail, role_ending(earlier, options), role_starting(later, options))
+  rule.look_ahead_splits(tail, document_cells(later, options), edge_ahead)
+  rule.collapsed_splits(head, tail, behind_in(earlier, options), ahead_in(later, options))
 }
 
 // The offsets that `clean` claims for one piece's map. A piece with no text has none.
@@ -252,8 +256,8 @@ spec fn survivors_in(pieces: [Piece<Int>], options: Options, index: Int) -> [Int
   :run(styled) = pieces.get(index) else return []
   rule.survivors(
     text_cells(styled.text.bytes, styled.mode, options),
-    role_ending(pieces[..index], options),
-    role_starting(pieces[index + 1..], options),
+    behind_in(pieces[..index], options),
+    ahead_in(pieces[index + 1..], options),
   )
 }
 
@@ -278,11 +282,11 @@ proof fn left_in_piece(pieces: [Piece<Int>], options: Options, index: Int, offse
     later = document_cells(pieces[index + 1..], options)
     left_of_follows_rule(earlier + own + later, earlier.size + offset)
     survives_in_document(earlier, own, later, offset)
-    survivors_survive(own, final_role(earlier, :edge), solid_role(later, :edge), offset)
+    survivors_survive(own, look_behind(earlier, edge_behind), look_ahead(later, edge_ahead), offset)
   }
 }
 
-proof fn survivors_survive(cells: [Cell], before: Role, after: Role, at: Int) {
+proof fn survivors_survive(cells: [Cell], before: Behind, after: Ahead, at: Int) {
   claim rule.survivors(cells, before, after).has(at) == rule.survives_at(cells, at, before, after)
 
   // Each offset in the run is among those that the survivors are picked from.
@@ -311,8 +315,8 @@ proof fn counts_survivors(pieces: [Piece<Int>], options: Options, position: Posi
       styled.text.bytes,
       styled.mode,
       options,
-      role_ending(pieces[..position.piece], options),
-      role_starting(pieces[position.piece + 1..], options),
+      behind_in(pieces[..position.piece], options),
+      ahead_in(pieces[position.piece + 1..], options),
       position.offset,
     )
   }
@@ -324,8 +328,8 @@ proof fn survivors_split(
   bytes: [u8],
   mode: Mode,
   options: Options,
-  before: Role,
-  after: Role,
+  before: Behind,
+  after: Ahead,
   limit: Int,
 ) {
   spec cells = text_cells(bytes, mode, options)
@@ -333,7 +337,7 @@ proof fn survivors_split(
   require 0 <= limit <= bytes.size
   require origins == rule.survivors(cells, before, after)
 
-  spec count = collapsed(cells[..limit], before, solid_role(cells[limit..], after)).size
+  spec count = collapsed(cells[..limit], before, look_ahead(cells[limit..], after)).size
 
   claim count <= origins.size
   claim every at, origin in origins { (at < count) == (origin < limit) }
@@ -349,15 +353,15 @@ proof fn collapsed_size(
   bytes: [u8],
   mode: Mode,
   options: Options,
-  before: Role,
-  after: Role,
+  before: Behind,
+  after: Ahead,
   limit: Int,
 ) {
   require 0 <= limit <= bytes.size
 
   spec cells = text_cells(bytes, mode, options)
 
-  claim collapsed(cells[..limit], before, solid_role(cells[limit..], after)).size
+  claim collapsed(cells[..limit], before, look_ahead(cells[limit..], after)).size
     == range_list(0, limit).filter(at => rule.survives_at(cells, at, before, after)).size
 
   if limit > 0 {
@@ -427,8 +431,8 @@ proof fn boundary_is_kept(pieces: [Piece<Int>], options: Options, position: Posi
   if pieces[position.piece] is :run(styled) and styled.text.bytes.is_boundary(position.offset) {
     bytes = styled.text.bytes
     cells = text_cells(bytes, styled.mode, options)
-    before = role_ending(pieces[..position.piece], options)
-    after = role_starting(pieces[position.piece + 1..], options)
+    before = behind_in(pieces[..position.piece], options)
+    after = ahead_in(pieces[position.piece + 1..], options)
     counts_survivors(pieces, options, position, count)
     piece_in_document(pieces, options, position.piece, position.offset)
     rule.collapsed_splits(cells[..position.offset], cells[position.offset..], before, after)
@@ -437,7 +441,7 @@ proof fn boundary_is_kept(pieces: [Piece<Int>], options: Options, position: Posi
       bytes[position.offset..],
       styled.mode,
       options,
-      final_role(cells[..position.offset], before),
+      look_behind(cells[..position.offset], before),
       after,
     )
   }

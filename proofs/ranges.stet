@@ -45,16 +45,16 @@ proof fn left_grows(pieces: [Piece<Text>], options: Options, index: Int, start: 
     cells = text_cells(bytes, styled.mode, options)
     head = cells[..start]
     middle = cells[start..end]
-    before = plain_role_before(pieces, options, index)
-    plain_after = plain_role_from(pieces, options, index + 1)
-    after = solid_role(cells[end..], plain_after)
-    rule.solid_role_splits(middle, cells[end..], plain_after)
+    before = plain_behind(pieces, options, index)
+    plain_after = plain_ahead(pieces, options, index + 1)
+    after = look_ahead(cells[end..], plain_after)
+    rule.look_ahead_splits(middle, cells[end..], plain_after)
     rule.collapsed_splits(head, middle, before, after)
-    left = collapsed(middle, final_role(head, before), after)
+    left = collapsed(middle, look_behind(head, before), after)
     prove longer[shorter.size..] == left
-    keeps_visible(middle, bytes[start..end], styled.mode, options, final_role(head, before), after)
+    keeps_visible(middle, bytes[start..end], styled.mode, options, look_behind(head, before), after)
     if start < end {
-      rule.collapsed_splits([middle[0]], middle[1..], final_role(head, before), after)
+      rule.collapsed_splits([middle[0]], middle[1..], look_behind(head, before), after)
     }
 
     if bytes.is_boundary(start) and end == bytes.size {
@@ -63,7 +63,7 @@ proof fn left_grows(pieces: [Piece<Text>], options: Options, index: Int, start: 
         bytes[start..end],
         styled.mode,
         options,
-        final_role(head, before),
+        look_behind(head, before),
         after,
       )
     }

@@ -93,27 +93,27 @@ spec fn is_shown_map(
     }
 }
 
-// How the roles on one side of a piece follow from those on the other.
-proof fn role_steps(pieces: [Piece<Text>], options: Options, index: Int) {
+// How what's seen from one side of a piece follows from what's seen from the other.
+proof fn look_steps(pieces: [Piece<Text>], options: Options, index: Int) {
   require 0 <= index < pieces.size
 
   spec cells = piece_cells(pieces[index], options)
   spec own = plain_cells(pieces[index], options)
 
-  claim role_starting(pieces[index..], options)
-    == solid_role(cells, role_starting(pieces[index + 1..], options))
-  claim role_ending(pieces[..index + 1], options)
-    == final_role(cells, role_ending(pieces[..index], options))
-  claim plain_role_from(pieces, options, index)
-    == solid_role(own, plain_role_from(pieces, options, index + 1))
-  claim plain_role_before(pieces, options, index + 1)
-    == final_role(own, plain_role_before(pieces, options, index))
+  claim ahead_in(pieces[index..], options)
+    == look_ahead(cells, ahead_in(pieces[index + 1..], options))
+  claim behind_in(pieces[..index + 1], options)
+    == look_behind(cells, behind_in(pieces[..index], options))
+  claim plain_ahead(pieces, options, index)
+    == look_ahead(own, plain_ahead(pieces, options, index + 1))
+  claim plain_behind(pieces, options, index + 1)
+    == look_behind(own, plain_behind(pieces, options, index))
 
-  rule.solid_role_splits(cells, document_cells(pieces[index + 1..], options), :edge)
-  rule.solid_role_splits(own, all_plain_cells(pieces[index + 1..], options), :edge)
+  rule.look_ahead_splits(cells, document_cells(pieces[index + 1..], options), edge_ahead)
+  rule.look_ahead_splits(own, all_plain_cells(pieces[index + 1..], options), edge_ahead)
 }
 
-proof fn stand_in_is_kept(bytes: [u8], before: Role, after: Role) {
+proof fn stand_in_is_kept(bytes: [u8], before: Behind, after: Ahead) {
   claim collapsed(bytes.map(byte => Cell { role: :content, byte }), before, after) == bytes
 }
 
@@ -123,11 +123,11 @@ proof fn part_agrees(pieces: [Piece<Text>], shown: [Piece<Text>], options: Optio
   claim plain_rule.cleaned_part(shown, options, index) == plain_part(pieces, options, index)
 
   if pieces[index] is :object(stand_in) {
-    before = plain_role_before(pieces, options, index)
-    stand_in_is_kept(stand_in.bytes, before, plain_role_from(pieces, options, index + 1))
+    before = plain_behind(pieces, options, index)
+    stand_in_is_kept(stand_in.bytes, before, plain_ahead(pieces, options, index + 1))
   } else if pieces[index] is :run(_) and options.join_cjk_lines {
-    original_roles_ahead(pieces, shown, options, index + 1)
-    original_roles_behind(pieces, shown, options, index)
+    original_ahead_agrees(pieces, shown, options, index + 1)
+    original_behind_agrees(pieces, shown, options, index)
   } else if pieces[index] is :run(_) {
     cleaned_run_agrees(pieces, shown, options, index)
   }

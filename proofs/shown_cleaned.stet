@@ -4,58 +4,55 @@ part of proved
 
 // How the roles just before some place are related, in the first cleaning, the second and the
 // single one. The second may see content where the single one sees a space, but only if the first
-// removed that space because of an edge ahead. `next` is the first role ahead that isn't a space.
-spec fn are_in_step(first: Role, second: Role, single: Role, next: Role) -> Bool {
-  is_basic(first)
-    and is_basic(second)
-    and is_basic(single)
-    and if single == :content {
-      first == :content and second == :content
-    } else {
-      second != :content or next != :content
-    }
+// removed that space because of an edge ahead. `next` is what the first one sees ahead.
+spec fn are_in_step(first: Behind, second: Behind, single: Behind, next: Ahead) -> Bool {
+  if single.role == :content {
+    first.role == :content and second.role == :content
+  } else {
+    second.role != :content or next.role != :content
+  }
 }
 
-spec fn is_basic(role: Role) -> Bool { role == role.basic() }
-
-// The same for the roles ahead, in the first cleaning and the single one. Leaving an object out
-// never brings content where there was an edge.
-spec fn are_in_step_ahead(first: Role, single: Role) -> Bool {
-  is_basic(first) and is_basic(single) and (single != :content or first == :content)
+// The same for what's ahead, in the first cleaning and the single one. Leaving an object out never
+// brings content where there was an edge. Joining is off, so neither sees a script.
+spec fn are_in_step_ahead(first: Ahead, single: Ahead) -> Bool {
+  (single.role != :content or first.role == :content)
+    and first.script == :other
+    and single.script == :other
 }
 
-proof fn solid_role_is_kept(
+proof fn ahead_is_kept(
   bytes: [u8],
   mode: Mode,
   options: Options,
-  before: Role,
-  after: Role,
-  next: Role,
+  before: Behind,
+  after: Ahead,
+  next: Ahead,
 ) {
-  require not options.join_cjk_lines, is_basic(next)
+  require not options.join_cjk_lines, next.script == :other
 
   spec cells = text_cells(bytes, mode, options)
 
-  claim solid_role(text_cells(collapsed(cells, before, after), mode, options), next)
-    == solid_role(cells, next)
+  claim look_ahead(text_cells(collapsed(cells, before, after), mode, options), next)
+    == look_ahead(cells, next)
 
   if bytes.last() is some(byte) {
     earlier = text_cells(bytes[..bytes.size - 1], mode, options)
     last = text_cells([byte], mode, options)
     prove cells == earlier + last
-    left = text_cells(collapsed(earlier, before, solid_role(last, after)), mode, options)
-    tail = text_cells(collapsed(last, final_role(earlier, before), after), mode, options)
-    solid_role_is_kept(
+    left = text_cells(collapsed(earlier, before, look_ahead(last, after)), mode, options)
+    tail = text_cells(collapsed(last, look_behind(earlier, before), after), mode, options)
+    ahead_is_kept(
       bytes[..bytes.size - 1],
       mode,
       options,
       before,
-      solid_role(last, after),
-      solid_role(last, next),
+      look_ahead(last, after),
+      look_ahead(last, next),
     )
     prove text_cells(collapsed(cells, before, after), mode, options) == left + tail
-    rule.solid_role_splits(earlier, last, next)
-    rule.solid_role_splits(left, tail, next)
+    rule.look_ahead_splits(earlier, last, next)
+    rule.look_ahead_splits(left, tail, next)
   }
 }
 
@@ -65,23 +62,23 @@ proof fn twice_is_once(
   bytes: [u8],
   mode: Mode,
   options: Options,
-  first: Role,
-  second: Role,
-  single: Role,
-  after: Role,
-  plain_after: Role,
+  first: Behind,
+  second: Behind,
+  single: Behind,
+  after: Ahead,
+  plain_after: Ahead,
 ) {
   spec cells = text_cells(bytes, mode, options)
   spec left = text_cells(collapsed(cells, first, after), mode, options)
 
   require not options.join_cjk_lines, are_in_step_ahead(after, plain_after)
-  require are_in_step(first, second, single, solid_role(cells, after))
+  require are_in_step(first, second, single, look_ahead(cells, after))
 
   claim collapsed(left, second, plain_after) == collapsed(cells, single, plain_after)
   claim are_in_step(
-    final_role(cells, first),
-    final_role(left, second),
-    final_role(cells, single),
+    look_behind(cells, first),
+    look_behind(left, second),
+    look_behind(cells, single),
     after,
   )
 
@@ -89,7 +86,7 @@ proof fn twice_is_once(
     earlier = text_cells(bytes[..bytes.size - 1], mode, options)
     last = text_cells([byte], mode, options)
     prove cells == earlier + last
-    rule.solid_role_splits(earlier, last, after)
+    rule.look_ahead_splits(earlier, last, after)
     twice_is_once(
       bytes[..bytes.size - 1],
       mode,
@@ -97,17 +94,17 @@ proof fn twice_is_once(
       first,
       second,
       single,
-      solid_role(last, after),
-      solid_role(last, plain_after),
+      look_ahead(last, after),
+      look_ahead(last, plain_after),
     )
-    head = text_cells(collapsed(earlier, first, solid_role(last, after)), mode, options)
-    tail = text_cells(collapsed(last, final_role(earlier, first), after), mode, options)
+    head = text_cells(collapsed(earlier, first, look_ahead(last, after)), mode, options)
+    tail = text_cells(collapsed(last, look_behind(earlier, first), after), mode, options)
     prove left == head + tail
     rule.collapsed_splits(head, tail, second, plain_after)
   }
 }
 
-proof fn roles_ahead_agree(
+proof fn cleaned_ahead_agrees(
   pieces: [Piece<Text>],
   shown: [Piece<Text>],
   options: Options,
@@ -115,26 +112,26 @@ proof fn roles_ahead_agree(
 ) {
   require not options.join_cjk_lines, is_shown(pieces, shown, options), 0 <= index <= pieces.size
 
-  spec role = plain_role_from(pieces, options, index)
+  spec role = plain_ahead(pieces, options, index)
 
-  claim role_starting(shown[index..], options) == role
-  claim are_in_step_ahead(role_starting(pieces[index..], options), role)
+  claim ahead_in(shown[index..], options) == role
+  claim are_in_step_ahead(ahead_in(pieces[index..], options), role)
 
   decreases pieces.size - index
 
   if index < pieces.size {
-    roles_ahead_agree(pieces, shown, options, index + 1)
-    role_steps(pieces, options, index)
-    role_steps(shown, options, index)
-    after = role_starting(pieces[index + 1..], options)
-    plain_after = plain_role_from(pieces, options, index + 1)
+    cleaned_ahead_agrees(pieces, shown, options, index + 1)
+    look_steps(pieces, options, index)
+    look_steps(shown, options, index)
+    after = ahead_in(pieces[index + 1..], options)
+    plain_after = plain_ahead(pieces, options, index + 1)
     content_stays_ahead(piece_cells(pieces[index], options), after, plain_after)
     if pieces[index] is :run(styled) {
-      solid_role_is_kept(
+      ahead_is_kept(
         styled.text.bytes,
         styled.mode,
         options,
-        role_ending(pieces[..index], options),
+        behind_in(pieces[..index], options),
         after,
         plain_after,
       )
@@ -142,14 +139,14 @@ proof fn roles_ahead_agree(
   }
 }
 
-proof fn content_stays_ahead(cells: [Cell], after: Role, plain_after: Role) {
+proof fn content_stays_ahead(cells: [Cell], after: Ahead, plain_after: Ahead) {
   require are_in_step_ahead(after, plain_after)
-  require every cell in cells { is_basic(cell.role) }
+  require every cell in cells { cell.script == :other }
 
-  claim are_in_step_ahead(solid_role(cells, after), solid_role(cells, plain_after))
+  claim are_in_step_ahead(look_ahead(cells, after), look_ahead(cells, plain_after))
 }
 
-proof fn roles_behind_agree(
+proof fn cleaned_behind_agrees(
   pieces: [Piece<Text>],
   shown: [Piece<Text>],
   options: Options,
@@ -158,26 +155,26 @@ proof fn roles_behind_agree(
   require not options.join_cjk_lines, is_shown(pieces, shown, options), 0 <= index <= pieces.size
 
   claim are_in_step(
-    role_ending(pieces[..index], options),
-    role_ending(shown[..index], options),
-    plain_role_before(pieces, options, index),
-    role_starting(pieces[index..], options),
+    behind_in(pieces[..index], options),
+    behind_in(shown[..index], options),
+    plain_behind(pieces, options, index),
+    ahead_in(pieces[index..], options),
   )
 
   if index > 0 {
-    roles_behind_agree(pieces, shown, options, index - 1)
-    roles_ahead_agree(pieces, shown, options, index)
-    role_steps(pieces, options, index - 1)
+    cleaned_behind_agrees(pieces, shown, options, index - 1)
+    cleaned_ahead_agrees(pieces, shown, options, index)
+    look_steps(pieces, options, index - 1)
     if pieces[index - 1] is :run(styled) {
       twice_is_once(
         styled.text.bytes,
         styled.mode,
         options,
-        role_ending(pieces[..index - 1], options),
-        role_ending(shown[..index - 1], options),
-        plain_role_before(pieces, options, index - 1),
-        role_starting(pieces[index..], options),
-        :edge,
+        behind_in(pieces[..index - 1], options),
+        behind_in(shown[..index - 1], options),
+        plain_behind(pieces, options, index - 1),
+        ahead_in(pieces[index..], options),
+        edge_ahead,
       )
     }
   }
@@ -193,19 +190,19 @@ proof fn cleaned_run_agrees(
 
   claim plain_rule.cleaned_part(shown, options, index) == plain_part(pieces, options, index)
 
-  roles_ahead_agree(pieces, shown, options, index + 1)
-  roles_behind_agree(pieces, shown, options, index)
-  role_steps(pieces, options, index)
+  cleaned_ahead_agrees(pieces, shown, options, index + 1)
+  cleaned_behind_agrees(pieces, shown, options, index)
+  look_steps(pieces, options, index)
   if pieces[index] is :run(styled) {
     twice_is_once(
       styled.text.bytes,
       styled.mode,
       options,
-      role_ending(pieces[..index], options),
-      role_ending(shown[..index], options),
-      plain_role_before(pieces, options, index),
-      role_starting(pieces[index + 1..], options),
-      plain_role_from(pieces, options, index + 1),
+      behind_in(pieces[..index], options),
+      behind_in(shown[..index], options),
+      plain_behind(pieces, options, index),
+      ahead_in(pieces[index + 1..], options),
+      plain_ahead(pieces, options, index + 1),
     )
   }
 }
@@ -215,11 +212,11 @@ proof fn prefix_agrees(
   bytes: [u8],
   mode: Mode,
   options: Options,
-  first: Role,
-  second: Role,
-  single: Role,
-  after: Role,
-  plain_after: Role,
+  first: Behind,
+  second: Behind,
+  single: Behind,
+  after: Ahead,
+  plain_after: Ahead,
   limit: Int,
 ) {
   spec cells = text_cells(bytes, mode, options)
@@ -227,20 +224,20 @@ proof fn prefix_agrees(
 
   require 0 <= limit <= bytes.size
   require not options.join_cjk_lines, are_in_step_ahead(after, plain_after)
-  require are_in_step(first, second, single, solid_role(cells, after))
+  require are_in_step(first, second, single, look_ahead(cells, after))
 
-  spec count = collapsed(cells[..limit], first, solid_role(cells[limit..], after)).size
+  spec count = collapsed(cells[..limit], first, look_ahead(cells[limit..], after)).size
 
   claim count <= left.size
-  claim collapsed(left[..count], second, solid_role(left[count..], plain_after))
-    == collapsed(cells[..limit], single, solid_role(cells[limit..], plain_after))
+  claim collapsed(left[..count], second, look_ahead(left[count..], plain_after))
+    == collapsed(cells[..limit], single, look_ahead(cells[limit..], plain_after))
 
   head = text_cells(bytes[..limit], mode, options)
   tail = text_cells(bytes[limit..], mode, options)
   prove cells[..limit] == head and cells[limit..] == tail and cells == head + tail
   rule.collapsed_splits(head, tail, first, after)
-  rule.solid_role_splits(head, tail, after)
-  solid_role_is_kept(bytes[limit..], mode, options, final_role(head, first), after, plain_after)
+  rule.look_ahead_splits(head, tail, after)
+  ahead_is_kept(bytes[limit..], mode, options, look_behind(head, first), after, plain_after)
   content_stays_ahead(tail, after, plain_after)
   twice_is_once(
     bytes[..limit],
@@ -249,8 +246,8 @@ proof fn prefix_agrees(
     first,
     second,
     single,
-    solid_role(tail, after),
-    solid_role(tail, plain_after),
+    look_ahead(tail, after),
+    look_ahead(tail, plain_after),
   )
 }
 
@@ -268,24 +265,24 @@ proof fn cleaned_count_agrees(
 
   claim counts(map, offset, left_before(pieces, options, index, offset).size)
 
-  roles_ahead_agree(pieces, shown, options, index + 1)
-  roles_behind_agree(pieces, shown, options, index)
-  role_steps(pieces, options, index)
+  cleaned_ahead_agrees(pieces, shown, options, index + 1)
+  cleaned_behind_agrees(pieces, shown, options, index)
+  look_steps(pieces, options, index)
   if pieces[index] is :run(styled) {
     bytes = styled.text.bytes
     cells = text_cells(bytes, styled.mode, options)
-    first = role_ending(pieces[..index], options)
-    second = role_ending(shown[..index], options)
-    after = role_starting(pieces[index + 1..], options)
-    plain_after = plain_role_from(pieces, options, index + 1)
-    count = collapsed(cells[..offset], first, solid_role(cells[offset..], after)).size
+    first = behind_in(pieces[..index], options)
+    second = behind_in(shown[..index], options)
+    after = ahead_in(pieces[index + 1..], options)
+    plain_after = plain_ahead(pieces, options, index + 1)
+    count = collapsed(cells[..offset], first, look_ahead(cells[offset..], after)).size
     prefix_agrees(
       bytes,
       styled.mode,
       options,
       first,
       second,
-      plain_role_before(pieces, options, index),
+      plain_behind(pieces, options, index),
       after,
       plain_after,
       offset,

@@ -2,7 +2,7 @@
 // so only the objects differ from what the laws describe.
 part of proved
 
-proof fn original_roles_ahead(
+proof fn original_ahead_agrees(
   pieces: [Piece<Text>],
   shown: [Piece<Text>],
   options: Options,
@@ -10,18 +10,18 @@ proof fn original_roles_ahead(
 ) {
   require options.join_cjk_lines, is_shown(pieces, shown, options), 0 <= index <= pieces.size
 
-  claim role_starting(shown[index..], options) == plain_role_from(pieces, options, index)
+  claim ahead_in(shown[index..], options) == plain_ahead(pieces, options, index)
 
   decreases pieces.size - index
 
   if index < pieces.size {
-    original_roles_ahead(pieces, shown, options, index + 1)
-    role_steps(pieces, options, index)
-    role_steps(shown, options, index)
+    original_ahead_agrees(pieces, shown, options, index + 1)
+    look_steps(pieces, options, index)
+    look_steps(shown, options, index)
   }
 }
 
-proof fn original_roles_behind(
+proof fn original_behind_agrees(
   pieces: [Piece<Text>],
   shown: [Piece<Text>],
   options: Options,
@@ -29,9 +29,9 @@ proof fn original_roles_behind(
 ) {
   require options.join_cjk_lines, is_shown(pieces, shown, options), 0 <= index <= pieces.size
 
-  claim role_ending(shown[..index], options) == plain_role_before(pieces, options, index)
+  claim behind_in(shown[..index], options) == plain_behind(pieces, options, index)
 
-  if index > 0 { original_roles_behind(pieces, shown, options, index - 1) }
+  if index > 0 { original_behind_agrees(pieces, shown, options, index - 1) }
 }
 
 proof fn original_count_agrees(
@@ -48,10 +48,10 @@ proof fn original_count_agrees(
 
   claim counts(map, offset, left_before(pieces, options, index, offset).size)
 
-  before = plain_role_before(pieces, options, index)
-  after = plain_role_from(pieces, options, index + 1)
-  original_roles_ahead(pieces, shown, options, index + 1)
-  original_roles_behind(pieces, shown, options, index)
+  before = plain_behind(pieces, options, index)
+  after = plain_ahead(pieces, options, index + 1)
+  original_ahead_agrees(pieces, shown, options, index + 1)
+  original_behind_agrees(pieces, shown, options, index)
   if pieces[index] is :run(styled) {
     bytes = styled.text.bytes
     survivors_split(map.second.origins, bytes, styled.mode, options, before, after, offset)
