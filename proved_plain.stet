@@ -271,8 +271,8 @@ pub fn hit_can_be_highlighted(
   )
 }
 
-// The plain text in the words of NOTES.md, with no runs in it. Each block is cleaned by itself, and
-// one separator goes between each two that give any text. Only a block edge has a cell with no
+// The plain text in the words of README.md, with no runs in it. Each block is cleaned by itself,
+// and one separator goes between each two that give any text. Only a block edge has a cell with no
 // byte.
 spec fn separated_blocks(cells: [Cell], separator: [u8]) -> [u8] {
   decreases cells.size

@@ -1,6 +1,7 @@
-// Compares the package with a slow model, which is written from the words of SPEC.md and NOTES.md.
+// Compares the package with a slow model, which is written from SPEC.md, NOTES.md and README.md.
 // The model sees a document as one row of characters, and shares no code with the package.
 import whitespace { Cleaned, Mode, Piece, Position, clean, run }
+import ./helpers { splits_of }
 
 pub type Kind = collapsible_space | line_break | visible | block_edge
 
@@ -240,16 +241,7 @@ test "splitting a run anywhere leaves the text the same" (
   pieces = document_of(sketches)
   joins = each(false, true)
   text = clean(pieces, trim_lines, joins).text()
-  for index, piece in pieces {
-    :run(styled) = piece else continue
-    for at in 0..=styled.text.size {
-      if not styled.text.is_boundary(at) { continue }
-      var split = copy pieces
-      split[index] = run(styled.text[..at], styled.tag, styled.mode)
-      split.insert(index + 1, run(styled.text[at..], styled.tag, styled.mode))
-      expect clean(split, trim_lines, joins).text() == text
-    }
-  }
+  for split in splits_of(pieces) { expect clean(split, trim_lines, joins).text() == text }
 }
 
 // A caller slices its text at these offsets, and a slice inside a character panics.

@@ -1,23 +1,12 @@
 // Examples of the plain text, as a caller sees it.
-import whitespace { Piece, PlainText, Position, clean, run }
-
-// A document that's written with a | between its pieces. "#" is a block edge, and "@" starts an
-// object, whose tag is the rest. A run is collapsible unless it starts with "line:" or "pre:".
-fn parse(document: Str) -> List<Piece<Text>> { document.split('|').map(part => parse_piece(part)) }
-
-fn parse_piece(part: Str) -> Piece<Text> {
-  if part == "#" { return :block_edge }
-  if part.strip_prefix("@") is some(tag) { return :object(tag) }
-  if part.strip_prefix("line:") is some(text) { return run(text, "", :line_preserving) }
-  if part.strip_prefix("pre:") is some(text) { return run(text, "", :preformatted) }
-  run(part, "")
-}
+import whitespace { Piece, PlainText, Position, clean }
+import ./helpers { parse }
 
 fn by_default(document: Str) -> PlainText { clean(parse(document)).plain_text() }
 
 // Each object's stand-in is its tag.
-fn described(document: Str, trim_lines: Bool = false) -> PlainText {
-  clean(parse(document), trim_lines).plain_text(stand_in: tag => tag)
+fn described(document: Str, trim_lines: Bool = false, joins: Bool = false) -> PlainText {
+  clean(parse(document), trim_lines, joins).plain_text(stand_in: tag => tag)
 }
 
 const paragraphs = "#| the |#| \n|#| me |#"
@@ -194,9 +183,7 @@ test "a long separator all comes from one edge, however many empty blocks follow
   expect range(plain, (4, 0), (5, 1)) == (5, 5)
 }
 
-fn joined(document: Str) -> PlainText {
-  clean(parse(document), join_cjk_lines: true).plain_text(stand_in: tag => tag)
-}
+fn joined(document: Str) -> PlainText { described(document, joins: true) }
 
 test "the plain text joins lines just if the document did" {
   expect joined("日\n  本").text == "日本"

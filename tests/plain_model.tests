@@ -1,6 +1,7 @@
-// Compares the plain text with a slow model, which is written from the words of NOTES.md. The model
-// really takes the left-out objects away, and then cleans the original document once.
+// Compares the plain text with a slow model, which is written from the words of README.md. The
+// model really takes the left-out objects away, and then cleans the original document once.
 import whitespace { Cleaned, Mode, Piece, PlainText, Position, Span, TextRange, clean, run }
+import ./helpers { splits_of }
 import ./model { Letter, Sketch, document_of, is_cjk, is_shared_mark, survivors, text_of }
 
 // The texts that are tried as stand-ins and separators.
@@ -320,14 +321,5 @@ test "splitting a run anywhere leaves the plain text the same" (
 ) {
   pieces = document_of(sketches)
   text = choices.apply(pieces).text
-  for index, piece in pieces {
-    :run(styled) = piece else continue
-    for at in 0..=styled.text.size {
-      if not styled.text.is_boundary(at) { continue }
-      var split = copy pieces
-      split[index] = run(styled.text[..at], styled.tag, styled.mode)
-      split.insert(index + 1, run(styled.text[at..], styled.tag, styled.mode))
-      expect choices.apply(split).text == text
-    }
-  }
+  for split in splits_of(pieces) { expect choices.apply(split).text == text }
 }

@@ -3,8 +3,10 @@ import whitespace { Piece, Position, Run, Span, TextRange, clean, run }
 
 unique type Image { id: Int }
 
-test "a tag that can't be copied can be taken back" {
-  var pieces = clean([run(" a  ", Image { id: 1 }), :object(Image { id: 2 })]).into_pieces()
+test "a tag that can't be copied can be read in place, and taken back" {
+  cleaned = clean([run(" a  ", Image { id: 1 }), :object(Image { id: 2 })])
+  expect cleaned.pieces[0] is :run(first) and first.text == "a " and first.tag.id == 1
+  var pieces = cleaned.into_pieces()
   expect pieces.pop() is :object(image) and image.id == 2
   expect pieces.pop() is :run(styled) and styled.text == "a " and styled.tag.id == 1
 }

@@ -1,24 +1,13 @@
-// Cleans a document that's written with a | between its pieces. "#" is a block edge and "@" is an
-// object. A run is collapsible unless it starts with "line:" or "pre:", which isn't shown again.
-fn cleaned(document: Str, trim_lines: Bool = false) -> Text {
-  clean(parse(document), trim_lines).pieces.map(piece => show(piece)).join("|")
+// Examples of cleaning and its lookups, as a caller sees them.
+import whitespace { Piece, Position, Run, clean, run }
+import ./helpers { parse }
+
+// Cleans a document that's written for `parse`, and writes it the same way, but without modes.
+fn cleaned(document: Str, trim_lines: Bool = false, joins: Bool = false) -> Text {
+  clean(parse(document), trim_lines, joins).pieces.map(piece => show(piece)).join("|")
 }
 
-fn parse(document: Str) -> List<Piece<Int>> {
-  var pieces = List<Piece<Int>>()
-  for part in document.split('|') { pieces.push(parse_piece(part, pieces.size)) }
-  pieces
-}
-
-fn parse_piece(part: Str, tag: Int) -> Piece<Int> {
-  if part == "#" { return :block_edge }
-  if part == "@" { return :object(tag) }
-  if part.strip_prefix("line:") is some(text) { return run(text, tag, :line_preserving) }
-  if part.strip_prefix("pre:") is some(text) { return run(text, tag, :preformatted) }
-  run(part, tag)
-}
-
-fn show(piece: Piece<Int>) -> Text {
+fn show(piece: Piece<Text>) -> Text {
   match piece {
     :run(styled) => styled.text
     :object(_) => "@"
@@ -107,13 +96,6 @@ test "tags and modes come back, even on a run that was emptied" {
   expect result.text() == "a "
 }
 
-unique type Widget { id: Int }
-
-test "a tag needn't be copyable" {
-  result = clean([run(" a ", Widget { id: 7 })])
-  expect result.pieces[0] is :run(styled) and styled.tag.id == 7 and styled.text == "a"
-}
-
 fn at(piece: Int, offset: Int) -> Position { Position { piece, offset } }
 
 test "a cleaned position maps to where its character came from" {
@@ -188,9 +170,7 @@ test "a search hit that spans runs is traced from its first byte to just past it
 }
 
 fn joined(document: Str, trim_lines: Bool = false) -> Text {
-  clean(parse(document), trim_lines, join_cjk_lines: true).pieces
-    .map(piece => show(piece))
-    .join("|")
+  cleaned(document, trim_lines, joins: true)
 }
 
 test "wrapped Chinese is joined, but not by default" {
