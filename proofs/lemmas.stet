@@ -106,6 +106,7 @@ proof fn survives_in_document(earlier: [Cell], own: [Cell], later: [Cell], at: I
   claim rule.survives_at(own, at, look_behind(earlier, edge_behind), look_ahead(later, edge_ahead))
     == rule.survives_at(earlier + own + later, earlier.size + at, edge_behind, edge_ahead)
 
+  // Looking ahead goes on from the end of the piece into the later cells.
   rule.look_ahead_splits(own[at + 1..], later, edge_ahead)
 }
 
@@ -281,7 +282,6 @@ proof fn left_in_piece(pieces: [Piece<Int>], options: Options, index: Int, offse
     earlier = document_cells(pieces[..index], options)
     later = document_cells(pieces[index + 1..], options)
     left_of_follows_rule(earlier + own + later, earlier.size + offset)
-    survives_in_document(earlier, own, later, offset)
     survivors_survive(own, look_behind(earlier, edge_behind), look_ahead(later, edge_ahead), offset)
   }
 }
