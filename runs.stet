@@ -87,9 +87,9 @@ inline fn end_of_gap(text: Str, start: Size, mode: Mode, options: Options, after
 
   claim is_end_of_gap(result, text_cells(text.bytes, mode, options), start, after)
 
-  for at in start..text.size {
-    role = role_of(text.bytes[at], mode, options.trim_lines)
-    if role != :space { return GapEnd { at, role } }
+  for count, byte in text.bytes[start..] {
+    role = role_of(byte, mode, options.trim_lines)
+    if role != :space { return GapEnd { at: start + count, role } }
   }
 
   GapEnd { at: text.size, role: after.role }
